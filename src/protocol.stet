@@ -1,0 +1,41 @@
+// What the nodes say to each other. They share a clock that counts ticks, and nothing else.
+import ./network { max_delay }
+
+pub type GatewayId = distinct Int
+pub type DeviceId = distinct Int
+pub type Tick = Int
+
+// A device numbers its attempts to connect, counting up. Each message names its session, so that a
+// late one can't disturb a newer connection.
+pub type Session = Int
+
+pub const round_trip = 2 * max_delay
+
+// A device gives up on a connection that has been silent for this many ticks.
+pub const device_patience = 36
+
+// An old device ignores every suggestion.
+pub type Firmware = new_firmware | old_firmware
+
+// Where and when a device should dial next.
+pub data Suggestion { gateway: GatewayId, dial_at: Tick }
+
+// From a device to a gateway.
+pub data Request { gateway: GatewayId, device: DeviceId, session: Session, body: RequestBody }
+
+pub type RequestBody =
+  | hello(Hello)  // Asks for a handshake, which is the costly part of a connection.
+  | ping
+
+// `has_credit` says that the device was released against a credit from this gateway.
+pub data Hello { firmware: Firmware, has_credit: Bool }
+
+// From a gateway to a device.
+pub data Reply { device: DeviceId, session: Session, body: ReplyBody }
+
+pub type ReplyBody =
+  | welcome
+  | refused(Suggestion)
+  | released(Suggestion)  // A planned disconnection.
+  | reset                 // The gateway has no such connection.
+  | pong

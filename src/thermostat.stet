@@ -1,0 +1,118 @@
+// The rules that a thermostat follows to stay connected.
+import random
+import ./protocol { DeviceId, Firmware, GatewayId, Hello, Reply, Request, Session, Suggestion }
+import ./protocol { Tick, device_patience, round_trip }
+
+const ping_after_silence = 10
+const repeat_ping_after = 4
+
+type State = waiting(Plan) | dialing(gateway: GatewayId, since: Tick) | connected(Connection)
+
+data Plan { gateway: GatewayId, dial_at: Tick, has_credit: Bool = false }
+data Connection { gateway: GatewayId, heard_at: Tick, ping_at: Tick }
+
+pub type Thermostat {
+  pub readonly id: DeviceId,
+  pub readonly firmware: Firmware,
+  pub readonly session: Session = 0,
+  state: State,
+  failed_dials: Int = 0,
+  gateway_count: Int,
+  rng: random.Rng,
+}
+
+// Returns a thermostat that's connected to `gateway` at tick 0, in session 0.
+pub fn Thermostat.new(
+  id: DeviceId,
+  firmware: Firmware,
+  gateway: GatewayId,
+  gateway_count: Int,
+  take rng: random.Rng,
+) -> Thermostat {
+  connection = Connection { gateway, heard_at: 0, ping_at: rng.between(1, ping_after_silence) }
+  Thermostat { id, firmware, state: :connected(connection), gateway_count, rng }
+}
+
+// Returns the gateway that this device believes it's connected to.
+pub fn Thermostat.gateway(self) -> GatewayId? {
+  if @state is :connected(connection) { connection.gateway } else { none }
+}
+
+pub fn Thermostat.receive(edit self, now: Tick, reply: Reply) {
+  if reply.session != @session or @state is :waiting(_) { return }
+
+  match reply.body {
+    :welcome => @finish_handshake(now)
+    :refused(suggestion) => {
+      @failed_dials += 1
+      @follow(now, suggestion, has_credit: false)
+    }
+    :released(suggestion) => @follow(now, suggestion, has_credit: true)
+    :reset => @retry_anywhere(now)
+    :pong => @hear(now, ping_at: now + ping_after_silence)
+  }
+}
+
+// Runs the timers, after the tick's replies have been received. Returns what to send.
+pub fn Thermostat.step(edit self, now: Tick) -> Request? {
+  match @state {
+    :waiting(plan) => if now >= plan.dial_at { return @dial(now, plan) }
+    :dialing(_, since) => if now - since >= round_trip {
+      @failed_dials += 1
+      @retry_anywhere(now)
+    }
+    :connected(connection) => if now - connection.heard_at >= device_patience {
+      @retry_anywhere(now)
+    } else if now >= connection.ping_at {
+      return @ping(now, connection)
+    }
+  }
+
+  none
+}
+
+fn Thermostat.dial(edit self, now: Tick, plan: Plan) -> Request {
+  @session += 1
+  @state = :dialing(plan.gateway, now)
+  hello = Hello { firmware: @firmware, has_credit: plan.has_credit }
+  Request { gateway: plan.gateway, device: @id, session: @session, body: :hello(hello) }
+}
+
+fn Thermostat.ping(edit self, now: Tick, connection: Connection) -> Request {
+  @state = :connected(Connection { ..connection, ping_at: now + repeat_ping_after })
+  Request { gateway: connection.gateway, device: @id, session: @session, body: :ping }
+}
+
+// Pings at once, which tells the gateway that its welcome arrived.
+fn Thermostat.finish_handshake(edit self, now: Tick) {
+  :dialing(gateway, _) = @state else return
+  @state = :connected(Connection { gateway, heard_at: now, ping_at: now })
+  @failed_dials = 0
+}
+
+fn Thermostat.hear(edit self, now: Tick, ping_at: Tick) {
+  :connected(connection) = @state else return
+  @state = :connected(Connection { ..connection, heard_at: now, ping_at })
+}
+
+fn Thermostat.follow(edit self, now: Tick, suggestion: Suggestion, has_credit: Bool) {
+  match @firmware {
+    :new_firmware => @state =
+      :waiting(Plan { gateway: suggestion.gateway, dial_at: suggestion.dial_at, has_credit })
+    :old_firmware => @retry_anywhere(now)
+  }
+}
+
+// Picks any gateway, even one that's down or has just let this device go.
+fn Thermostat.retry_anywhere(edit self, now: Tick) {
+  gateway = GatewayId(@rng.below(@gateway_count))
+  wait = match @firmware {
+    :new_firmware => @rng.between(1, 4 << min(@failed_dials, 3))
+    :old_firmware => fixed_retry_period(@id) << min(@failed_dials, 2)
+  }
+
+  @state = :waiting(Plan { gateway, dial_at: now + wait })
+}
+
+// An old device has no jitter. Each has a period of its own, from 5 to 12 ticks.
+fn fixed_retry_period(id: DeviceId) -> Int { 5 + Int(id).floor_mod(8) }

@@ -1,0 +1,90 @@
+import ./protocol { ReplyBody }
+
+const suggestion = Suggestion { gateway: GatewayId(2), dial_at: 50 }
+
+fn device_with(firmware: Firmware, seed: Int = 1) -> Thermostat {
+  Thermostat(DeviceId(0), firmware, GatewayId(0), 4, random.new(seed))
+}
+
+fn Thermostat.tell(edit self, now: Tick, body: ReplyBody) {
+  @receive(now, Reply { device: @id, session: @session, body })
+}
+
+// Runs the device from tick `from`, with no replies, until it dials.
+fn Thermostat.next_dial(edit self, from: Tick) -> (Tick, GatewayId, Hello) {
+  for now in from..from + 200 {
+    if @step(now) is some(request) and request.body is :hello(hello) {
+      return (now, request.gateway, hello)
+    }
+  }
+
+  panic("it never dialed")
+}
+
+test "a new device dials where and when it's told, and shows a credit only if it has one" {
+  (body, has_credit) =
+    each((ReplyBody.released(suggestion), true), (ReplyBody.refused(suggestion), false))
+  var device = device_with(:new_firmware)
+  device.tell(1, body)
+  expect device.gateway() is none
+  expect device.next_dial(1) == (50, GatewayId(2), Hello { firmware: :new_firmware, has_credit })
+
+  device.tell(53, :welcome)
+  expect device.gateway() == GatewayId(2)
+  expect device.step(53) is some(request) and request.body is :ping
+}
+
+test "an old device keeps its own schedule, and dials any gateway" {
+  var dialed = Set<GatewayId>()
+  for seed in 0..40 {
+    var device = device_with(:old_firmware, seed)
+    device.tell(1, :released(suggestion))
+    (tick, gateway, hello) = device.next_dial(1)
+    expect tick == 6 and not hello.has_credit
+    dialed.add(gateway)
+  }
+
+  expect dialed.size == 4
+}
+
+test "an old device that gets no answer backs off, up to four times its period" {
+  var device = device_with(:old_firmware), now = 1, waits = List<Int>()
+  device.tell(now, :reset)
+  now = device.next_dial(now).0
+  for _ in 0..3 {
+    dialed_at = device.next_dial(now + 1).0
+    waits.push(dialed_at - now - round_trip)
+    now = dialed_at
+  }
+
+  expect waits == [10, 20, 20]
+}
+
+test "a device gives up on a silent gateway, but not on one that answers" {
+  var ignored = device_with(each(Firmware.all)), answered = copy ignored
+  expect device_patience < ignored.next_dial(1).0 <= device_patience + 5
+
+  for now in 1..200 {
+    if answered.step(now) is not none { answered.tell(now, :pong) }
+  }
+
+  expect answered.gateway() == GatewayId(0) and answered.session == 0
+}
+
+test "a reply from an earlier session changes nothing" (body: ReplyBody) {
+  var device = device_with(:new_firmware)
+  device.tell(1, :released(suggestion))
+  _ = device.next_dial(1)
+  before = copy device
+  device.receive(51, Reply { device: device.id, session: 0, body })
+  expect device.state == before.state
+}
+
+test "a release that overtakes its welcome still ends the connection" {
+  var device = device_with(:new_firmware)
+  device.tell(1, :reset)
+  (now, _, _) = device.next_dial(1)
+  device.tell(now + 3, :released(suggestion))
+  device.tell(now + 4, :welcome)
+  expect device.gateway() is none
+}
