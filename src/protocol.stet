@@ -5,6 +5,9 @@ pub type GatewayId = distinct Int
 pub type DeviceId = distinct Int
 pub type Tick = Int
 
+// The most handshakes that a gateway can do in one tick.
+pub type Limit = Int where 1 <= it <= 1_000_000_000
+
 // A device numbers its attempts to connect, counting up. Each message names its session, so that a
 // late one can't disturb a newer connection.
 pub type Session = Int

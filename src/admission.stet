@@ -1,0 +1,45 @@
+// Who gets a handshake, and what those who don't are told.
+import random
+import ./protocol { DeviceId, GatewayId, Hello, Limit, Request, Session, Suggestion, Tick }
+
+pub data Caller { device: DeviceId, session: Session, hello: Hello }
+
+// A gateway that's taking connections.
+pub data OpenGateway { id: GatewayId, limit: Limit }
+
+// Returns the devices that ask for a handshake, with those that hold a credit in front.
+pub fn queue(requests: [Request]) -> List<Caller> {
+  var with_credit = List<Caller>(), walk_ins = List<Caller>()
+  for request in requests {
+    :hello(hello) = request.body else continue
+    caller = Caller { device: request.device, session: request.session, hello }
+    if hello.has_credit { with_credit.push(caller) } else { walk_ins.push(caller) }
+  }
+
+  with_credit + walk_ins
+}
+
+// Spreads the devices that a gateway turns away over the open gateways and the coming ticks, so
+// that they don't come back as one crowd.
+pub type Waitlist {
+  rng: random.Rng,
+  last_tick: Tick = 0,  // The latest tick that has been suggested,
+  booked: Int = 0,      // and to how many devices.
+}
+
+pub fn Waitlist.new(take rng: random.Rng) -> Waitlist { Waitlist { rng } }
+
+pub fn Waitlist.suggest(edit self, now: Tick, open: [OpenGateway]) -> Suggestion {
+  require not open.is_empty()
+
+  // Every open gateway may be turning devices away too, so each books only its share of a tick.
+  share = open.sum(gateway => gateway.limit) / open.size
+  if @last_tick <= now or @booked >= share {
+    @last_tick = max(@last_tick, now) + 1
+    @booked = 0
+  }
+
+  @booked += 1
+  chosen = @rng.weighted(open.map(gateway => F64(gateway.limit))) else panic("limits are positive")
+  Suggestion { gateway: open[chosen].id, dial_at: @last_tick }
+}
