@@ -1,36 +1,63 @@
 // The rules that a gateway follows. It learns of the other nodes only from their messages.
 import random
 import ./admission { OpenGateway, Waitlist }
+import ./peers { Peers }
+import ./protocol { Letter, LetterBody, Sighting, Status }
 import ./protocol { DeviceId, Firmware, GatewayId, Limit, Reply, ReplyBody, Request, Session, Tick }
 import ./protocol { device_patience, round_trip }
 
 // A gateway waits longer than a device does, so that it's the device that gives up first.
 const link_patience = device_patience + round_trip
 
-// The gateway's end of a connection.
-data Link { session: Session, firmware: Firmware, heard_at: Tick }
+// Work that a lost message can leave undone is tried again this often.
+const retry_period = 4
+
+// The gateway's end of a connection. Until the device pings, it may not have got its welcome.
+data Link { session: Session, firmware: Firmware, heard_at: Tick, has_pinged: Bool = false }
 
 pub type Gateway {
   pub readonly id: GatewayId,
   pub readonly limit: Limit,
   links: Map<DeviceId, Link> = Map(),
+  victims: Map<DeviceId, Session> = Map(),  // Dropped by a crash here, and not seen since.
+  peers: Peers,
   waitlist: Waitlist,
 }
 
 // What a gateway receives in one tick, and what it sends.
-pub data Inbox { requests: List<Request> = [] }
-pub data Outbox { replies: List<Reply> }
+pub data Inbox { requests: List<Request> = [], letters: List<Letter> = [] }
+pub data Outbox { replies: List<Reply>, letters: List<Letter> }
 
 // Returns a gateway that holds connections to `devices` at tick 0, each in session 0.
 pub fn Gateway.new(
   id: GatewayId,
   limit: Limit,
+  gateway_count: Int,
   devices: [(DeviceId, Firmware)],
   take rng: random.Rng,
 ) -> Gateway {
-  links =
-    Map.of(devices, ((device, firmware)) => (device, Link { session: 0, firmware, heard_at: 0 }))
-  Gateway { id, limit, links, waitlist: Waitlist(rng) }
+  links = Map.of(
+    devices,
+    ((device, firmware)) => (device, Link { session: 0, firmware, heard_at: 0, has_pinged: true }),
+  )
+  Gateway { id, limit, links, peers: Peers(id, gateway_count), waitlist: Waitlist(rng) }
+}
+
+// Starts again from what's on the disk, which lists the connections that were open.
+pub fn Gateway.reboot(edit self, take rng: random.Rng) {
+  // Every device that was cut off is looked for.
+  claim every device, _ in old @links { @victims.has(device) }
+  claim every device, _ in old @victims { @victims.has(device) }
+
+  var victims = copy @victims
+  for device, link in @links { victims[device] = link.session }
+  self = Gateway {
+    id: @id,
+    limit: @limit,
+    victims,
+    peers: @peers.forgotten(),
+    waitlist: Waitlist(rng),
+  }
 }
 
 pub fn Gateway.connection_count(self) -> Int { @links.size }
@@ -39,15 +66,64 @@ pub fn Gateway.holds(self, device: DeviceId, session: Session) -> Bool {
   @links.get(device) is some(link) and link.session == session
 }
 
+// Whether a crash, here or anywhere, may have left devices that still have to reconnect.
+pub fn Gateway.is_paused(self, now: Tick) -> Bool {
+  not @victims.is_empty() or not @peers.are_calm(now)
+}
+
 spec fn welcomes(replies: [Reply]) -> Int { replies.count(reply => reply.body is :welcome) }
 
 pub fn Gateway.step(edit self, now: Tick, inbox: Inbox) -> Outbox {
   claim welcomes(result.replies) <= old @limit
 
+  var letters = List<Letter>()
+  for letter in inbox.letters {
+    if @read_letter(letter) is some(answer) {
+      letters.push(Letter { from: @id, to: letter.from, body: answer })
+    }
+  }
+
   var replies = @answer_pings(now, inbox.requests)
   replies += @answer_hellos(now, inbox.requests)
   @links.retain((_, link) => now - link.heard_at < link_patience)
-  Outbox { replies }
+
+  if now % retry_period == 0 { letters += @seek() }
+  letters += @peers.broadcast(:status(@status(now)))
+  Outbox { replies, letters }
+}
+
+fn Gateway.status(self, now: Tick) -> Status {
+  Status { sent_at: now, limit: @limit, is_absorbing: not @victims.is_empty() }
+}
+
+// Returns the answer, if the letter needs one.
+fn Gateway.read_letter(edit self, letter: Letter) -> LetterBody? {
+  match letter.body {
+    :status(status) => @peers.hear(letter.from, status)
+    :seek(devices) => {
+      sightings = devices.filter_map(device => @sighting(device))
+      if not sightings.is_empty() { return :found(sightings) }
+    }
+    :found(sightings) => for sighting in sightings { @note(sighting) }
+  }
+
+  none
+}
+
+fn Gateway.seek(self) -> List<Letter> {
+  if @victims.is_empty() { [] } else { @peers.broadcast(:seek(@victims.keys())) }
+}
+
+fn Gateway.sighting(self, device: DeviceId) -> Sighting? {
+  link = try @links.get(device)
+  if link.has_pinged { Sighting { device, session: link.session } } else { none }
+}
+
+// Only a later session shows that a victim is back, since a peer may still hold an earlier one.
+fn Gateway.note(edit self, sighting: Sighting) {
+  if @victims.get(sighting.device) is some(lost_session) and sighting.session > lost_session {
+    _ = @victims.swap_remove(sighting.device)
+  }
 }
 
 fn Gateway.answer_pings(edit self, now: Tick, requests: [Request]) -> List<Reply> {
@@ -59,6 +135,8 @@ fn Gateway.answer_pings(edit self, now: Tick, requests: [Request]) -> List<Reply
     var body = ReplyBody.reset
     if edit @links.get(request.device) is some(link) and link.session == request.session {
       link.heard_at = now
+      link.has_pinged = true
+      @note(Sighting { device: request.device, session: request.session })
       body = :pong
     }
 
@@ -72,7 +150,7 @@ fn Gateway.answer_pings(edit self, now: Tick, requests: [Request]) -> List<Reply
 fn Gateway.answer_hellos(edit self, now: Tick, requests: [Request]) -> List<Reply> {
   claim welcomes(result) <= @limit
 
-  open = [OpenGateway { id: @id, limit: @limit }]
+  open = @peers.open(now) + [OpenGateway { id: @id, limit: @limit }]
   var replies = List<Reply>()
   for position, caller in admission.queue(requests) {
     invariant welcomes(replies) <= min(position, @limit)

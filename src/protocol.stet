@@ -42,3 +42,18 @@ pub type ReplyBody =
   | released(Suggestion)  // A planned disconnection.
   | reset                 // The gateway has no such connection.
   | pong
+
+// From one gateway to another.
+pub data Letter { from: GatewayId, to: GatewayId, body: LetterBody }
+
+pub type LetterBody =
+  | status(Status)        // Sent to every peer in every tick.
+  | seek(List<DeviceId>)  // Asks which of these devices the peer holds.
+  | found(List<Sighting>)
+
+// `is_absorbing` says that the sender crashed, and hasn't yet found all the devices that it
+// dropped.
+pub data Status { sent_at: Tick, limit: Limit, is_absorbing: Bool }
+
+// A device that has been heard from on a connection to the sender.
+pub data Sighting { device: DeviceId, session: Session }

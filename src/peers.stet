@@ -1,0 +1,54 @@
+// What a gateway knows of the other gateways.
+import ./admission { OpenGateway }
+import ./network { max_delay }
+import ./protocol { GatewayId, Letter, LetterBody, Status, Tick }
+
+// A status is believed for this many ticks after it was sent. That's long enough to ride out a few
+// lost ones, and it's also the longest that a crash can go unnoticed.
+pub const status_lifetime = max_delay + 2
+
+pub type Peers { own_id: GatewayId, pub readonly latest: Map<GatewayId, Status?> }
+
+pub fn Peers.new(own_id: GatewayId, gateway_count: Int) -> Peers {
+  var latest = Map<GatewayId, Status?>()
+  for index in 0..gateway_count {
+    if GatewayId(index) != own_id { latest[GatewayId(index)] = none }
+  }
+
+  Peers { own_id, latest }
+}
+
+// Returns the same peers, with nothing heard from any.
+pub fn Peers.forgotten(self) -> Peers { Peers(@own_id, @latest.size + 1) }
+
+pub fn Peers.hear(edit self, peer: GatewayId, status: Status) {
+  edit known = @latest.get(peer) else panic("letters come only from peers")
+  if known is some(earlier) and earlier.sent_at >= status.sent_at { return }
+  known = status
+}
+
+pub fn Peers.broadcast(self, body: LetterBody) -> List<Letter> {
+  @latest.map((peer, _) => Letter { from: @own_id, to: peer, body })
+}
+
+// Whether every peer has lately said that it has no crash victims. A silent peer may have crashed,
+// so lost messages can only make this false.
+pub fn Peers.are_calm(self, now: Tick) -> Bool {
+  claim result == every _, known in @latest {
+    known is some(status) and now - status.sent_at <= 5 and not status.is_absorbing
+  }
+
+  @latest.all((_, known) => if_fresh(known, now) is some(status) and not status.is_absorbing)
+}
+
+pub fn Peers.open(self, now: Tick) -> List<OpenGateway> {
+  @latest.filter_map((id, known) => {
+    status = try if_fresh(known, now)
+    OpenGateway { id, limit: status.limit }
+  })
+}
+
+fn if_fresh(known: Status?, now: Tick) -> Status? {
+  status = try known
+  if now - status.sent_at <= status_lifetime { status } else { none }
+}

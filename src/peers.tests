@@ -1,0 +1,21 @@
+fn status(sent_at: Tick, is_absorbing: Bool = false) -> Status {
+  Status { sent_at, limit: 4, is_absorbing }
+}
+
+test "it's calm only while every peer has been heard from lately" {
+  var peers = Peers(GatewayId(1), 3)
+  peers.hear(GatewayId(0), status(10))
+  expect not peers.are_calm(11)
+
+  peers.hear(GatewayId(2), status(12))
+  expect peers.are_calm(15) and peers.open(15).size == 2
+  expect not peers.are_calm(16) and peers.open(16).map(peer => peer.id) == [GatewayId(2)]
+  expect not peers.forgotten().are_calm(15)
+}
+
+test "a late status from before a crash doesn't end the pause" {
+  var peers = Peers(GatewayId(0), 2)
+  peers.hear(GatewayId(1), status(12, is_absorbing: true))
+  peers.hear(GatewayId(1), status(10))
+  expect not peers.are_calm(13)
+}
