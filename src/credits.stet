@@ -1,0 +1,109 @@
+// Admission credits. One credit lets a draining gateway disconnect one device, in one given tick.
+// The gateway that grants it sets aside a handshake for that device.
+import ./protocol { DeviceId, GatewayId, Limit, Tick }
+
+const load_window = 8  // ticks
+
+// How many devices have lately asked for a handshake without a credit. They're old devices, crash
+// victims and those whose release was lost.
+pub type WalkIns { per_tick: [Size; load_window] = [0; load_window] }
+
+pub fn WalkIns.new() -> WalkIns { WalkIns {} }
+
+pub fn WalkIns.record(edit self, now: Tick, count: Size) {
+  @per_tick[now.floor_mod(load_window)] = count
+}
+
+pub fn WalkIns.average(self) -> Size { @per_tick.sum() / load_window }
+
+// Returns the handshakes per tick that can be promised. At least a quarter of the limit is held
+// back, since walk-ins come unannounced and the network bunches arrivals.
+pub fn spare_handshakes(limit: Limit, walk_ins: Size) -> Size {
+  claim result <= limit
+  claim result == 0 or result + walk_ins <= limit
+
+  max(limit - max(limit / 4, walk_ins), 0)
+}
+
+// Splits `spare` credits evenly. What's left over goes to different gateways in each tick, so that
+// even a single credit reaches them all in turn.
+pub fn share_out(spare: Size, drainers: [GatewayId], now: Tick) -> List<(GatewayId, Size)> {
+  claim result.sum(share => share.1) == if drainers.is_empty() { 0 } else { spare }
+
+  var shares = List<(GatewayId, Size)>(), left = spare
+  for served in 0..drainers.size {
+    invariant shares.sum(share => share.1) + left == spare
+    invariant if served > 0 and served == drainers.size { left == 0 }
+
+    count = left.ceil_div(drainers.size - served)
+    shares.push((drainers[(now + served).floor_mod(drainers.size)], count))
+    left -= count
+  }
+
+  shares
+}
+
+// A device to disconnect, and the gateway whose credit paid for it.
+pub data Payment { device: DeviceId, payer: GatewayId }
+
+// The credits that a draining gateway has been granted.
+pub type Wallet { credits: Map<(GatewayId, Tick), Size> = Map(), old_devices_paid: Size = 0 }
+
+pub fn Wallet.new() -> Wallet { Wallet {} }
+
+pub fn Wallet.balance(self, grantor: GatewayId, tick: Tick) -> Size {
+  @credits.get((grantor, tick)) else 0
+}
+
+pub fn Wallet.deposit(edit self, grantor: GatewayId, tick: Tick, count: Size) {
+  @credits[(grantor, tick)] = count
+}
+
+// Credits can't be saved up, because the handshakes that they stand for can't be.
+pub fn Wallet.expire(edit self, now: Tick) { @credits.retain((key, _) => key.1 > now) }
+
+// Pays for as many devices as this tick's credits from `open` gateways allow, old ones first.
+//
+// An old device is as likely to land on one gateway as on another, whoever paid for it. So the
+// gateways pay for them strictly in turn, and the one with the fewest credits sets their pace. New
+// devices go where they're sent, so they can use whatever is left.
+pub fn Wallet.pay_for_batch(
+  edit self,
+  now: Tick,
+  open: [GatewayId],
+  old_devices: [DeviceId],
+  new_devices: [DeviceId],
+) -> List<Payment> {
+  claim every grantor: GatewayId {
+    paid_by(result, grantor) + @balance(grantor, now) == (old self).balance(grantor, now)
+  }
+
+  if open.is_empty() { return [] }
+
+  var batch = List<Payment>()
+  for device in old_devices {
+    payer = open[@old_devices_paid % open.size]
+    if not @spend(payer, now) { break }
+    batch.push(Payment { device, payer })
+    @old_devices_paid += 1
+  }
+
+  for device in new_devices {
+    payer = open.max_by(grantor => @balance(grantor, now)) else panic("a gateway is open")
+    if not @spend(payer, now) { break }
+    batch.push(Payment { device, payer })
+  }
+
+  batch
+}
+
+pub spec fn paid_by(batch: [Payment], grantor: GatewayId) -> Int {
+  batch.count(payment => payment.payer == grantor)
+}
+
+fn Wallet.spend(edit self, grantor: GatewayId, now: Tick) -> Bool {
+  balance = @balance(grantor, now)
+  if balance == 0 { return false }
+  @credits[(grantor, now)] = balance - 1
+  true
+}
