@@ -1,8 +1,10 @@
 // The rules that a gateway follows. It learns of the other nodes only from their messages.
 import random
 import ./admission { OpenGateway, Waitlist }
+import ./credits { WalkIns, Wallet }
+import ./network { max_delay }
 import ./peers { Peers }
-import ./protocol { Letter, LetterBody, Sighting, Status }
+import ./protocol { Letter, LetterBody, Sighting, Status, Suggestion }
 import ./protocol { DeviceId, Firmware, GatewayId, Limit, Reply, ReplyBody, Request, Session, Tick }
 import ./protocol { device_patience, round_trip }
 
@@ -20,7 +22,10 @@ pub type Gateway {
   pub readonly limit: Limit,
   links: Map<DeviceId, Link> = Map(),
   victims: Map<DeviceId, Session> = Map(),  // Dropped by a crash here, and not seen since.
+  pub readonly is_draining: Bool = false,
   peers: Peers,
+  walk_ins: WalkIns = WalkIns(),
+  wallet: Wallet = Wallet(),
   waitlist: Waitlist,
 }
 
@@ -60,6 +65,12 @@ pub fn Gateway.reboot(edit self, take rng: random.Rng) {
   }
 }
 
+pub fn Gateway.begin_drain(edit self) { @is_draining = true }
+
+pub fn Gateway.is_ready_to_restart(self, now: Tick) -> Bool {
+  @is_draining and @links.is_empty() and not @is_paused(now)
+}
+
 pub fn Gateway.connection_count(self) -> Int { @links.size }
 
 pub fn Gateway.holds(self, device: DeviceId, session: Session) -> Bool {
@@ -87,19 +98,28 @@ pub fn Gateway.step(edit self, now: Tick, inbox: Inbox) -> Outbox {
   replies += @answer_hellos(now, inbox.requests)
   @links.retain((_, link) => now - link.heard_at < link_patience)
 
+  if @is_draining { replies += @release_batch(now) } else { letters += @grant_credits(now) }
+  @wallet.expire(now)
+
   if now % retry_period == 0 { letters += @seek() }
   letters += @peers.broadcast(:status(@status(now)))
   Outbox { replies, letters }
 }
 
 fn Gateway.status(self, now: Tick) -> Status {
-  Status { sent_at: now, limit: @limit, is_absorbing: not @victims.is_empty() }
+  Status {
+    sent_at: now,
+    limit: @limit,
+    is_draining: @is_draining,
+    is_absorbing: not @victims.is_empty(),
+  }
 }
 
 // Returns the answer, if the letter needs one.
 fn Gateway.read_letter(edit self, letter: Letter) -> LetterBody? {
   match letter.body {
     :status(status) => @peers.hear(letter.from, status)
+    :grant(tick, count) => @wallet.deposit(letter.from, tick, count)
     :seek(devices) => {
       sightings = devices.filter_map(device => @sighting(device))
       if not sightings.is_empty() { return :found(sightings) }
@@ -150,12 +170,19 @@ fn Gateway.answer_pings(edit self, now: Tick, requests: [Request]) -> List<Reply
 fn Gateway.answer_hellos(edit self, now: Tick, requests: [Request]) -> List<Reply> {
   claim welcomes(result) <= @limit
 
-  open = @peers.open(now) + [OpenGateway { id: @id, limit: @limit }]
+  callers = admission.queue(requests)
+  @walk_ins.record(now, callers.count(caller => not caller.hello.has_credit))
+
+  // A draining gateway opens again as a last resort, rather than leave devices with nowhere to go.
+  var open = @peers.open(now)
+  is_open = not @is_draining or open.is_empty()
+  if is_open { open.push(OpenGateway { id: @id, limit: @limit }) }
+
   var replies = List<Reply>()
-  for position, caller in admission.queue(requests) {
+  for position, caller in callers {
     invariant welcomes(replies) <= min(position, @limit)
 
-    body: ReplyBody = if position < @limit {
+    body: ReplyBody = if is_open and position < @limit {
       @links[caller.device] = Link {
         session: caller.session,
         firmware: caller.hello.firmware,
@@ -171,4 +198,43 @@ fn Gateway.answer_hellos(edit self, now: Tick, requests: [Request]) -> List<Repl
   }
 
   replies
+}
+
+// The credits are for the tick by which every peer's grant has arrived, to be spent as one batch.
+fn Gateway.grant_credits(self, now: Tick) -> List<Letter> {
+  spare = credits.spare_handshakes(@limit, @walk_ins.average())
+  credits.share_out(spare, @peers.draining(now), now).filter_map(((drainer, count)) => {
+    if count == 0 { return none }
+    Letter { from: @id, to: drainer, body: :grant(now + max_delay, count) }
+  })
+}
+
+// These are the only planned disconnections.
+fn Gateway.release_batch(edit self, now: Tick) -> List<Reply> {
+  claim welcomes(result) == 0
+
+  if @is_paused(now) { return [] }
+
+  open = @peers.open(now).map(peer => peer.id)
+  batch =
+    @wallet.pay_for_batch(now, open, @devices_with(:old_firmware), @devices_with(:new_firmware))
+
+  var replies = List<Reply>()
+  for payment in batch {
+    link = @links.swap_remove(payment.device) else panic("a batch names each connection once")
+
+    // The whole batch will have heard by then, so it dials together, as its credits assume.
+    suggestion = Suggestion { gateway: payment.payer, dial_at: now + max_delay }
+    replies.push(Reply {
+      device: payment.device,
+      session: link.session,
+      body: :released(suggestion),
+    })
+  }
+
+  replies
+}
+
+fn Gateway.devices_with(self, firmware: Firmware) -> List<DeviceId> {
+  @links.filter_map((device, link) => if link.firmware == firmware { device } else { none })
 }

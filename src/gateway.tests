@@ -20,14 +20,12 @@ fn letter(from: Int, body: LetterBody) -> Letter {
   Letter { from: GatewayId(from), to: GatewayId(0), body }
 }
 
-// Returns a status from each peer, saying that all is well.
-fn calm(now: Tick) -> List<Letter> {
-  [1, 2].map(peer => letter(peer, :status(Status {
-    sent_at: now - 1,
-    limit: 4,
-    is_absorbing: false,
-  })))
+fn status(sent_at: Tick, is_draining: Bool = false, is_absorbing: Bool = false) -> LetterBody {
+  :status(Status { sent_at, limit: 4, is_draining, is_absorbing })
 }
+
+// Returns a status from each peer, saying that all is well.
+fn calm(now: Tick) -> List<Letter> { [1, 2].map(peer => letter(peer, status(now - 1))) }
 
 fn found(device: Int, session: Session) -> Letter {
   letter(1, :found([Sighting { device: DeviceId(device), session }]))
@@ -37,6 +35,11 @@ fn Outbox.letters_to(self, peer: Int) -> List<LetterBody> {
   @letters
     .filter(each_letter => each_letter.to == GatewayId(peer))
     .map(each_letter => each_letter.body)
+}
+
+// Returns the gateway that each released device was sent to.
+fn Outbox.destinations(self) -> List<Int> {
+  @replies.filter_map(reply => if reply.body is :released(to) { Int(to.gateway) } else { none })
 }
 
 fn Outbox.welcomed(self) -> List<Int> {
@@ -77,17 +80,15 @@ test "after a crash, it seeks its victims and says that it's absorbing until all
   var gateway = gateway_with(2)
   gateway.reboot(random.new(2))
   expect gateway.connection_count() == 0
-  expect gateway.step(4, Inbox { letters: calm(4) }).letters_to(2) == [
-    :seek([DeviceId(0), DeviceId(1)]),
-    :status(Status { sent_at: 4, limit: 4, is_absorbing: true }),
-  ]
+  expect gateway.step(4, Inbox { letters: calm(4) }).letters_to(2)
+    == [:seek([DeviceId(0), DeviceId(1)]), status(4, is_absorbing: true)]
 
   // Device 0 turns up at a peer. Device 1 comes back here, and counts once it has pinged.
   _ = gateway.step(5, Inbox { letters: calm(5) + [found(0, 1)], requests: [hello(1)] })
   expect gateway.is_paused(5)
   outbox = gateway.step(6, Inbox { letters: calm(6), requests: [ping(1, 1)] })
   expect not gateway.is_paused(6)
-  expect outbox.letters_to(2) == [:status(Status { sent_at: 6, limit: 4, is_absorbing: false })]
+  expect outbox.letters_to(2) == [status(6)]
 }
 
 test "neither a stale sighting nor a second crash makes it forget a victim" {
@@ -104,4 +105,45 @@ test "it vouches only for devices that it has heard from since their welcome" {
   _ = gateway.step(1, Inbox { requests: [hello(1)] })
   outbox = gateway.step(2, Inbox { letters: [letter(1, :seek([0, 1, 2].map(i => DeviceId(i))))] })
   expect outbox.letters_to(1)[0] == found(0, 0).body
+}
+
+test "it shares its spare handshakes among draining peers, and grants none while it's swamped" {
+  var gateway = gateway_with(0, limit: 8)
+  letters = [1, 2].map(peer => letter(peer, status(0, is_draining: true)))
+  outbox = gateway.step(1, Inbox { letters })
+  expect outbox.letters_to(each(1, 2))[0] == :grant(4, 3)
+
+  swamped = gateway.step(2, Inbox { requests: List.filled_by(64, i => hello(i)) })
+  expect swamped.letters.all(sent => sent.body is :status(_))
+}
+
+test "a draining gateway releases one device for each credit, and is ready once it's empty" {
+  var gateway = gateway_with(5)
+  gateway.begin_drain()
+  grants: List<Letter> = [letter(1, :grant(2, 2)), letter(2, :grant(2, 1)), letter(2, :grant(3, 9))]
+  expect gateway.step(1, Inbox { letters: calm(1) + grants }).destinations() == []
+  expect gateway.step(2, Inbox {}).destinations().sorted() == [1, 1, 2]
+  expect gateway.connection_count() == 2 and not gateway.is_ready_to_restart(2)
+  expect gateway.step(3, Inbox {}).destinations() == [2, 2]
+  expect gateway.is_ready_to_restart(3)
+}
+
+test "credits go unspent while a peer is absorbing or silent" {
+  var gateway = gateway_with(5)
+  gateway.begin_drain()
+  troubled = letter(2, each(status(9, is_absorbing: true), status(4)))
+  letters: List<Letter> = [letter(1, status(9)), troubled, letter(1, :grant(10, 3))]
+  expect gateway.step(10, Inbox { letters }).destinations() == []
+
+  // The drain goes on afterward, with new credits only.
+  resumed = gateway.step(11, Inbox { letters: calm(11) + [letter(1, :grant(11, 1))] })
+  expect resumed.destinations() == [1]
+}
+
+test "a draining gateway sends callers to an open peer, and takes them only if there's none" {
+  var gateway = gateway_with(0)
+  gateway.begin_drain()
+  outbox = gateway.step(1, Inbox { letters: [letter(2, status(0))], requests: [hello(1)] })
+  expect outbox.replies[0].body == :refused(Suggestion { gateway: GatewayId(2), dial_at: 2 })
+  expect gateway.step(9, Inbox { requests: [hello(2)] }).welcomed() == [2]
 }

@@ -44,7 +44,14 @@ pub fn Peers.are_calm(self, now: Tick) -> Bool {
 pub fn Peers.open(self, now: Tick) -> List<OpenGateway> {
   @latest.filter_map((id, known) => {
     status = try if_fresh(known, now)
-    OpenGateway { id, limit: status.limit }
+    if status.is_draining { none } else { OpenGateway { id, limit: status.limit } }
+  })
+}
+
+pub fn Peers.draining(self, now: Tick) -> List<GatewayId> {
+  @latest.filter_map((id, known) => {
+    status = try if_fresh(known, now)
+    if status.is_draining { id } else { none }
   })
 }
 

@@ -1,5 +1,5 @@
 fn status(sent_at: Tick, is_absorbing: Bool = false) -> Status {
-  Status { sent_at, limit: 4, is_absorbing }
+  Status { sent_at, limit: 4, is_draining: false, is_absorbing }
 }
 
 test "it's calm only while every peer has been heard from lately" {

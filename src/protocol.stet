@@ -47,13 +47,14 @@ pub type ReplyBody =
 pub data Letter { from: GatewayId, to: GatewayId, body: LetterBody }
 
 pub type LetterBody =
-  | status(Status)        // Sent to every peer in every tick.
-  | seek(List<DeviceId>)  // Asks which of these devices the peer holds.
+  | status(Status)                    // Sent to every peer in every tick.
+  | grant(tick: Tick, credits: Size)  // The sender's only grant to this peer for that tick.
+  | seek(List<DeviceId>)              // Asks which of these devices the peer holds.
   | found(List<Sighting>)
 
 // `is_absorbing` says that the sender crashed, and hasn't yet found all the devices that it
 // dropped.
-pub data Status { sent_at: Tick, limit: Limit, is_absorbing: Bool }
+pub data Status { sent_at: Tick, limit: Limit, is_draining: Bool, is_absorbing: Bool }
 
 // A device that has been heard from on a connection to the sender.
 pub data Sighting { device: DeviceId, session: Session }
