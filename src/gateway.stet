@@ -2,9 +2,10 @@
 import random
 import ./admission { OpenGateway, Waitlist }
 import ./credits { WalkIns, Wallet }
+import ./mailbox { Mailbox }
 import ./network { max_delay }
 import ./peers { Peers }
-import ./protocol { Letter, LetterBody, Sighting, Status, Suggestion }
+import ./protocol { Command, Letter, LetterBody, Sighting, Status, Suggestion }
 import ./protocol { DeviceId, Firmware, GatewayId, Limit, Reply, ReplyBody, Request, Session, Tick }
 import ./protocol { device_patience, round_trip }
 
@@ -14,14 +15,20 @@ const link_patience = device_patience + round_trip
 // Work that a lost message can leave undone is tried again this often.
 const retry_period = 4
 
-// The gateway's end of a connection. Until the device pings, it may not have got its welcome.
-data Link { session: Session, firmware: Firmware, heard_at: Tick, has_pinged: Bool = false }
+// The gateway's end of a connection.
+data Link {
+  session: Session,
+  firmware: Firmware,
+  heard_at: Tick,
+  applied: Int? = none,  // From its latest ping. Until there's one, the welcome may have been lost.
+}
 
 pub type Gateway {
   pub readonly id: GatewayId,
   pub readonly limit: Limit,
   links: Map<DeviceId, Link> = Map(),
   victims: Map<DeviceId, Session> = Map(),  // Dropped by a crash here, and not seen since.
+  pub readonly mailbox: Mailbox = Mailbox(),
   pub readonly is_draining: Bool = false,
   peers: Peers,
   walk_ins: WalkIns = WalkIns(),
@@ -43,16 +50,18 @@ pub fn Gateway.new(
 ) -> Gateway {
   links = Map.of(
     devices,
-    ((device, firmware)) => (device, Link { session: 0, firmware, heard_at: 0, has_pinged: true }),
+    ((device, firmware)) => (device, Link { session: 0, firmware, heard_at: 0, applied: 0 }),
   )
   Gateway { id, limit, links, peers: Peers(id, gateway_count), waitlist: Waitlist(rng) }
 }
 
-// Starts again from what's on the disk, which lists the connections that were open.
+// Starts again from what's on the disk: the mailbox, and the devices that were connected or
+// were still being looked for.
 pub fn Gateway.reboot(edit self, take rng: random.Rng) {
   // Every device that was cut off is looked for.
   claim every device, _ in old @links { @victims.has(device) }
   claim every device, _ in old @victims { @victims.has(device) }
+  claim identical(@mailbox, old @mailbox)
 
   var victims = copy @victims
   for device, link in @links { victims[device] = link.session }
@@ -60,15 +69,19 @@ pub fn Gateway.reboot(edit self, take rng: random.Rng) {
     id: @id,
     limit: @limit,
     victims,
+    mailbox: @mailbox,
     peers: @peers.forgotten(),
     waitlist: Waitlist(rng),
   }
 }
 
+// Takes charge of a new command, whether or not its device is connected here.
+pub fn Gateway.submit(edit self, command: Command) { @mailbox.store(command) }
+
 pub fn Gateway.begin_drain(edit self) { @is_draining = true }
 
 pub fn Gateway.is_ready_to_restart(self, now: Tick) -> Bool {
-  @is_draining and @links.is_empty() and not @is_paused(now)
+  @is_draining and @links.is_empty() and @mailbox.is_empty() and not @is_paused(now)
 }
 
 pub fn Gateway.connection_count(self) -> Int { @links.size }
@@ -101,7 +114,11 @@ pub fn Gateway.step(edit self, now: Tick, inbox: Inbox) -> Outbox {
   if @is_draining { replies += @release_batch(now) } else { letters += @grant_credits(now) }
   @wallet.expire(now)
 
-  if now % retry_period == 0 { letters += @seek() }
+  if now % retry_period == 0 {
+    replies += @deliver_commands()
+    letters += @seek()
+  }
+
   letters += @peers.broadcast(:status(@status(now)))
   Outbox { replies, letters }
 }
@@ -124,23 +141,42 @@ fn Gateway.read_letter(edit self, letter: Letter) -> LetterBody? {
       sightings = devices.filter_map(device => @sighting(device))
       if not sightings.is_empty() { return :found(sightings) }
     }
-    :found(sightings) => for sighting in sightings { @note(sighting) }
+    :found(sightings) => {
+      for sighting in sightings { @note(sighting) }
+      commands = sightings.flat_map(sighting => @mailbox.pending(sighting.device))
+      if not commands.is_empty() { return :handoff(commands) }
+    }
+    :handoff(commands) => for command in commands { @mailbox.store(command) }
   }
 
   none
 }
 
+fn Gateway.deliver_commands(self) -> List<Reply> {
+  claim welcomes(result) == 0
+
+  @mailbox.devices().filter_map(device => {
+    link = try @links.get(device)
+    Reply { device, session: link.session, body: :commands(@mailbox.pending(device)) }
+  })
+}
+
+// Asks every peer, since there's no telling where an old device went.
 fn Gateway.seek(self) -> List<Letter> {
-  if @victims.is_empty() { [] } else { @peers.broadcast(:seek(@victims.keys())) }
+  var sought = Set.of(@victims.keys())
+  sought.extend(@mailbox.devices().filter(device => not @links.has(device)))
+  if sought.is_empty() { [] } else { @peers.broadcast(:seek(sought.keys())) }
 }
 
 fn Gateway.sighting(self, device: DeviceId) -> Sighting? {
   link = try @links.get(device)
-  if link.has_pinged { Sighting { device, session: link.session } } else { none }
+  Sighting { device, session: link.session, applied: try link.applied }
 }
 
-// Only a later session shows that a victim is back, since a peer may still hold an earlier one.
 fn Gateway.note(edit self, sighting: Sighting) {
+  @mailbox.confirm(sighting.device, sighting.applied)
+
+  // Only a later session shows that a victim is back, since a peer may still hold an earlier one.
   if @victims.get(sighting.device) is some(lost_session) and sighting.session > lost_session {
     _ = @victims.swap_remove(sighting.device)
   }
@@ -151,12 +187,12 @@ fn Gateway.answer_pings(edit self, now: Tick, requests: [Request]) -> List<Reply
 
   var replies = List<Reply>()
   for request in requests {
-    :ping = request.body else continue
+    :ping(applied) = request.body else continue
     var body = ReplyBody.reset
     if edit @links.get(request.device) is some(link) and link.session == request.session {
       link.heard_at = now
-      link.has_pinged = true
-      @note(Sighting { device: request.device, session: request.session })
+      link.applied = applied
+      @note(Sighting { device: request.device, session: request.session, applied })
       body = :pong
     }
 

@@ -14,7 +14,13 @@ fn hello(device: Int, has_credit: Bool = false) -> Request {
   request(device, 1, :hello(Hello { firmware: :new_firmware, has_credit }))
 }
 
-fn ping(device: Int, session: Session) -> Request { request(device, session, :ping) }
+fn ping(device: Int, session: Session, applied: Int = 0) -> Request {
+  request(device, session, :ping(applied))
+}
+
+fn command(device: Int, number: Int) -> Command {
+  Command { device: DeviceId(device), number, degrees: 20 }
+}
 
 fn letter(from: Int, body: LetterBody) -> Letter {
   Letter { from: GatewayId(from), to: GatewayId(0), body }
@@ -27,8 +33,8 @@ fn status(sent_at: Tick, is_draining: Bool = false, is_absorbing: Bool = false) 
 // Returns a status from each peer, saying that all is well.
 fn calm(now: Tick) -> List<Letter> { [1, 2].map(peer => letter(peer, status(now - 1))) }
 
-fn found(device: Int, session: Session) -> Letter {
-  letter(1, :found([Sighting { device: DeviceId(device), session }]))
+fn found(device: Int, session: Session, applied: Int = 0) -> Letter {
+  letter(1, :found([Sighting { device: DeviceId(device), session, applied }]))
 }
 
 fn Outbox.letters_to(self, peer: Int) -> List<LetterBody> {
@@ -146,4 +152,39 @@ test "a draining gateway sends callers to an open peer, and takes them only if t
   outbox = gateway.step(1, Inbox { letters: [letter(2, status(0))], requests: [hello(1)] })
   expect outbox.replies[0].body == :refused(Suggestion { gateway: GatewayId(2), dial_at: 2 })
   expect gateway.step(9, Inbox { requests: [hello(2)] }).welcomed() == [2]
+}
+
+test "commands are sent in order, and again until the device confirms them" {
+  var gateway = gateway_with(1)
+  gateway.submit(command(0, 2))
+  handoff = letter(1, :handoff([command(0, 1), command(0, 2)]))
+  first = gateway.step(4, Inbox { letters: [handoff] })
+  expect first.replies[0].body == :commands([command(0, 1), command(0, 2)])
+
+  _ = gateway.step(6, Inbox { requests: [ping(0, 0, applied: 1)] })
+  expect gateway.step(8, Inbox {}).replies[0].body == :commands([command(0, 2)])
+  _ = gateway.step(10, Inbox { requests: [ping(0, 0, applied: 2)] })
+  expect gateway.step(12, Inbox {}).replies.is_empty()
+}
+
+test "commands follow a device that left, and the restart waits until they're applied" {
+  var gateway = gateway_with(0)
+  gateway.begin_drain()
+  for number in 1..=2 { gateway.submit(command(7, number)) }
+  expect gateway.step(4, Inbox {}).letters_to(1)[0] == :seek([DeviceId(7)])
+
+  outbox = gateway.step(6, Inbox { letters: calm(6) + [found(7, 1, applied: 1)] })
+  expect outbox.letters_to(1)[0] == :handoff([command(7, 2)])
+  expect not gateway.is_ready_to_restart(6)
+
+  _ = gateway.step(7, Inbox { letters: [found(7, 1, applied: 2)] })
+  expect gateway.is_ready_to_restart(7)
+}
+
+test "commands survive a crash" {
+  var gateway = gateway_with(1)
+  gateway.submit(command(0, 1))
+  gateway.reboot(random.new(2))
+  outbox = gateway.step(9, Inbox { letters: [found(0, 1)] })
+  expect outbox.letters_to(1)[0] == :handoff([command(0, 1)])
 }

@@ -23,12 +23,16 @@ pub type Firmware = new_firmware | old_firmware
 // Where and when a device should dial next.
 pub data Suggestion { gateway: GatewayId, dial_at: Tick }
 
+// A change of the target temperature. Each device's commands are numbered from 1, as they're
+// issued.
+pub data Command { device: DeviceId, number: Int, degrees: Int }
+
 // From a device to a gateway.
 pub data Request { gateway: GatewayId, device: DeviceId, session: Session, body: RequestBody }
 
 pub type RequestBody =
-  | hello(Hello)  // Asks for a handshake, which is the costly part of a connection.
-  | ping
+  | hello(Hello)        // Asks for a handshake, which is the costly part of a connection.
+  | ping(applied: Int)  // Also says how many commands the device has applied.
 
 // `has_credit` says that the device was released against a credit from this gateway.
 pub data Hello { firmware: Firmware, has_credit: Bool }
@@ -42,6 +46,7 @@ pub type ReplyBody =
   | released(Suggestion)  // A planned disconnection.
   | reset                 // The gateway has no such connection.
   | pong
+  | commands(List<Command>)
 
 // From one gateway to another.
 pub data Letter { from: GatewayId, to: GatewayId, body: LetterBody }
@@ -51,10 +56,11 @@ pub type LetterBody =
   | grant(tick: Tick, credits: Size)  // The sender's only grant to this peer for that tick.
   | seek(List<DeviceId>)              // Asks which of these devices the peer holds.
   | found(List<Sighting>)
+  | handoff(List<Command>)  // Undelivered commands, for devices that the peer has found.
 
 // `is_absorbing` says that the sender crashed, and hasn't yet found all the devices that it
 // dropped.
 pub data Status { sent_at: Tick, limit: Limit, is_draining: Bool, is_absorbing: Bool }
 
 // A device that has been heard from on a connection to the sender.
-pub data Sighting { device: DeviceId, session: Session }
+pub data Sighting { device: DeviceId, session: Session, applied: Int }

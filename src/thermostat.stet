@@ -1,5 +1,6 @@
-// The rules that a thermostat follows to stay connected.
+// The rules that a thermostat follows to stay connected and to apply its commands.
 import random
+import ./protocol { Command }
 import ./protocol { DeviceId, Firmware, GatewayId, Hello, Reply, Request, Session, Suggestion }
 import ./protocol { Tick, device_patience, round_trip }
 
@@ -15,11 +16,14 @@ pub type Thermostat {
   pub readonly id: DeviceId,
   pub readonly firmware: Firmware,
   pub readonly session: Session = 0,
+  pub readonly applied: List<Command> = [],  // All that it has acted on, in that order.
   state: State,
   failed_dials: Int = 0,
   gateway_count: Int,
   rng: random.Rng,
 }
+  // Commands are applied in the order that they were issued, with none skipped and none repeated.
+  claim every position, command in @applied { command.number == position + 1 }
 
 // Returns a thermostat that's connected to `gateway` at tick 0, in session 0.
 pub fn Thermostat.new(
@@ -39,6 +43,8 @@ pub fn Thermostat.gateway(self) -> GatewayId? {
 }
 
 pub fn Thermostat.receive(edit self, now: Tick, reply: Reply) {
+  claim @applied.size >= old @applied.size and @applied[..old @applied.size] == old @applied
+
   if reply.session != @session or @state is :waiting(_) { return }
 
   match reply.body {
@@ -50,6 +56,13 @@ pub fn Thermostat.receive(edit self, now: Tick, reply: Reply) {
     :released(suggestion) => @follow(now, suggestion, has_credit: true)
     :reset => @retry_anywhere(now)
     :pong => @hear(now, ping_at: now + ping_after_silence)
+    :commands(commands) => {
+      for command in commands {
+        if command.number == @applied.size + 1 { @applied.push(command) }
+      }
+
+      @hear(now, ping_at: now)  // The ping confirms them.
+    }
   }
 }
 
@@ -80,7 +93,12 @@ fn Thermostat.dial(edit self, now: Tick, plan: Plan) -> Request {
 
 fn Thermostat.ping(edit self, now: Tick, connection: Connection) -> Request {
   @state = :connected(Connection { ..connection, ping_at: now + repeat_ping_after })
-  Request { gateway: connection.gateway, device: @id, session: @session, body: :ping }
+  Request {
+    gateway: connection.gateway,
+    device: @id,
+    session: @session,
+    body: :ping(@applied.size),
+  }
 }
 
 // Pings at once, which tells the gateway that its welcome arrived.

@@ -31,7 +31,7 @@ test "a new device dials where and when it's told, and shows a credit only if it
 
   device.tell(53, :welcome)
   expect device.gateway() == GatewayId(2)
-  expect device.step(53) is some(request) and request.body is :ping
+  expect device.step(53) is some(request) and request.body is :ping(0)
 }
 
 test "an old device keeps its own schedule, and dials any gateway" {
@@ -87,4 +87,20 @@ test "a release that overtakes its welcome still ends the connection" {
   device.tell(now + 3, :released(suggestion))
   device.tell(now + 4, :welcome)
   expect device.gateway() is none
+}
+
+fn commands(numbers: [Int]) -> ReplyBody {
+  :commands(numbers.map(number => Command { device: DeviceId(0), number, degrees: 20 }))
+}
+
+test "it skips repeats and waits at a gap, across a reconnection too" {
+  var device = device_with(each(Firmware.all))
+  device.tell(1, commands([1, 2, 4]))
+  expect device.step(1) is some(request) and request.body == :ping(2)
+
+  device.tell(2, :reset)
+  (now, _, _) = device.next_dial(2)
+  device.tell(now + 2, :welcome)
+  device.tell(now + 3, commands([2, 3, 4]))
+  expect device.applied.map(command => command.number) == [1, 2, 3, 4]
 }

@@ -1,0 +1,44 @@
+// The commands that a gateway keeps on its disk, until their devices have applied them.
+import ./protocol { Command, DeviceId }
+
+pub type Mailbox { by_device: Map<DeviceId, List<Command>> = Map() }
+
+pub fn Mailbox.new() -> Mailbox { Mailbox {} }
+
+pub fn Mailbox.is_empty(self) -> Bool { @by_device.is_empty() }
+
+pub fn Mailbox.devices(self) -> List<DeviceId> { @by_device.keys() }
+
+pub fn Mailbox.holds(self, command: Command) -> Bool {
+  @by_device.get(command.device) is some(commands) and commands.has(command)
+}
+
+// Returns the device's commands in the order that they were issued. There may be gaps, where
+// another gateway has a command.
+pub fn Mailbox.pending(self, device: DeviceId) -> List<Command> {
+  commands = @by_device.get(device) else return []
+  commands.sorted_by(command => command.number)
+}
+
+pub fn Mailbox.store(edit self, command: Command) {
+  claim every other: Command {
+    @holds(other) == (other == command or (old self).holds(other))
+  }
+
+  @by_device.get_or_insert(command.device, []).push_unique(command)
+}
+
+// Drops the commands that the device has applied, which are its first `applied`.
+//
+// Nothing else removes a command, not even a peer's taking it over. If that did, two gateways that
+// passed a command back and forth could each drop it on the other's word.
+pub fn Mailbox.confirm(edit self, device: DeviceId, applied: Int) {
+  claim every command: Command {
+    is_applied = command.device == device and command.number <= applied
+    @holds(command) == ((old self).holds(command) and not is_applied)
+  }
+
+  edit commands = @by_device.get(device) else return
+  commands.retain(command => command.number > applied)
+  if commands.is_empty() { _ = @by_device.swap_remove(device) }
+}
