@@ -1,0 +1,30 @@
+// Everything that decides a run. The same scenario always plays out the same way.
+import ./network { Percent }
+import ./protocol { Limit }
+
+// The upper bounds only keep the arithmetic in range.
+pub type Count = Int where 0 <= it <= 1_000_000_000
+pub type Positive = Int where 1 <= it <= 1_000_000_000
+pub type GatewayCount = Int where 2 <= it <= 1_000_000_000
+
+const default_limit = 20
+
+pub data Crash { gateway: Count, tick: Positive }
+
+pub data Scenario {
+  gateways: GatewayCount = 4,  // how many gateways
+  devices: Count = 12_000,     // how many thermostats, spread evenly at first
+  old: Percent = 25,           // the percentage of them that ignore redirection
+  limits: List<Limit> = [],    // handshakes per tick, 20 unless given; repeat it to vary by gateway
+  downtime: Positive = 30,     // ticks that a gateway stays down after a restart or a crash
+  loss: Percent = 2,           // the percentage of messages that are lost
+  surprises: Count = 1,        // how many crashes come at random times
+  crashes: List<Crash> = [],   // also crash this gateway at this tick
+  commands: Count = 10,        // commands issued per tick
+  seed: Int = 1,               // chooses the random events
+} where crashes.all(crash => crash.gateway < gateways), "--crash names a gateway that doesn't exist"
+
+// The limits repeat if there are more gateways than limits.
+pub fn Scenario.limit_of(self, index: Size) -> Limit {
+  if @limits.is_empty() { default_limit } else { @limits[index % @limits.size] }
+}

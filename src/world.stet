@@ -1,0 +1,241 @@
+// Runs the gateways and the thermostats over the network, and plays everything around them: the
+// crashes, and the customers who issue commands.
+import random
+import ./events { Activity, Crashed, Events }
+import ./gateway { Gateway, Inbox }
+import ./network { Network }
+import ./protocol { Command, DeviceId, Firmware, GatewayId, Letter, Reply, Request, Tick }
+import ./scenario { Scenario }
+import ./thermostat { Thermostat }
+
+// A surprise crash comes at most this many ticks after the one before.
+const max_surprise_gap = 400
+
+// The machine that a gateway runs on. While it's down, what's sent to it is lost.
+pub data Host { gateway: Gateway, up_at: Tick = 0 }
+
+pub type World {
+  pub readonly scenario: Scenario,
+  pub readonly now: Tick = 0,
+  pub readonly hosts: List<Host>,
+  pub readonly devices: List<Thermostat>,
+  online_at: List<GatewayId?>,  // For each device, as of the end of the last tick.
+  commands_issued: List<Int>,   // For each device.
+  requests: Network<Request>,
+  replies: Network<Reply>,
+  letters: Network<Letter>,
+  surprises_left: Int,
+  next_surprise_at: Tick,
+  stragglers: List<DeviceId>? = none,  // Once the upheaval is over, the devices not online since.
+  rng: random.Rng,
+}
+
+pub fn World.new(scenario: Scenario) -> World {
+  var rng = random.new(scenario.seed)
+  next_surprise_at = rng.between(1, max_surprise_gap)
+  devices = make_devices(scenario, edit rng)
+  hosts = List.filled_by(scenario.gateways, index => {
+    id = GatewayId(index)
+    held = devices.filter_map(device => if device.gateway() == id {
+      (device.id, device.firmware)
+    } else {
+      none
+    })
+
+    Host { gateway: Gateway(id, scenario.limit_of(index), scenario.gateways, held, fork(edit rng)) }
+  })
+
+  World {
+    scenario,
+    hosts,
+    online_at: devices.map(device => device.gateway()),
+    devices,
+    commands_issued: List.filled(scenario.devices, 0),
+    requests: network.new(scenario.loss, fork(edit rng)),
+    replies: network.new(scenario.loss, fork(edit rng)),
+    letters: network.new(scenario.loss, fork(edit rng)),
+    surprises_left: scenario.surprises,
+    next_surprise_at,
+    rng,
+  }
+}
+
+fn fork(edit rng: random.Rng) -> random.Rng { random.new(rng.next()) }
+
+fn make_devices(scenario: Scenario, edit rng: random.Rng) -> List<Thermostat> {
+  old_count = scenario.devices * scenario.old / 100
+  var firmwares = List.filled(old_count, Firmware.old_firmware)
+  firmwares.grow_to(scenario.devices, :new_firmware)
+  rng.shuffle(edit firmwares)
+
+  List.filled_by(scenario.devices, index => {
+    home = GatewayId(index % scenario.gateways)
+    Thermostat(DeviceId(index), firmwares[index], home, scenario.gateways, fork(edit rng))
+  })
+}
+
+pub fn World.step(edit self) -> Events {
+  @now += 1
+
+  // These come first, so that nothing arrives in the tick that it was sent.
+  requests = @requests.advance()
+  replies = @replies.advance()
+  letters = @letters.advance()
+
+  var events = Events { now: @now }
+  for gateway in @due_crashes() { events.crashes.push(@crash(gateway)) }
+  if @is_in_upheaval() { events.issued = @issue_commands() }
+  events.activity = @run_gateways(requests, letters)
+  events.applied = @run_devices(replies)
+  @survey(edit events)
+  events
+}
+
+// Whether nothing more is to happen, every device has been back, and no command is waiting.
+pub fn World.is_settled(self) -> Bool {
+  @stragglers == [] and @hosts.all(host => host.gateway.mailbox.is_empty())
+}
+
+fn World.is_in_upheaval(self) -> Bool {
+  @surprises_left > 0
+    or @scenario.crashes.any(crash => crash.tick > @now)
+    or @hosts.any(host => host.up_at > @now)
+}
+
+fn World.due_crashes(edit self) -> List<GatewayId> {
+  var due = List<GatewayId>()
+  for crash in @scenario.crashes {
+    if crash.tick == @now { due.push_unique(GatewayId(crash.gateway)) }
+  }
+
+  if @surprises_left > 0 and @next_surprise_at == @now {
+    due.push_unique(GatewayId(@rng.below(@hosts.size)))
+    @surprises_left -= 1
+    @next_surprise_at += @rng.between(1, max_surprise_gap)
+  }
+
+  due
+}
+
+// The machine resets the connections of the process that died. A device whose reset is lost finds
+// out from the silence.
+fn World.crash(edit self, gateway: GatewayId) -> Crashed {
+  victims = @devices_online_at(gateway)
+  @replies.send(victims.map(device => Reply {
+    device,
+    session: @devices[Int(device)].session,
+    body: :reset,
+  }))
+
+  @take_down(gateway)
+  Crashed { gateway, victims }
+}
+
+fn World.devices_online_at(self, gateway: GatewayId) -> List<DeviceId> {
+  @devices.filter_map(device => if @online_at[Int(device.id)] == gateway {
+    device.id
+  } else {
+    none
+  })
+}
+
+fn World.take_down(edit self, gateway: GatewayId) {
+  edit host = @hosts[Int(gateway)]
+  host.gateway.reboot(fork(edit @rng))
+  host.up_at = @now + @scenario.downtime
+}
+
+// Customers tend to press a button several times, so a device often gets a run of commands.
+fn World.issue_commands(edit self) -> List<Command> {
+  if @devices.is_empty() { return [] }
+
+  var issued = List<Command>(), index = @rng.below(@devices.size)
+  for _ in 0..@scenario.commands {
+    if @rng.chance(0.5) { index = @rng.below(@devices.size) }
+    gateway = @route(DeviceId(index)) else break
+    @commands_issued[index] += 1
+    command = Command {
+      device: DeviceId(index),
+      number: @commands_issued[index],
+      degrees: @rng.between(16, 25),
+    }
+
+    @hosts[Int(gateway)].gateway.submit(command)
+    issued.push(command)
+  }
+
+  issued
+}
+
+// A command goes to its device's gateway, or else to any that's open. If there's none, the
+// customer can't issue it.
+fn World.route(edit self, device: DeviceId) -> GatewayId? {
+  if @online_at[Int(device)] is some(home) and @hosts[Int(home)].up_at <= @now { return home }
+
+  open = @hosts.filter_map(host => if host.up_at <= @now and not host.gateway.is_draining {
+    host.gateway.id
+  } else {
+    none
+  })
+
+  @rng.choice(open)
+}
+
+fn World.run_gateways(
+  edit self,
+  take requests: List<Request>,
+  take letters: List<Letter>,
+) -> List<Activity> {
+  var inboxes = List.filled(@hosts.size, Inbox {})
+  for request in take requests { inboxes[Int(request.gateway)].requests.push(request) }
+  for letter in take letters { inboxes[Int(letter.to)].letters.push(letter) }
+
+  var activity = List<Activity>()
+  for index, edit host in @hosts {
+    if host.up_at > @now { continue }
+    outbox = host.gateway.step(@now, inboxes[index])
+    @replies.send(outbox.replies)
+    @letters.send(outbox.letters)
+    activity.push(Activity { gateway: host.gateway.id, outbox })
+  }
+
+  activity
+}
+
+// Returns the commands that were applied.
+fn World.run_devices(edit self, replies: [Reply]) -> List<Command> {
+  var applied = List<Command>(), requests = List<Request>()
+  for reply in replies {
+    edit device = @devices[Int(reply.device)]
+    applied_before = device.applied.size
+    device.receive(@now, reply)
+    applied.extend(device.applied[applied_before..])
+  }
+
+  for edit device in @devices {
+    if device.step(@now) is some(request) { requests.push(request) }
+  }
+
+  @requests.send(requests)
+  applied
+}
+
+// Finds out who is really online, whatever the devices and the gateways believe.
+fn World.survey(edit self, edit events: Events) {
+  for index, device in @devices {
+    gateway = @gateway_holding(device)
+    was_online = @online_at[index] is not none
+    if was_online and gateway is none { events.went_offline.push(device.id) }
+    if not was_online and gateway is not none { events.came_online.push(device.id) }
+    @online_at[index] = gateway
+  }
+
+  if @is_in_upheaval() { return }
+  waiting = @stragglers.take() else @devices.map(device => device.id)
+  @stragglers = waiting.filter(device => @online_at[Int(device)] is none)
+}
+
+fn World.gateway_holding(self, device: Thermostat) -> GatewayId? {
+  gateway = try device.gateway()
+  if @hosts[Int(gateway)].gateway.holds(device.id, device.session) { gateway } else { none }
+}

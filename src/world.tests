@@ -1,0 +1,41 @@
+import ./scenario { Crash }
+
+// Returns each tick's events, until the world has settled.
+fn play(edit world: World) -> List<Events> {
+  var history = List<Events>()
+  while not world.is_settled() {
+    expect world.now < 5000
+    history.push(world.step())
+  }
+
+  history
+}
+
+test "a crash's victims all come back, and get every command" {
+  crashes: List<Crash> = [Crash { gateway: 1, tick: 20 }]
+  var world =
+    World(Scenario { devices: 400, limits: [5], loss: each(0, 20), surprises: 0, crashes })
+  history = play(edit world)
+
+  victims = history[19].crashes[0].victims
+  expect victims.size == 100 and history[19].went_offline == victims
+  expect Set.of(history.flat_map(tick => tick.came_online)).has_all(Set.of(victims))
+
+  issued = history.flat_map(tick => tick.issued)
+  expect issued.size > 400
+  for device in world.devices {
+    expect device.applied == issued.filter(command => command.device == device.id)
+  }
+}
+
+test "a gateway that crashes is down for the downtime" {
+  crashes: List<Crash> = [Crash { gateway: 1, tick: 2 }]
+  var world = World(Scenario { devices: 8, downtime: 3, surprises: 0, crashes })
+  expect List.filled_by(5, _ => world.step().activity.size) == [4, 3, 3, 3, 4]
+}
+
+test "there are as many surprise crashes, and old devices, as were asked for" {
+  var world = World(Scenario { devices: 40, old: 30, surprises: 3, commands: 0 })
+  expect world.devices.count(device => device.firmware is :old_firmware) == 12
+  expect play(edit world).sum(tick => tick.crashes.size) == 3
+}
