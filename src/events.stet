@@ -5,6 +5,8 @@ import ./protocol { Command, DeviceId, GatewayId, Tick }
 pub data Events {
   now: Tick,
   crashes: List<Crashed> = [],
+  restarts: List<Restarted> = [],
+  drain_begun: DrainBegun? = none,
   activity: List<Activity> = [],  // One for each gateway that ran.
   issued: List<Command> = [],
   applied: List<Command> = [],
@@ -15,5 +17,10 @@ pub data Events {
 }
 
 pub data Crashed { gateway: GatewayId, victims: List<DeviceId> }
+
+// A planned restart, with what the gateway still held.
+pub data Restarted { gateway: GatewayId, devices_left: Int, had_commands: Bool }
+
+pub data DrainBegun { gateway: GatewayId, connections: Int }
 
 pub data Activity { gateway: GatewayId, outbox: Outbox }

@@ -16,13 +16,16 @@ pub data Scenario {
   devices: Count = 12_000,     // how many thermostats, spread evenly at first
   old: Percent = 25,           // the percentage of them that ignore redirection
   limits: List<Limit> = [],    // handshakes per tick, 20 unless given; repeat it to vary by gateway
+  at_once: Positive = 1,       // how many gateways may be draining or restarting together
   downtime: Positive = 30,     // ticks that a gateway stays down after a restart or a crash
   loss: Percent = 2,           // the percentage of messages that are lost
   surprises: Count = 1,        // how many crashes come at random times
   crashes: List<Crash> = [],   // also crash this gateway at this tick
   commands: Count = 10,        // commands issued per tick
   seed: Int = 1,               // chooses the random events
-} where crashes.all(crash => crash.gateway < gateways), "--crash names a gateway that doesn't exist"
+}
+  where at_once < gateways, "--at-once has to leave a gateway open",
+    crashes.all(crash => crash.gateway < gateways), "--crash names a gateway that doesn't exist"
 
 // The limits repeat if there are more gateways than limits.
 pub fn Scenario.limit_of(self, index: Size) -> Limit {

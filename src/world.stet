@@ -1,7 +1,7 @@
 // Runs the gateways and the thermostats over the network, and plays everything around them: the
-// crashes, and the customers who issue commands.
+// operator who restarts each gateway in turn, the crashes, and the customers who issue commands.
 import random
-import ./events { Activity, Crashed, Events }
+import ./events { Activity, Crashed, DrainBegun, Events, Restarted }
 import ./gateway { Gateway, Inbox }
 import ./network { Network }
 import ./protocol { Command, DeviceId, Firmware, GatewayId, Letter, Reply, Request, Tick }
@@ -14,6 +14,8 @@ const max_surprise_gap = 400
 // The machine that a gateway runs on. While it's down, what's sent to it is lost.
 pub data Host { gateway: Gateway, up_at: Tick = 0 }
 
+fn Host.is_open(self, now: Tick) -> Bool { @up_at <= now and not @gateway.is_draining }
+
 pub type World {
   pub readonly scenario: Scenario,
   pub readonly now: Tick = 0,
@@ -24,6 +26,7 @@ pub type World {
   requests: Network<Request>,
   replies: Network<Reply>,
   letters: Network<Letter>,
+  next_to_drain: Size = 0,
   surprises_left: Int,
   next_surprise_at: Tick,
   stragglers: List<DeviceId>? = none,  // Once the upheaval is over, the devices not online since.
@@ -84,6 +87,8 @@ pub fn World.step(edit self) -> Events {
 
   var events = Events { now: @now }
   for gateway in @due_crashes() { events.crashes.push(@crash(gateway)) }
+  events.restarts = @restart_drained()
+  events.drain_begun = @begin_next_drain()
   if @is_in_upheaval() { events.issued = @issue_commands() }
   events.activity = @run_gateways(requests, letters)
   events.applied = @run_devices(replies)
@@ -97,9 +102,10 @@ pub fn World.is_settled(self) -> Bool {
 }
 
 fn World.is_in_upheaval(self) -> Bool {
-  @surprises_left > 0
+  @next_to_drain < @hosts.size
+    or @surprises_left > 0
     or @scenario.crashes.any(crash => crash.tick > @now)
-    or @hosts.any(host => host.up_at > @now)
+    or @hosts.any(host => not host.is_open(@now))
 }
 
 fn World.due_crashes(edit self) -> List<GatewayId> {
@@ -129,6 +135,31 @@ fn World.crash(edit self, gateway: GatewayId) -> Crashed {
 
   @take_down(gateway)
   Crashed { gateway, victims }
+}
+
+fn World.restart_drained(edit self) -> List<Restarted> {
+  restarts = @hosts.filter_map(host => {
+    if not host.gateway.is_ready_to_restart(@now) { return none }
+    Restarted {
+      gateway: host.gateway.id,
+      devices_left: @devices_online_at(host.gateway.id).size,
+      had_commands: not host.gateway.mailbox.is_empty(),
+    }
+  })
+
+  for restart in restarts { @take_down(restart.gateway) }
+  restarts
+}
+
+// A draining gateway turns callers away, so no drain begins while crash victims need the room.
+fn World.begin_next_drain(edit self) -> DrainBegun? {
+  if @hosts.count(host => not host.is_open(@now)) >= @scenario.at_once { return none }
+  edit host = @hosts.get(@next_to_drain) else return none
+  if host.gateway.is_paused(@now) { return none }
+
+  host.gateway.begin_drain()
+  @next_to_drain += 1
+  DrainBegun { gateway: host.gateway.id, connections: host.gateway.connection_count() }
 }
 
 fn World.devices_online_at(self, gateway: GatewayId) -> List<DeviceId> {
@@ -172,11 +203,7 @@ fn World.issue_commands(edit self) -> List<Command> {
 fn World.route(edit self, device: DeviceId) -> GatewayId? {
   if @online_at[Int(device)] is some(home) and @hosts[Int(home)].up_at <= @now { return home }
 
-  open = @hosts.filter_map(host => if host.up_at <= @now and not host.gateway.is_draining {
-    host.gateway.id
-  } else {
-    none
-  })
+  open = @hosts.filter_map(host => if host.is_open(@now) { host.gateway.id } else { none })
 
   @rng.choice(open)
 }

@@ -12,13 +12,13 @@ fn play(edit world: World) -> List<Events> {
 }
 
 test "a crash's victims all come back, and get every command" {
-  crashes: List<Crash> = [Crash { gateway: 1, tick: 20 }]
+  crashes: List<Crash> = [Crash { gateway: 1, tick: 2 }]
   var world =
     World(Scenario { devices: 400, limits: [5], loss: each(0, 20), surprises: 0, crashes })
   history = play(edit world)
 
-  victims = history[19].crashes[0].victims
-  expect victims.size == 100 and history[19].went_offline == victims
+  victims = history[1].crashes[0].victims
+  expect victims.size == 100 and history[1].went_offline == victims
   expect Set.of(history.flat_map(tick => tick.came_online)).has_all(Set.of(victims))
 
   issued = history.flat_map(tick => tick.issued)
@@ -38,4 +38,25 @@ test "there are as many surprise crashes, and old devices, as were asked for" {
   var world = World(Scenario { devices: 40, old: 30, surprises: 3, commands: 0 })
   expect world.devices.count(device => device.firmware is :old_firmware) == 12
   expect play(edit world).sum(tick => tick.crashes.size) == 3
+}
+
+test "every gateway is drained and restarted, no more than `at_once` together" {
+  at_once = each(1, 2, 3)
+  var world =
+    World(Scenario { devices: 400, old: each(0, 100), limits: [5], at_once, surprises: 0 })
+  var restarted = List<Int>(), most_closed = 0
+  while not world.is_settled() {
+    expect world.now < 5000
+    restarted += world.step().restarts.map(restart => Int(restart.gateway))
+    most_closed = max(most_closed, world.hosts.count(host => not host.is_open(world.now)))
+  }
+
+  expect restarted.sorted() == [0, 1, 2, 3] and most_closed == at_once
+}
+
+test "a crash during a gateway's drain stands in for its restart" {
+  crashes: List<Crash> = [Crash { gateway: 0, tick: 20 }]
+  var world = World(Scenario { devices: 400, limits: [2], surprises: 0, crashes })
+  restarts = play(edit world).flat_map(tick => tick.restarts)
+  expect restarts.map(restart => Int(restart.gateway)) == [1, 2, 3]
 }
