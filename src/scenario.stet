@@ -13,16 +13,17 @@ pub data Crash { gateway: Count, tick: Positive }
 
 pub data Scenario {
   gateways: GatewayCount = 4,  // how many gateways
-  devices: Count = 12_000,     // how many thermostats, spread evenly at first
-  old: Percent = 25,           // the percentage of them that ignore redirection
-  limits: List<Limit> = [],    // handshakes per tick, 20 unless given; repeat it to vary by gateway
-  at_once: Positive = 1,       // how many gateways may be draining or restarting together
-  downtime: Positive = 30,     // ticks that a gateway stays down after a restart or a crash
-  loss: Percent = 2,           // the percentage of messages that are lost
-  surprises: Count = 1,        // how many crashes come at random times
-  crashes: List<Crash> = [],   // also crash this gateway at this tick
-  commands: Count = 10,        // commands issued per tick
-  seed: Int = 1,               // chooses the random events
+  devices: Count = 12_000,  // how many thermostats, spread evenly at first
+  old: Percent = 25,  // the percentage of them that ignore redirection
+  limits: List<Limit> = [],  // handshakes per tick, 20 unless given; repeat it to vary by gateway
+  at_once: Positive = 1,  // how many gateways may be draining or restarting together
+  downtime: Positive = 30,  // ticks that a gateway stays down after a restart or a crash
+  loss: Percent = 2,  // the percentage of messages that are lost
+  surprises: Count = 1,  // how many crashes come at random times
+  crashes: List<Crash> = [],  // also crash this gateway at this tick
+  commands: Count = 10,  // commands issued per tick
+  max_ticks: Positive = 20_000,  // give up after this many ticks
+  seed: Int = 1,  // chooses the random events
 }
   where at_once < gateways, "--at-once has to leave a gateway open",
     crashes.all(crash => crash.gateway < gateways), "--crash names a gateway that doesn't exist"

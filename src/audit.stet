@@ -1,0 +1,96 @@
+// Checks the rules in every tick, from what really happened. It shares no logic with the nodes.
+import ./events { Activity, Events }
+import ./protocol { Command, DeviceId, GatewayId, Limit, Tick }
+
+// The ticks that gateways are allowed for noticing a crash, counting the one that it happens in.
+pub const notice_ticks = 5
+
+pub table Rule    | description: Str {
+  within_credits  | "planned disconnections stay within the credits granted"
+  paused          | "they pause while crash victims are absorbed"
+  within_limit    | "no gateway exceeds its handshake limit"
+  in_order_once   | "commands apply in order, and once"
+  none_lost       | "no command is lost"
+  restarted_empty | "a gateway is empty when it's restarted"
+}
+
+data Account { grantor: GatewayId, holder: GatewayId, tick: Tick }
+
+pub type Audit {
+  limits: List<Limit>,  // For each gateway.
+  credits: Map<Account, Int> = Map(),
+  victims: Map<DeviceId, Tick> = Map(),  // Those still offline, and when their gateway crashed.
+  pending: Map<DeviceId, Deque<Command>> = Map(),
+  pub readonly first_broken: Map<Rule, Tick> = Map(),
+  pub readonly released_before_notice: Int = 0,
+}
+
+pub fn Audit.new(limits: [Limit]) -> Audit { Audit { limits } }
+
+// `is_stored` says whether any gateway holds a command at the end of the tick.
+pub fn Audit.observe(edit self, events: Events, is_stored: fn(Command) -> Bool) {
+  now = events.now
+  for crash in events.crashes {
+    for device in crash.victims { @victims[device] = now }
+  }
+
+  for restart in events.restarts {
+    @check(:restarted_empty, now, restart.devices_left == 0 and not restart.had_commands)
+  }
+
+  for activity in events.activity {
+    welcomes = activity.outbox.replies.count(reply => reply.body is :welcome)
+    @check(:within_limit, now, welcomes <= @limits[Int(activity.gateway)])
+    @observe_credits(now, activity)
+    @observe_pause(now, activity)
+  }
+
+  @credits.retain((account, _) => account.tick > now)
+  for device in events.came_online { _ = @victims.swap_remove(device) }
+
+  @observe_commands(events)
+  @check(:none_lost, now, @pending.all((_, commands) => commands.all(is_stored)))
+}
+
+fn Audit.check(edit self, rule: Rule, now: Tick, holds: Bool) {
+  if not holds and not @first_broken.has(rule) { @first_broken[rule] = now }
+}
+
+fn Audit.observe_credits(edit self, now: Tick, activity: Activity) {
+  for letter in activity.outbox.letters {
+    :grant(tick, count) = letter.body else continue
+    @credits.get_or_insert(
+      Account { grantor: activity.gateway, holder: letter.to, tick },
+      0,
+    ) += count
+  }
+
+  for reply in activity.outbox.replies {
+    :released(suggestion) = reply.body else continue
+    account = Account { grantor: suggestion.gateway, holder: activity.gateway, tick: now }
+    @credits.get_or_insert(account, 0) -= 1
+    @check(:within_credits, now, @credits[account] >= 0)
+  }
+}
+
+fn Audit.observe_pause(edit self, now: Tick, activity: Activity) {
+  released = activity.outbox.replies.count(reply => reply.body is :released(_))
+  if released == 0 or @victims.is_empty() { return }
+
+  is_overdue = @victims.any((_, crashed_at) => now - crashed_at >= notice_ticks)
+  @check(:paused, now, not is_overdue)
+  if not is_overdue { @released_before_notice += released }
+}
+
+fn Audit.observe_commands(edit self, events: Events) {
+  for command in events.issued {
+    @pending.get_or_insert(command.device, Deque()).push_back(command)
+  }
+
+  for command in events.applied {
+    edit waiting = @pending.get_or_insert(command.device, Deque())
+    expected = waiting.pop_front()
+    if waiting.is_empty() { _ = @pending.swap_remove(command.device) }
+    @check(:in_order_once, events.now, expected == command)
+  }
+}
