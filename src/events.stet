@@ -23,4 +23,9 @@ pub data Restarted { gateway: GatewayId, devices_left: Int, had_commands: Bool }
 
 pub data DrainBegun { gateway: GatewayId, connections: Int }
 
-pub data Activity { gateway: GatewayId, outbox: Outbox }
+pub data Activity {
+  gateway: GatewayId,
+  outbox: Outbox,
+  connections: Int = 0,
+  is_paused: Bool = false,
+}

@@ -1,17 +1,20 @@
-// Plays a scenario to its end, under audit.
+// Plays a scenario to its end, auditing and measuring it.
 import ./audit { Audit }
+import ./metrics { Metrics }
 import ./scenario { Scenario }
 import ./world { World }
 
-pub data Outcome { world: World, audit: Audit }
+pub data Outcome { world: World, audit: Audit, metrics: Metrics }
 
 pub fn run(scenario: Scenario) -> Outcome {
   var world = World(scenario)
   var audit = Audit(List.filled_by(scenario.gateways, index => scenario.limit_of(index)))
+  var metrics = Metrics(scenario.gateways, world.devices.map(device => device.firmware))
   while not world.is_settled() and world.now < scenario.max_ticks {
     events = world.step()
     audit.observe(events, command => world.hosts.any(host => host.gateway.mailbox.holds(command)))
+    metrics.observe(events)
   }
 
-  Outcome { world, audit }
+  Outcome { world, audit, metrics }
 }

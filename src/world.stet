@@ -223,7 +223,12 @@ fn World.run_gateways(
     outbox = host.gateway.step(@now, inboxes[index])
     @replies.send(outbox.replies)
     @letters.send(outbox.letters)
-    activity.push(Activity { gateway: host.gateway.id, outbox })
+    activity.push(Activity {
+      gateway: host.gateway.id,
+      outbox,
+      connections: host.gateway.connection_count(),
+      is_paused: host.gateway.is_paused(@now),
+    })
   }
 
   activity
