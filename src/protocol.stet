@@ -18,7 +18,10 @@ pub const round_trip = 2 * max_delay
 pub const device_patience = 36
 
 // An old device ignores every suggestion.
-pub type Firmware = new_firmware | old_firmware
+pub table Firmware | label: Str {
+  new_firmware     | "new"
+  old_firmware     | "old"
+}
 
 // Where and when a device should dial next.
 pub data Suggestion { gateway: GatewayId, dial_at: Tick }

@@ -1,0 +1,25 @@
+import ./events { Events }
+import ./protocol { Command, DeviceId }
+import ./scenario { Crash, Scenario }
+import ./simulation
+
+test "a run that's cut short says what was left undone" {
+  crashes: List<Crash> = [Crash { gateway: 1, tick: 1 }]
+  text = render(simulation.run(Scenario { devices: 40, surprises: 0, crashes, max_ticks: 1 }))
+  expect text.contains("Gave up, unfinished, at tick 1.\n")
+  expect text.contains("Drain progress\n  none\n")
+  expect text.contains("        1     1       10  10 still offline\n")
+  expect text.contains("Not counted: 10 still offline.\n")
+}
+
+test "a broken rule is named, with its tick" {
+  var audit = Audit([])
+  never_issued = Command { device: DeviceId(0), number: 1, degrees: 20 }
+  audit.observe(Events { now: 7, applied: [never_issued] }, _ => true)
+  expect rules(audit).contains("  BROKEN at tick 7: commands apply in order, and once\n")
+  expect rules(audit).count("held: ") == 5
+}
+
+expect bar(0, 0).is_blank()
+expect bar(1, 1000).trim_end() == "#"
+expect bar(1000, 1000) == "#".repeat(bar_width)
