@@ -35,7 +35,7 @@ fn section(title: Str, header: [Str], rows: [List<Text>], ends_in_words: Bool = 
 fn overview(outcome: Outcome) -> Text {
   world = outcome.world
   old_count = world.devices.count(device => device.firmware is :old_firmware)
-  fleet = "{world.hosts.size} gateways, {world.devices.size.with_noun("thermostat", "thermostats")} ({old_count} old)"
+  fleet = "{world.hosts.size} gateways, {world.devices.size.with_noun("thermostat", "thermostats")} ({old_count.with_commas()} old)"
   ending = if world.is_settled() { "Finished" } else { "Gave up, unfinished," }
   "{fleet}, {world.scenario.loss}% of messages lost, seed {world.scenario.seed}\n"
     + "{ending} at tick {world.now}.\n"

@@ -1,4 +1,5 @@
 // Everything that decides a run. The same scenario always plays out the same way.
+import cli
 import ./network { Percent }
 import ./protocol { Limit }
 
@@ -11,6 +12,20 @@ const default_limit = 20
 
 pub data Crash { gateway: Count, tick: Positive }
 
+Crash is Shown {
+  fn text(self) -> Text { "{@gateway}@{@tick}" }
+}
+
+Crash is FromText {
+  misfit = "must be GATEWAY@TICK, as in 2@150"
+
+  fn read(text: Str) -> Crash? {
+    (gateway, some(tick)) = text.cut('@') else return none
+    Crash { gateway: try Count.of(try gateway.to_int()), tick: try Positive.of(try tick.to_int()) }
+  }
+}
+
+// Simulates a rolling restart of gateways that hold thermostats' connections.
 pub data Scenario {
   gateways: GatewayCount = 4,  // how many gateways
   devices: Count = 12_000,  // how many thermostats, spread evenly at first
@@ -27,6 +42,13 @@ pub data Scenario {
 }
   where at_once < gateways, "--at-once has to leave a gateway open",
     crashes.all(crash => crash.gateway < gateways), "--crash names a gateway that doesn't exist"
+
+pub Scenario is cli.Cli {
+  old as "--old PERCENT",
+  limits as "--limit N",
+  loss as "--loss PERCENT",
+  crashes as "--crash GATEWAY@TICK"
+}
 
 // The limits repeat if there are more gateways than limits.
 pub fn Scenario.limit_of(self, index: Size) -> Limit {
