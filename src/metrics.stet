@@ -14,7 +14,13 @@ pub data Sample {
 }
 
 // One gateway, across the run.
-pub data Load { peak_hellos: Int = 0, peak_accepted: Int = 0, accepted: Int = 0, refused: Int = 0 }
+pub data Load {
+  peak_hellos: Int = 0,
+  peak_accepted: Int = 0,
+  accepted: Int = 0,
+  refused_busy: Int = 0,
+  refused_draining: Int = 0,
+}
 
 pub data Drain {
   began_at: Tick,
@@ -97,7 +103,9 @@ fn Metrics.observe_gateway(edit self, activity: Activity, edit sample: Sample) {
   load.peak_hellos = max(load.peak_hellos, accepted + refused)
   load.peak_accepted = max(load.peak_accepted, accepted)
   load.accepted += accepted
-  load.refused += refused
+
+  // A limit is at least 1, so a gateway that refuses everyone does so because it's draining.
+  if accepted > 0 { load.refused_busy += refused } else { load.refused_draining += refused }
 
   if edit @drains.get(activity.gateway) is some(drain) and drain.end is none {
     drain.left = activity.connections

@@ -44,13 +44,15 @@ test "time offline is put down to its cause" {
     == [CrashRecord { tick: 10, gateway: second, victims: 1, still_offline: 0, last_back_at: 30 }]
 }
 
-test "peaks count refused hellos too" {
+test "peaks count refused hellos too, and refusals are counted by their reason" {
   refused = ReplyBody.refused(suggestion)
   metrics = measure([
     Events { now: 1, activity: replying([:welcome, refused, refused]) },
     Events { now: 2, activity: replying([:welcome, :welcome, :pong]) },
+    Events { now: 3, activity: replying([refused]) },
   ])
-  expect metrics.loads[0] == Load { peak_hellos: 3, peak_accepted: 2, accepted: 3, refused: 2 }
+  expect metrics.loads[0]
+    == Load { peak_hellos: 3, peak_accepted: 2, accepted: 3, refused_busy: 2, refused_draining: 1 }
 }
 
 test "a drain is followed until its restart, and no further" {

@@ -132,13 +132,20 @@ fn peaks(outcome: Outcome) -> Text {
       load.peak_hellos,
       load.peak_accepted,
       load.accepted,
-      load.refused,
+      load.refused_busy,
+      load.refused_draining,
       gateway.connection_count(),
     ])
   })
 
-  header = ["gateway", "limit", "peak hellos", "peak accepted", "accepted", "refused", "holds now"]
-  section("Reconnection peaks", header, rows)
+  header = [
+    "gateway", "limit", "peak hellos", "peak accepted", "accepted", "busy", "draining", "holds now",
+  ]
+  section(
+    "Reconnection peaks (busy and draining count the hellos refused for each reason)",
+    header,
+    rows,
+  )
 }
 
 fn time_offline(metrics: Metrics) -> Text {
