@@ -60,7 +60,13 @@ pub fn Wallet.deposit(edit self, grantor: GatewayId, tick: Tick, count: Size) {
 }
 
 // Credits can't be saved up, because the handshakes that they stand for can't be.
-pub fn Wallet.expire(edit self, now: Tick) { @credits.retain((key, _) => key.1 > now) }
+pub fn Wallet.expire(edit self, now: Tick) {
+  claim every grantor: GatewayId, tick: Tick {
+    @balance(grantor, tick) == if tick > now { (old self).balance(grantor, tick) } else { 0 }
+  }
+
+  @credits.retain((key, _) => key.1 > now)
+}
 
 // Pays for as many devices as this tick's credits from `open` gateways allow, old ones first.
 //
@@ -74,8 +80,9 @@ pub fn Wallet.pay_for_batch(
   old_devices: [DeviceId],
   new_devices: [DeviceId],
 ) -> List<Payment> {
-  claim every grantor: GatewayId {
-    paid_by(result, grantor) + @balance(grantor, now) == (old self).balance(grantor, now)
+  claim every grantor: GatewayId, tick: Tick {
+    spent = if tick == now { paid_by(result, grantor) } else { 0 }
+    spent + @balance(grantor, tick) == (old self).balance(grantor, tick)
   }
 
   if open.is_empty() { return [] }

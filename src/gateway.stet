@@ -97,19 +97,51 @@ pub fn Gateway.is_paused(self, now: Tick) -> Bool {
 
 spec fn welcomes(replies: [Reply]) -> Int { replies.count(reply => reply.body is :welcome) }
 
-pub fn Gateway.step(edit self, now: Tick, inbox: Inbox) -> Outbox {
-  claim welcomes(result.replies) <= old @limit
+// Counts the planned disconnections that were charged to `peer`.
+spec fn releases(replies: [Reply], peer: GatewayId) -> Int {
+  replies.count(reply => reply.body is :released(suggestion) and suggestion.gateway == peer)
+}
 
-  var letters = List<Letter>()
-  for letter in inbox.letters {
-    if @read_letter(letter) is some(answer) {
-      letters.push(Letter { from: @id, to: letter.from, body: answer })
-    }
+// Whether these replies neither accept a device nor release one.
+spec fn are_routine(replies: [Reply]) -> Bool {
+  every reply in replies {
+    reply.body is not :welcome and reply.body is not :released(_)
+  }
+}
+
+spec fn granted(letters: [Letter], peer: GatewayId, tick: Tick) -> Int {
+  letters.sum(letter => grant_in(letter, peer, tick))
+}
+
+spec fn grant_in(letter: Letter, peer: GatewayId, tick: Tick) -> Int {
+  if letter.from == peer and letter.body is :grant(good_at, count) and good_at == tick {
+    count
+  } else {
+    0
+  }
+}
+
+pub fn Gateway.step(edit self, now: Tick, inbox: Inbox) -> Outbox {
+  claim welcomes(result.replies) <= old @limit and @limit == old @limit
+
+  // Each release uses up a credit for this tick, and credits come only from peers' grants.
+  claim every peer: GatewayId, tick: Tick {
+    spent = if tick == now { releases(result.replies, peer) } else { 0 }
+    spent + @wallet.balance(peer, tick)
+      <= (old @wallet).balance(peer, tick) + granted(inbox.letters, peer, tick)
   }
 
+  claim if @is_paused(now) {
+    every reply in result.replies { reply.body is not :released(_) }
+  }
+
+  var letters = @read_letters(inbox.letters)
   var replies = @answer_pings(now, inbox.requests)
   replies += @answer_hellos(now, inbox.requests)
   @links.retain((_, link) => now - link.heard_at < link_patience)
+
+  prove every peer: GatewayId { releases(replies, peer) == 0 }
+  spec funded = @wallet
 
   if @is_draining { replies += @release_batch(now) } else { letters += @grant_credits(now) }
   @wallet.expire(now)
@@ -117,6 +149,14 @@ pub fn Gateway.step(edit self, now: Tick, inbox: Inbox) -> Outbox {
   if now % retry_period == 0 {
     replies += @deliver_commands()
     letters += @seek()
+  }
+
+  prove every peer: GatewayId {
+    releases(replies, peer) + @wallet.balance(peer, now) <= funded.balance(peer, now)
+  }
+
+  prove every peer: GatewayId, tick: Tick {
+    @wallet.balance(peer, tick) <= funded.balance(peer, tick)
   }
 
   letters += @peers.broadcast(:status(@status(now)))
@@ -132,8 +172,32 @@ fn Gateway.status(self, now: Tick) -> Status {
   }
 }
 
+// Returns the answers.
+fn Gateway.read_letters(edit self, letters: [Letter]) -> List<Letter> {
+  claim every peer: GatewayId, tick: Tick {
+    @wallet.balance(peer, tick) <= (old @wallet).balance(peer, tick) + granted(letters, peer, tick)
+  }
+
+  var answers = List<Letter>()
+  for done, letter in letters {
+    invariant every peer: GatewayId, tick: Tick {
+      @wallet.balance(peer, tick)
+        <= (old @wallet).balance(peer, tick) + granted(letters[..done], peer, tick)
+    }
+
+    body = @read_letter(letter) else continue
+    answers.push(Letter { from: @id, to: letter.from, body })
+  }
+
+  answers
+}
+
 // Returns the answer, if the letter needs one.
 fn Gateway.read_letter(edit self, letter: Letter) -> LetterBody? {
+  claim every peer: GatewayId, tick: Tick {
+    @wallet.balance(peer, tick) <= (old @wallet).balance(peer, tick) + grant_in(letter, peer, tick)
+  }
+
   match letter.body {
     :status(status) => @peers.hear(letter.from, status)
     :grant(tick, count) => @wallet.deposit(letter.from, tick, count)
@@ -153,7 +217,8 @@ fn Gateway.read_letter(edit self, letter: Letter) -> LetterBody? {
 }
 
 fn Gateway.deliver_commands(self) -> List<Reply> {
-  claim welcomes(result) == 0
+  claim are_routine(result)
+  claim every peer: GatewayId { releases(result, peer) == 0 }
 
   @mailbox.devices().filter_map(device => {
     link = try @links.get(device)
@@ -183,7 +248,7 @@ fn Gateway.note(edit self, sighting: Sighting) {
 }
 
 fn Gateway.answer_pings(edit self, now: Tick, requests: [Request]) -> List<Reply> {
-  claim welcomes(result) == 0
+  claim are_routine(result) and identical(@wallet, old @wallet)
 
   var replies = List<Reply>()
   for request in requests {
@@ -205,6 +270,8 @@ fn Gateway.answer_pings(edit self, now: Tick, requests: [Request]) -> List<Reply
 // Refusing a device costs next to nothing, since it's done before the handshake.
 fn Gateway.answer_hellos(edit self, now: Tick, requests: [Request]) -> List<Reply> {
   claim welcomes(result) <= @limit
+  claim every reply in result { reply.body is not :released(_) }
+  claim identical(@wallet, old @wallet)
 
   callers = admission.queue(requests)
   @walk_ins.record(now, callers.count(caller => not caller.hello.has_credit))
@@ -248,6 +315,11 @@ fn Gateway.grant_credits(self, now: Tick) -> List<Letter> {
 // These are the only planned disconnections.
 fn Gateway.release_batch(edit self, now: Tick) -> List<Reply> {
   claim welcomes(result) == 0
+  claim if (old self).is_paused(now) { result.is_empty() }
+  claim every peer: GatewayId, tick: Tick {
+    spent = if tick == now { releases(result, peer) } else { 0 }
+    spent + @wallet.balance(peer, tick) == (old @wallet).balance(peer, tick)
+  }
 
   if @is_paused(now) { return [] }
 
@@ -256,7 +328,11 @@ fn Gateway.release_batch(edit self, now: Tick) -> List<Reply> {
     @wallet.pay_for_batch(now, open, @devices_with(:old_firmware), @devices_with(:new_firmware))
 
   var replies = List<Reply>()
-  for payment in batch {
+  for done, payment in batch {
+    invariant every peer: GatewayId {
+      releases(replies, peer) == credits.paid_by(batch[..done], peer)
+    }
+
     link = @links.swap_remove(payment.device) else panic("a batch names each connection once")
 
     // The whole batch will have heard by then, so it dials together, as its credits assume.
