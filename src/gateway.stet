@@ -81,6 +81,14 @@ pub fn Gateway.submit(edit self, command: Command) { @mailbox.store(command) }
 pub fn Gateway.begin_drain(edit self) { @is_draining = true }
 
 pub fn Gateway.is_ready_to_restart(self, now: Tick) -> Bool {
+  claim if result {
+    every device: DeviceId, session: Session { not @holds(device, session) }
+  }
+
+  claim if result {
+    every command: Command { not @mailbox.holds(command) }
+  }
+
   @is_draining and @links.is_empty() and @mailbox.is_empty() and not @is_paused(now)
 }
 
@@ -121,6 +129,18 @@ spec fn grant_in(letter: Letter, peer: GatewayId, tick: Tick) -> Int {
   }
 }
 
+// Whether the device says that it has applied the command.
+spec fn ping_confirms(request: Request, command: Command) -> Bool {
+  request.device == command.device and request.body is :ping(applied) and applied >= command.number
+}
+
+// Whether a peer says so on the device's behalf.
+spec fn letter_confirms(letter: Letter, command: Command) -> Bool {
+  letter.body is :found(sightings) and any sighting in sightings {
+    sighting.device == command.device and sighting.applied >= command.number
+  }
+}
+
 pub fn Gateway.step(edit self, now: Tick, inbox: Inbox) -> Outbox {
   claim welcomes(result.replies) <= old @limit and @limit == old @limit
 
@@ -133,6 +153,14 @@ pub fn Gateway.step(edit self, now: Tick, inbox: Inbox) -> Outbox {
 
   claim if @is_paused(now) {
     every reply in result.replies { reply.body is not :released(_) }
+  }
+
+  // A command is kept until there's word that its device has applied it.
+  claim every command: Command {
+    if (old @mailbox).holds(command) and not @mailbox.holds(command) {
+      inbox.requests.any(request => ping_confirms(request, command))
+        or inbox.letters.any(letter => letter_confirms(letter, command))
+    }
   }
 
   var letters = @read_letters(inbox.letters)
@@ -178,6 +206,12 @@ fn Gateway.read_letters(edit self, letters: [Letter]) -> List<Letter> {
     @wallet.balance(peer, tick) <= (old @wallet).balance(peer, tick) + granted(letters, peer, tick)
   }
 
+  claim every command: Command {
+    if (old @mailbox).holds(command) and not @mailbox.holds(command) {
+      letters.any(letter => letter_confirms(letter, command))
+    }
+  }
+
   var answers = List<Letter>()
   for done, letter in letters {
     invariant every peer: GatewayId, tick: Tick {
@@ -196,6 +230,12 @@ fn Gateway.read_letters(edit self, letters: [Letter]) -> List<Letter> {
 fn Gateway.read_letter(edit self, letter: Letter) -> LetterBody? {
   claim every peer: GatewayId, tick: Tick {
     @wallet.balance(peer, tick) <= (old @wallet).balance(peer, tick) + grant_in(letter, peer, tick)
+  }
+
+  claim every command: Command {
+    if (old @mailbox).holds(command) and not @mailbox.holds(command) {
+      letter_confirms(letter, command)
+    }
   }
 
   match letter.body {
@@ -249,6 +289,11 @@ fn Gateway.note(edit self, sighting: Sighting) {
 
 fn Gateway.answer_pings(edit self, now: Tick, requests: [Request]) -> List<Reply> {
   claim are_routine(result) and identical(@wallet, old @wallet)
+  claim every command: Command {
+    if (old @mailbox).holds(command) and not @mailbox.holds(command) {
+      requests.any(request => ping_confirms(request, command))
+    }
+  }
 
   var replies = List<Reply>()
   for request in requests {
