@@ -17,12 +17,15 @@ pub fn WalkIns.record(edit self, now: Tick, count: Size) {
 pub fn WalkIns.average(self) -> Size { @per_tick.sum() / load_window }
 
 // Returns the handshakes per tick that can be promised. At least a quarter of the limit is held
-// back, since walk-ins come unannounced and the network bunches arrivals.
+// back, since walk-ins come unannounced and the network bunches arrivals. A limit of 1 has
+// nothing to hold back.
 pub fn spare_handshakes(limit: Limit, walk_ins: Size) -> Size {
   claim result <= limit
   claim result == 0 or result + walk_ins <= limit
+  claim limit == 1 or 4 * result <= 3 * limit
 
-  max(limit - max(limit / 4, walk_ins), 0)
+  headroom = if limit == 1 { 0 } else { limit.ceil_div(4) }
+  max(limit - max(headroom, walk_ins), 0)
 }
 
 // Splits `spare` credits evenly. What's left over goes to different gateways in each tick, so that

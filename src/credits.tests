@@ -8,6 +8,7 @@ fn devices(first: Int, count: Int) -> List<DeviceId> {
 expect spare_handshakes(40, 0) == 30
 expect spare_handshakes(40, 25) == 15
 expect spare_handshakes(40, 500) == 0
+expect spare_handshakes(5, 0) == 3
 expect spare_handshakes(1, 0) == 1
 
 expect share_out(5, [small, large], 0) == [(small, 3), (large, 2)]

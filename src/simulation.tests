@@ -1,3 +1,5 @@
+import ./metrics { Cause }
+import ./protocol { Firmware, GatewayId, Limit }
 import ./scenario { Crash }
 
 type Small = Int where 0 <= it <= 4
@@ -69,4 +71,49 @@ test "the fleet recovers when every gateway crashes at once" {
   crashes = List.filled_by(4, gateway => Crash { gateway, tick: 15 })
   outcome = run(Scenario { devices: 400, limits: [5], crashes })
   expect outcome.world.is_settled() and outcome.audit.first_broken.is_empty()
+}
+
+fn Outcome.outages(self, cause: Cause) -> Int {
+  @metrics.time_offline
+    .map(((each_cause, _), times) => {
+      if each_cause == cause { times.summary()?.count else 0 } else { 0 }
+    })
+    .sum()
+}
+
+// The audit counts releases, so this shows that no connection is shed in some other way.
+test "with no loss and no crash, every outage is a release" (sketch: Sketch) {
+  outcome = run(Scenario { ..sketch.scenario(0, max_ticks: 20_000), crashes: [] })
+  expect outcome.world.is_settled() and outcome.outages(:lost_messages) == 0
+  expect outcome.outages(:planned) <= outcome.metrics.timeline.sum(sample => sample.released)
+}
+
+test "drains go at a pace that the others absorb, whatever the mix of devices and limits" {
+  limits: List<Limit> = each([20], [30, 30, 30, 5])
+  outcome =
+    run(Scenario { devices: 4000, old: each(0, 25, 100), limits, surprises: 0, commands: 0 })
+  expect outcome.world.is_settled() and outcome.world.now < 1200
+
+  // No gateway, not even the small one, is too busy for more than one caller in ten.
+  for load in outcome.metrics.loads { expect 10 * load.refused_busy <= load.accepted }
+}
+
+test "a released new device is back within three message delays" {
+  outcome = run(Scenario { devices: 400, old: 0, limits: [1000], loss: 0, surprises: 0 })
+  expect outcome.metrics.time_offline[(Cause.planned, Firmware.new_firmware)].summary()?.longest
+    == 9
+}
+
+test "a drain stops for another gateway's crash, and goes on once the victims are back" {
+  crashes: List<Crash> = [Crash { gateway: 2, tick: 20 }]
+  outcome = run(Scenario { devices: 2000, limits: [5], surprises: 0, crashes })
+  absorbed_at = outcome.metrics.crashes[0].last_back_at
+  release_ticks =
+    outcome.metrics.timeline.filter(sample => sample.released > 0).map(sample => sample.now)
+
+  expect release_ticks.any(tick => tick < 20)
+  expect not release_ticks.any(tick => 25 <= tick <= absorbed_at)
+  expect release_ticks.any(tick => absorbed_at < tick <= absorbed_at + 25)
+  expect outcome.metrics.drains[GatewayId(0)].end is some(:restarted(_))
+  expect outcome.metrics.commands_passed_along > 0
 }

@@ -45,7 +45,10 @@ pub fn Thermostat.gateway(self) -> GatewayId? {
 pub fn Thermostat.receive(edit self, now: Tick, reply: Reply) {
   claim @applied.size >= old @applied.size and @applied[..old @applied.size] == old @applied
 
-  if reply.session != @session or @state is :waiting(_) { return }
+  if reply.session != @session { return }
+
+  // A release can be overtaken by the reset that answers a last ping, and is still worth following.
+  if @state is :waiting(_) and reply.body is not :released(_) { return }
 
   match reply.body {
     :welcome => @finish_handshake(now)

@@ -89,6 +89,14 @@ test "a release that overtakes its welcome still ends the connection" {
   expect device.gateway() is none
 }
 
+test "a release that's overtaken by a reset is still followed" {
+  var device = device_with(:new_firmware)
+  device.tell(2, :reset)
+  device.tell(3, :released(suggestion))
+  expect device.next_dial(3)
+    == (50, GatewayId(2), Hello { firmware: :new_firmware, has_credit: true })
+}
+
 fn commands(numbers: [Int]) -> ReplyBody {
   :commands(numbers.map(number => Command { device: DeviceId(0), number, degrees: 20 }))
 }
