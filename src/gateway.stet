@@ -5,9 +5,10 @@ import ./credits { WalkIns, Wallet }
 import ./mailbox { Mailbox }
 import ./network { max_delay }
 import ./peers { Peers }
-import ./protocol { Command, Letter, LetterBody, Sighting, Status, Suggestion }
-import ./protocol { DeviceId, Firmware, GatewayId, Limit, Reply, ReplyBody, Request, Session, Tick }
-import ./protocol { device_patience, round_trip }
+import ./protocol {
+  Command, DeviceId, Firmware, GatewayId, Letter, LetterBody, Limit, Reply, ReplyBody, Request,
+  Session, Sighting, Status, Suggestion, Tick, device_patience, round_trip,
+}
 
 // A gateway waits longer than a device does, so that it's the device that gives up first.
 const link_patience = device_patience + round_trip
@@ -103,6 +104,11 @@ pub fn Gateway.is_paused(self, now: Tick) -> Bool {
   not @victims.is_empty() or not @peers.are_calm(now)
 }
 
+// Whether this gateway has crash victims, or can't rule out that a peer has.
+spec fn may_have_victims(gateway: Gateway, now: Tick) -> Bool {
+  gateway.victims.size > 0 or not peers.all_report_calm(gateway.peers, now)
+}
+
 spec fn welcomes(replies: [Reply]) -> Int { replies.count(reply => reply.body is :welcome) }
 
 // Counts the planned disconnections that were charged to `peer`.
@@ -151,7 +157,7 @@ pub fn Gateway.step(edit self, now: Tick, inbox: Inbox) -> Outbox {
       <= (old @wallet).balance(peer, tick) + granted(inbox.letters, peer, tick)
   }
 
-  claim if @is_paused(now) {
+  claim if may_have_victims(self, now) {
     every reply in result.replies { reply.body is not :released(_) }
   }
 
@@ -360,7 +366,7 @@ fn Gateway.grant_credits(self, now: Tick) -> List<Letter> {
 // These are the only planned disconnections.
 fn Gateway.release_batch(edit self, now: Tick) -> List<Reply> {
   claim welcomes(result) == 0
-  claim if (old self).is_paused(now) { result.is_empty() }
+  claim if may_have_victims(old self, now) { result.is_empty() }
   claim every peer: GatewayId, tick: Tick {
     spent = if tick == now { releases(result, peer) } else { 0 }
     spent + @wallet.balance(peer, tick) == (old @wallet).balance(peer, tick)

@@ -31,12 +31,16 @@ pub fn Peers.broadcast(self, body: LetterBody) -> List<Letter> {
   @latest.map((peer, _) => Letter { from: @own_id, to: peer, body })
 }
 
+pub spec fn all_report_calm(peers: Peers, now: Tick) -> Bool {
+  every _, known in peers.latest {
+    known is some(status) and now - status.sent_at <= 5 and not status.is_absorbing
+  }
+}
+
 // Whether every peer has lately said that it has no crash victims. A silent peer may have crashed,
 // so lost messages can only make this false.
 pub fn Peers.are_calm(self, now: Tick) -> Bool {
-  claim result == every _, known in @latest {
-    known is some(status) and now - status.sent_at <= 5 and not status.is_absorbing
-  }
+  claim result == all_report_calm(self, now)
 
   @latest.all((_, known) => if_fresh(known, now) is some(status) and not status.is_absorbing)
 }

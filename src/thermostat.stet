@@ -1,8 +1,9 @@
 // The rules that a thermostat follows to stay connected and to apply its commands.
 import random
-import ./protocol { Command }
-import ./protocol { DeviceId, Firmware, GatewayId, Hello, Reply, Request, Session, Suggestion }
-import ./protocol { Tick, device_patience, round_trip }
+import ./protocol {
+  Command, DeviceId, Firmware, GatewayId, Hello, Reply, Request, Session, Suggestion, Tick,
+  device_patience, round_trip,
+}
 
 const ping_after_silence = 10
 const repeat_ping_after = 4
@@ -71,6 +72,8 @@ pub fn Thermostat.receive(edit self, now: Tick, reply: Reply) {
 
 // Runs the timers, after the tick's replies have been received. Returns what to send.
 pub fn Thermostat.step(edit self, now: Tick) -> Request? {
+  claim @applied == old @applied
+
   match @state {
     :waiting(plan) => if now >= plan.dial_at { return @dial(now, plan) }
     :dialing(_, since) => if now - since >= round_trip {
