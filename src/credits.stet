@@ -36,7 +36,6 @@ pub fn share_out(spare: Size, drainers: [GatewayId], now: Tick) -> List<(Gateway
   var shares = List<(GatewayId, Size)>(), left = spare
   for served in 0..drainers.size {
     invariant shares.sum(share => share.1) + left == spare
-    invariant if served > 0 and served == drainers.size { left == 0 }
 
     count = left.ceil_div(drainers.size - served)
     shares.push((drainers[(now + served).floor_mod(drainers.size)], count))

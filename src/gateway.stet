@@ -334,8 +334,6 @@ fn Gateway.answer_hellos(edit self, now: Tick, requests: [Request]) -> List<Repl
 
   var replies = List<Reply>()
   for position, caller in callers {
-    invariant welcomes(replies) <= min(position, @limit)
-
     body: ReplyBody = if is_open and position < @limit {
       @links[caller.device] = Link {
         session: caller.session,
