@@ -20,3 +20,25 @@
 4. A thermostat applies its commands in the order they were issued, and none of them twice.
 5. No command is lost, whatever crashes and however often its thermostat moves.
 6. A gateway is restarted on purpose only once it holds no connections and no commands.
+
+## Other rules
+- Gateways are numbered from 0, and each is drained and restarted once, in that order. No drain
+  begins during a pause.
+- A gateway that's down for a planned restart is silent too, so it pauses any other drain.
+- A crash during a gateway's drain stands in for its restart. A crash of a gateway that's already
+  down starts its downtime again.
+- A surprise crash hits any gateway, 1 to 400 ticks after the start or the surprise before it.
+- Devices with a credit get their handshakes first. Refusing a device doesn't count as a handshake.
+- A draining gateway refuses every caller, unless it knows of no open gateway.
+- A refused new device is told where and when to try next. An old device dials any gateway, after
+  its own period of 5 to 12 ticks, which doubles after each of its first two failures.
+- A message takes 1 to 3 ticks. A device pings after 10 silent ticks, and gives up after 36.
+- A device is offline unless it and a gateway both hold the same connection. So a device whose
+  release was lost is offline from the release, though it doesn't know yet.
+- A drain's "held" and "released" can differ, since a half-open connection may time out by itself,
+  and a gateway may take callers as a last resort.
+- A command goes to its device's gateway, or to any open one if the device is offline. If there's
+  none, it isn't issued. Commands stop once the last restart and the last crash are over.
+- A run finishes when, after that, every device has been online and every command is confirmed.
+- Connections aren't rebalanced, so the gateway that restarts last ends up nearly empty.
+- With heavy loss, from about 70%, a rollout may never finish. The rules still hold.
