@@ -41,4 +41,4 @@
   none, it isn't issued. Commands stop once the last restart and the last crash are over.
 - A run finishes when, after that, every device has been online and every command is confirmed.
 - Connections aren't rebalanced, so the gateway that restarts last ends up nearly empty.
-- With heavy loss, from about 70%, a rollout may never finish. The rules still hold.
+- Heavy loss slows a rollout: the default one takes 14,000 ticks at 50%, and gives up at 70%.
