@@ -1,4 +1,6 @@
 // The rules that a gateway follows. It learns of the other nodes only from their messages.
+part gateway_terms
+
 import random
 import ./admission { OpenGateway, Waitlist }
 import ./credits { WalkIns, Wallet }
@@ -102,49 +104,6 @@ pub fn Gateway.holds(self, device: DeviceId, session: Session) -> Bool {
 // Whether a crash, here or anywhere, may have left devices that still have to reconnect.
 pub fn Gateway.is_paused(self, now: Tick) -> Bool {
   not @victims.is_empty() or not @peers.are_calm(now)
-}
-
-// Whether this gateway has crash victims, or can't rule out that a peer has.
-spec fn may_have_victims(gateway: Gateway, now: Tick) -> Bool {
-  gateway.victims.size > 0 or not peers.all_report_calm(gateway.peers, now)
-}
-
-spec fn welcomes(replies: [Reply]) -> Int { replies.count(reply => reply.body is :welcome) }
-
-// Counts the planned disconnections that were charged to `peer`.
-spec fn releases(replies: [Reply], peer: GatewayId) -> Int {
-  replies.count(reply => reply.body is :released(suggestion) and suggestion.gateway == peer)
-}
-
-// Whether these replies neither accept a device nor release one.
-spec fn are_routine(replies: [Reply]) -> Bool {
-  every reply in replies {
-    reply.body is not :welcome and reply.body is not :released(_)
-  }
-}
-
-spec fn granted(letters: [Letter], peer: GatewayId, tick: Tick) -> Int {
-  letters.sum(letter => grant_in(letter, peer, tick))
-}
-
-spec fn grant_in(letter: Letter, peer: GatewayId, tick: Tick) -> Int {
-  if letter.from == peer and letter.body is :grant(good_at, count) and good_at == tick {
-    count
-  } else {
-    0
-  }
-}
-
-// Whether the device says that it has applied the command.
-spec fn ping_confirms(request: Request, command: Command) -> Bool {
-  request.device == command.device and request.body is :ping(applied) and applied >= command.number
-}
-
-// Whether a peer says so on the device's behalf.
-spec fn letter_confirms(letter: Letter, command: Command) -> Bool {
-  letter.body is :found(sightings) and any sighting in sightings {
-    sighting.device == command.device and sighting.applied >= command.number
-  }
 }
 
 pub fn Gateway.step(edit self, now: Tick, inbox: Inbox) -> Outbox {

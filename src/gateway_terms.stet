@@ -1,0 +1,46 @@
+// The terms that a gateway's claims are written in. None of this runs. Its numbers are written out
+// and not shared with the code, so that a slip in a constant there can't change a claim too.
+part of gateway
+
+// Whether this gateway has crash victims, or can't rule out that a peer has.
+spec fn may_have_victims(gateway: Gateway, now: Tick) -> Bool {
+  gateway.victims.size > 0 or not peers.all_report_calm(gateway.peers, now)
+}
+
+spec fn welcomes(replies: [Reply]) -> Int { replies.count(reply => reply.body is :welcome) }
+
+// Counts the planned disconnections that were charged to `peer`.
+spec fn releases(replies: [Reply], peer: GatewayId) -> Int {
+  replies.count(reply => reply.body is :released(suggestion) and suggestion.gateway == peer)
+}
+
+// Whether these replies neither accept a device nor release one.
+spec fn are_routine(replies: [Reply]) -> Bool {
+  every reply in replies {
+    reply.body is not :welcome and reply.body is not :released(_)
+  }
+}
+
+spec fn granted(letters: [Letter], peer: GatewayId, tick: Tick) -> Int {
+  letters.sum(letter => grant_in(letter, peer, tick))
+}
+
+spec fn grant_in(letter: Letter, peer: GatewayId, tick: Tick) -> Int {
+  if letter.from == peer and letter.body is :grant(good_at, count) and good_at == tick {
+    count
+  } else {
+    0
+  }
+}
+
+// Whether the device says that it has applied the command.
+spec fn ping_confirms(request: Request, command: Command) -> Bool {
+  request.device == command.device and request.body is :ping(applied) and applied >= command.number
+}
+
+// Whether a peer says so on the device's behalf.
+spec fn letter_confirms(letter: Letter, command: Command) -> Bool {
+  letter.body is :found(sightings) and any sighting in sightings {
+    sighting.device == command.device and sighting.applied >= command.number
+  }
+}
