@@ -9,6 +9,14 @@ pub data OpenGateway { id: GatewayId, limit: Limit }
 
 // Returns the devices that ask for a handshake, with those that hold a credit in front.
 pub fn queue(requests: [Request]) -> List<Caller> {
+  claim every caller in result {
+    any request in requests {
+      request.device == caller.device
+        and request.session == caller.session
+        and request.body is :hello(_)
+    }
+  }
+
   var with_credit = List<Caller>(), walk_ins = List<Caller>()
   for request in requests {
     :hello(hello) = request.body else continue

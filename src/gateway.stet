@@ -38,6 +38,8 @@ pub type Gateway {
   wallet: Wallet = Wallet(),
   waitlist: Waitlist,
 }
+  // Only a tick or a reboot changes the connections.
+  claim every pub method except [step, reboot] { identical(@links, old @links) }
 
 // What a gateway receives in one tick, and what it sends.
 pub data Inbox { requests: List<Request> = [], letters: List<Letter> = [] }
@@ -118,6 +120,37 @@ pub fn Gateway.step(edit self, now: Tick, inbox: Inbox) -> Outbox {
 
   claim if may_have_victims(self, now) {
     every reply in result.replies { reply.body is not :released(_) }
+  }
+
+  // A connection is kept until it's released, its device dials again, or it times out.
+  claim every device, link in old @links {
+    @holds(device, link.session)
+      or has_release(result.replies, device)
+      or has_dialed(inbox.requests, device)
+      or has_timed_out(device, link, now, inbox.requests)
+  }
+
+  // Each ping starts the timeout again, and so does a new connection.
+  claim every device, link in @links {
+    link.heard_at == now
+      or ((old @links).get(device) == link and not has_ping(inbox.requests, device, link.session))
+  }
+
+  // Nor is a device driven off, by ignoring its pings or by telling it that its connection is over.
+  claim every request in inbox.requests {
+    if request.body is :ping(_) and (old self).holds(request.device, request.session) {
+      has_reply(result.replies, request.device, request.session, :pong)
+    }
+  }
+
+  claim every reply in result.replies {
+    match reply.body {
+      :reset => not (old self).holds(reply.device, reply.session)
+      :refused(_) => has_hello(inbox.requests, reply.device, reply.session)
+      :welcome => @links.has(reply.device) or has_release(result.replies, reply.device)
+      :released(_) => not @links.has(reply.device)
+      :pong | :commands(_) => true
+    }
   }
 
   // A command is kept until there's word that its device has applied it.
@@ -222,7 +255,7 @@ fn Gateway.read_letter(edit self, letter: Letter) -> LetterBody? {
 }
 
 fn Gateway.deliver_commands(self) -> List<Reply> {
-  claim are_routine(result)
+  claim every reply in result { reply.body is :commands(_) }
   claim every peer: GatewayId { releases(result, peer) == 0 }
 
   @mailbox.devices().filter_map(device => {
@@ -254,6 +287,27 @@ fn Gateway.note(edit self, sighting: Sighting) {
 
 fn Gateway.answer_pings(edit self, now: Tick, requests: [Request]) -> List<Reply> {
   claim are_routine(result) and identical(@wallet, old @wallet)
+  claim every reply in result {
+    reply.body is :pong
+      or (reply.body is :reset and not (old self).holds(reply.device, reply.session))
+  }
+
+  claim every request in requests {
+    if request.body is :ping(_) and (old self).holds(request.device, request.session) {
+      has_reply(result, request.device, request.session, :pong)
+    }
+  }
+
+  claim every device, link in old @links { @holds(device, link.session) }
+  claim every device, link in @links {
+    (old self).holds(device, link.session)
+      and if has_ping(requests, device, link.session) {
+        link.heard_at == now
+      } else {
+        (old @links).get(device) == link
+      }
+  }
+
   claim every command: Command {
     if (old @mailbox).holds(command) and not @mailbox.holds(command) {
       requests.any(request => ping_confirms(request, command))
@@ -280,8 +334,20 @@ fn Gateway.answer_pings(edit self, now: Tick, requests: [Request]) -> List<Reply
 // Refusing a device costs next to nothing, since it's done before the handshake.
 fn Gateway.answer_hellos(edit self, now: Tick, requests: [Request]) -> List<Reply> {
   claim welcomes(result) <= @limit
-  claim every reply in result { reply.body is not :released(_) }
+  claim every reply in result {
+    has_hello(requests, reply.device, reply.session)
+      and (reply.body is :refused(_)
+        or (reply.body is :welcome
+          and @links.get(reply.device) is some(link)
+          and link.heard_at == now))
+  }
+
   claim identical(@wallet, old @wallet)
+  claim every device, _ in old @links { @links.has(device) }
+  claim every device, link in @links {
+    (old @links).get(device) == link
+      or (link.heard_at == now and has_hello(requests, device, link.session))
+  }
 
   callers = admission.queue(requests)
   @walk_ins.record(now, callers.count(caller => not caller.hello.has_credit))
@@ -328,6 +394,10 @@ fn Gateway.release_batch(edit self, now: Tick) -> List<Reply> {
     spent = if tick == now { releases(result, peer) } else { 0 }
     spent + @wallet.balance(peer, tick) == (old @wallet).balance(peer, tick)
   }
+
+  claim every reply in result { reply.body is :released(_) and not @links.has(reply.device) }
+  claim every device, link in @links { (old @links).get(device) == link }
+  claim every device, _ in old @links { @links.has(device) or has_release(result, device) }
 
   if @is_paused(now) { return [] }
 

@@ -82,6 +82,16 @@ test "a silent connection is dropped, and one that pings is kept" {
   expect gateway.holds(DeviceId(0), 0) and not gateway.holds(DeviceId(1), 0)
 }
 
+test "a silent connection lasts 42 ticks, during a drain and a pause too" {
+  var gateway = gateway_with(1)
+  if each(false, true) { gateway.begin_drain() }
+  is_calm = each(false, true)
+  for now in 1..=42 {
+    _ = gateway.step(now, Inbox { letters: if is_calm { calm(now) } else { [] } })
+    expect gateway.holds(DeviceId(0), 0) == (now < 42)
+  }
+}
+
 test "after a crash, it seeks its victims and says that it's absorbing until all are back" {
   var gateway = gateway_with(2)
   gateway.reboot(random.new(2))

@@ -44,3 +44,34 @@ spec fn letter_confirms(letter: Letter, command: Command) -> Bool {
     sighting.device == command.device and sighting.applied >= command.number
   }
 }
+
+spec fn has_dialed(requests: [Request], device: DeviceId) -> Bool {
+  any request in requests { request.device == device and request.body is :hello(_) }
+}
+
+spec fn has_hello(requests: [Request], device: DeviceId, session: Session) -> Bool {
+  any request in requests {
+    request.device == device and request.session == session and request.body is :hello(_)
+  }
+}
+
+spec fn has_ping(requests: [Request], device: DeviceId, session: Session) -> Bool {
+  any request in requests {
+    request.device == device and request.session == session and request.body is :ping(_)
+  }
+}
+
+spec fn has_reply(replies: [Reply], device: DeviceId, session: Session, body: ReplyBody) -> Bool {
+  any reply in replies {
+    reply.device == device and reply.session == session and reply.body == body
+  }
+}
+
+spec fn has_release(replies: [Reply], device: DeviceId) -> Bool {
+  any reply in replies { reply.device == device and reply.body is :released(_) }
+}
+
+// Whether nothing has been heard on the link for 42 ticks, up to and including this one.
+spec fn has_timed_out(device: DeviceId, link: Link, now: Tick, requests: [Request]) -> Bool {
+  now - link.heard_at >= 42 and not has_ping(requests, device, link.session)
+}
