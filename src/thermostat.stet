@@ -1,8 +1,8 @@
 // The rules that a thermostat follows to stay connected and to apply its commands.
 import random
 import ./protocol {
-  Command, DeviceId, Firmware, GatewayId, Hello, Reply, Request, Session, Suggestion, Tick,
-  device_patience, round_trip,
+  Command, DeviceId, Firmware, GatewayId, Hello, Reply, ReplyBody, Request, Session, Suggestion,
+  Tick, device_patience, round_trip,
 }
 
 const ping_after_silence = 10
@@ -43,8 +43,22 @@ pub fn Thermostat.gateway(self) -> GatewayId? {
   if @state is :connected(connection) { connection.gateway } else { none }
 }
 
+spec fn ends_connection(body: ReplyBody) -> Bool { body is :released(_) | :refused(_) | :reset }
+
 pub fn Thermostat.receive(edit self, now: Tick, reply: Reply) {
   claim @applied.size >= old @applied.size and @applied[..old @applied.size] == old @applied
+
+  // It leaves a connection only when it's told to, and a pong or a command restarts its timeout.
+  claim @session == old @session
+  claim if old @state is :connected(before) {
+    if reply.session != @session or reply.body is :welcome {
+      @state == old @state
+    } else if not ends_connection(reply.body) {
+      @state is :connected(after) and after.gateway == before.gateway and after.heard_at == now
+    } else {
+      @state is :waiting(_)
+    }
+  }
 
   if reply.session != @session { return }
 
@@ -73,6 +87,18 @@ pub fn Thermostat.receive(edit self, now: Tick, reply: Reply) {
 // Runs the timers, after the tick's replies have been received. Returns what to send.
 pub fn Thermostat.step(edit self, now: Tick) -> Request? {
   claim @applied == old @applied
+
+  // It gives up on a connection after 36 silent ticks, and no sooner.
+  claim if old @state is :connected(before) {
+    @session == old @session
+      and if now - before.heard_at >= 36 {
+        @state is :waiting(_)
+      } else {
+        @state is :connected(after)
+          and after.gateway == before.gateway
+          and after.heard_at == before.heard_at
+      }
+  }
 
   match @state {
     :waiting(plan) => if now >= plan.dial_at { return @dial(now, plan) }

@@ -1,5 +1,3 @@
-import ./protocol { ReplyBody }
-
 const suggestion = Suggestion { gateway: GatewayId(2), dial_at: 50 }
 
 fn device_with(firmware: Firmware, seed: Int = 1) -> Thermostat {
@@ -69,6 +67,17 @@ test "a device gives up on a silent gateway, but not on one that answers" {
   }
 
   expect answered.gateway() == GatewayId(0) and answered.session == 0
+}
+
+test "a device that hears nothing pings after 10 ticks, then every 4, and gives up after 36" {
+  var device = device_with(each(Firmware.all)), pinged_at = List<Tick>()
+  device.tell(100, :pong)
+  for now in 100..=136 {
+    if device.step(now) is not none { pinged_at.push(now) }
+    expect (device.gateway() is none) == (now == 136)
+  }
+
+  expect pinged_at == [110, 114, 118, 122, 126, 130, 134]
 }
 
 test "a reply from an earlier session changes nothing" (body: ReplyBody) {
