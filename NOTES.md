@@ -13,7 +13,9 @@
   differ from new devices only in how they reconnect.
 
 ## Rules that must always hold
-1. A gateway never disconnects more devices on purpose than its peers gave it credits for.
+1. A gateway never disconnects more devices on purpose than its peers gave it credits for. Apart
+   from a release or a crash, only silence ends a connection: 42 ticks of it at the gateway, or 36 at
+   the device.
 2. Nobody is disconnected on purpose while a crash's victims are still coming back, from 5 ticks
    after the crash.
 3. No gateway accepts more handshakes in a tick than its limit.

@@ -1,6 +1,7 @@
 // Checks the rules in every tick, from what really happened. It shares no logic with the nodes.
 import ./events { Activity, Events }
 import ./protocol { Command, DeviceId, GatewayId, Limit, Tick }
+import ./shedding { Contacts }
 
 // The ticks that gateways are allowed for noticing a crash, counting the one that it happens in.
 pub const notice_ticks = 5
@@ -8,6 +9,7 @@ pub const notice_ticks = 5
 pub table Rule    | description: Str {
   within_credits  | "planned disconnections stay within the credits granted"
   paused          | "they pause while crash victims are absorbed"
+  none_shed       | "no connection is shed without a release"
   within_limit    | "no gateway exceeds its handshake limit"
   in_order_once   | "commands apply in order, and once"
   none_lost       | "no command is lost"
@@ -20,12 +22,15 @@ pub type Audit {
   limits: List<Limit>,  // For each gateway.
   credits: Map<Account, Int> = Map(),
   victims: Map<DeviceId, Tick> = Map(),  // Those still offline, and when their gateway crashed.
+  contacts: Contacts,
   pending: Map<DeviceId, Deque<Command>> = Map(),
   pub readonly first_broken: Map<Rule, Tick> = Map(),
   pub readonly released_before_notice: Int = 0,
 }
 
-pub fn Audit.new(limits: [Limit]) -> Audit { Audit { limits } }
+pub fn Audit.new(limits: [Limit], device_count: Size) -> Audit {
+  Audit { limits, contacts: Contacts(device_count) }
+}
 
 // `is_stored` says whether any gateway holds a command at the end of the tick.
 pub fn Audit.observe(edit self, events: Events, is_stored: fn(Command) -> Bool) {
@@ -45,6 +50,7 @@ pub fn Audit.observe(edit self, events: Events, is_stored: fn(Command) -> Bool) 
     @observe_pause(now, activity)
   }
 
+  @check(:none_shed, now, @contacts.find_shed(events).is_empty())
   @credits.retain((account, _) => account.tick > now)
   for device in events.came_online { _ = @victims.swap_remove(device) }
 

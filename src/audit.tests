@@ -4,7 +4,7 @@ import ./gateway { Outbox }
 import ./protocol { Letter, Reply, ReplyBody, Suggestion }
 
 fn broken(history: [Events], is_stored: Bool = true) -> List<Rule> {
-  var audit = Audit([2, 2])
+  var audit = Audit([2, 2], 10)
   for events in history { audit.observe(events, _ => is_stored) }
   audit.first_broken.keys()
 }
@@ -43,6 +43,12 @@ test "it sees a release while a crash victim is offline" {
   expect broken([granting(6, 1), crash, releasing(6, 1)]) == []
   expect broken([granting(7, 1), crash, releasing(7, 1)]) == [:paused]
   expect broken([granting(7, 1), crash, back, releasing(7, 1)]) == []
+}
+
+test "it sees a device go offline with no release" {
+  went_offline: List<DeviceId> = [DeviceId(0)]
+  expect broken([granting(4, 1), Events { ..releasing(4, 1), went_offline }]) == []
+  expect broken([granting(4, 1), Events { now: 4, went_offline }]) == [:none_shed]
 }
 
 test "it sees a handshake over the limit" {

@@ -1,6 +1,6 @@
 // What really happened in one tick, which is more than any one node knows.
 import ./gateway { Outbox }
-import ./protocol { Command, DeviceId, GatewayId, Tick }
+import ./protocol { Command, DeviceId, GatewayId, Reply, Request, Tick }
 
 pub data Events {
   now: Tick,
@@ -8,6 +8,7 @@ pub data Events {
   restarts: List<Restarted> = [],
   drain_begun: DrainBegun? = none,
   activity: List<Activity> = [],  // One for each gateway that ran.
+  delivered: List<Reply> = [],    // The replies that reached their devices.
   issued: List<Command> = [],
   applied: List<Command> = [],
 
@@ -25,6 +26,7 @@ pub data DrainBegun { gateway: GatewayId, connections: Int }
 
 pub data Activity {
   gateway: GatewayId,
+  requests: List<Request> = [],  // Those that reached it.
   outbox: Outbox,
   connections: Int = 0,
   is_paused: Bool = false,

@@ -8,7 +8,8 @@ pub data Outcome { world: World, audit: Audit, metrics: Metrics }
 
 pub fn run(scenario: Scenario) -> Outcome {
   var world = World(scenario)
-  var audit = Audit(List.filled_by(scenario.gateways, index => scenario.limit_of(index)))
+  limits = List.filled_by(scenario.gateways, index => scenario.limit_of(index))
+  var audit = Audit(limits, scenario.devices)
   var metrics = Metrics(scenario.gateways, world.devices.map(device => device.firmware))
   while not world.is_settled() and world.now < scenario.max_ticks {
     events = world.step()

@@ -81,7 +81,7 @@ fn Outcome.outages(self, cause: Cause) -> Int {
     .sum()
 }
 
-// The audit counts releases, so this shows that no connection is shed in some other way.
+// The audit excuses a connection that has gone silent, so this shows that none does by itself.
 test "with no loss and no crash, every outage is a release" (sketch: Sketch) {
   outcome = run(Scenario { ..sketch.scenario(0, max_ticks: 20_000), crashes: [] })
   expect outcome.world.is_settled() and outcome.outages(:lost_messages) == 0

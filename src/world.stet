@@ -92,6 +92,7 @@ pub fn World.step(edit self) -> Events {
   if @is_in_upheaval() { events.issued = @issue_commands() }
   events.activity = @run_gateways(requests, letters)
   events.applied = @run_devices(replies)
+  events.delivered = replies
   @survey(edit events)
   events
 }
@@ -220,11 +221,13 @@ fn World.run_gateways(
   var activity = List<Activity>()
   for index, edit host in @hosts {
     if host.up_at > @now { continue }
-    outbox = host.gateway.step(@now, inboxes[index])
+    inbox = replace(edit inboxes[index], Inbox {})
+    outbox = host.gateway.step(@now, inbox)
     @replies.send(outbox.replies)
     @letters.send(outbox.letters)
     activity.push(Activity {
       gateway: host.gateway.id,
+      requests: inbox.requests,
       outbox,
       connections: host.gateway.connection_count(),
       is_paused: host.gateway.is_paused(@now),
