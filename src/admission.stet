@@ -17,6 +17,9 @@ pub fn queue(requests: [Request]) -> List<Caller> {
     }
   }
 
+  claim result.count(caller => not caller.hello.has_credit)
+    == requests.count(request => request.body is :hello(hello) and not hello.has_credit)
+
   var with_credit = List<Caller>(), walk_ins = List<Caller>()
   for request in requests {
     :hello(hello) = request.body else continue

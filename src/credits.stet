@@ -6,7 +6,7 @@ const load_window = 8  // ticks
 
 // How many devices have lately asked for a handshake without a credit. They're old devices, crash
 // victims and those whose release was lost.
-pub type WalkIns { per_tick: [Size; load_window] = [0; load_window] }
+pub type WalkIns { pub readonly per_tick: [Size; load_window] = [0; load_window] }
 
 pub fn WalkIns.new() -> WalkIns { WalkIns {} }
 

@@ -38,8 +38,12 @@ pub type Gateway {
   wallet: Wallet = Wallet(),
   waitlist: Waitlist,
 }
-  // Only a tick or a reboot changes the connections.
-  claim every pub method except [step, reboot] { identical(@links, old @links) }
+  claim @peers.own_id == @id
+  claim every pub method { @id == old @id and @limit == old @limit }
+  // Only a tick or a reboot changes the connections, the credits or the count of walk-ins.
+  claim every pub method except [step, reboot] {
+    identical(@links, old @links) and identical(@wallet, old @wallet) and @walk_ins == old @walk_ins
+  }
 
 // What a gateway receives in one tick, and what it sends.
 pub data Inbox { requests: List<Request> = [], letters: List<Letter> = [] }
@@ -117,6 +121,17 @@ pub fn Gateway.step(edit self, now: Tick, inbox: Inbox) -> Outbox {
     spent + @wallet.balance(peer, tick)
       <= (old @wallet).balance(peer, tick) + granted(inbox.letters, peer, tick)
   }
+
+  // Its grants add up to no more than its spare handshakes. They're all for one tick, so no other
+  // step can promise the same handshakes again, and they're all in its own name.
+  claim every tick: Tick {
+    offered(result.letters, tick)
+      <= if tick == now + 3 and not @is_draining { spare_of(@limit, @walk_ins) } else { 0 }
+  }
+
+  claim every letter in result.letters { letter.from == @id }
+  claim @walk_ins.per_tick[..]
+    == (old @walk_ins).per_tick.with_item_at(now.floor_mod(8), walk_ins_among(inbox.requests))
 
   claim if may_have_victims(self, now) {
     every reply in result.replies { reply.body is not :released(_) }
@@ -200,6 +215,10 @@ fn Gateway.status(self, now: Tick) -> Status {
 
 // Returns the answers.
 fn Gateway.read_letters(edit self, letters: [Letter]) -> List<Letter> {
+  claim every answer in result {
+    answer.from == @id and answer.body is :found(_) | :handoff(_)
+  }
+
   claim every peer: GatewayId, tick: Tick {
     @wallet.balance(peer, tick) <= (old @wallet).balance(peer, tick) + granted(letters, peer, tick)
   }
@@ -226,6 +245,7 @@ fn Gateway.read_letters(edit self, letters: [Letter]) -> List<Letter> {
 
 // Returns the answer, if the letter needs one.
 fn Gateway.read_letter(edit self, letter: Letter) -> LetterBody? {
+  claim result is none | some(:found(_) | :handoff(_))
   claim every peer: GatewayId, tick: Tick {
     @wallet.balance(peer, tick) <= (old @wallet).balance(peer, tick) + grant_in(letter, peer, tick)
   }
@@ -266,6 +286,8 @@ fn Gateway.deliver_commands(self) -> List<Reply> {
 
 // Asks every peer, since there's no telling where an old device went.
 fn Gateway.seek(self) -> List<Letter> {
+  claim every letter in result { letter.from == @id and letter.body is :seek(_) }
+
   var sought = Set.of(@victims.keys())
   sought.extend(@mailbox.devices().filter(device => not @links.has(device)))
   if sought.is_empty() { [] } else { @peers.broadcast(:seek(sought.keys())) }
@@ -343,6 +365,8 @@ fn Gateway.answer_hellos(edit self, now: Tick, requests: [Request]) -> List<Repl
   }
 
   claim identical(@wallet, old @wallet)
+  claim @walk_ins.per_tick[..]
+    == (old @walk_ins).per_tick.with_item_at(now.floor_mod(8), walk_ins_among(requests))
   claim every device, _ in old @links { @links.has(device) }
   claim every device, link in @links {
     (old @links).get(device) == link
@@ -379,11 +403,33 @@ fn Gateway.answer_hellos(edit self, now: Tick, requests: [Request]) -> List<Repl
 
 // The credits are for the tick by which every peer's grant has arrived, to be spent as one batch.
 fn Gateway.grant_credits(self, now: Tick) -> List<Letter> {
+  claim every letter in result { letter.from == @id and letter.body is :grant(_, _) }
+  claim every tick: Tick {
+    offered(result, tick)
+      == if tick == now + 3 and not @peers.draining(now).is_empty() {
+        spare_of(@limit, @walk_ins)
+      } else {
+        0
+      }
+  }
+
   spare = credits.spare_handshakes(@limit, @walk_ins.average())
-  credits.share_out(spare, @peers.draining(now), now).filter_map(((drainer, count)) => {
-    if count == 0 { return none }
-    Letter { from: @id, to: drainer, body: :grant(now + max_delay, count) }
-  })
+  prove spare == spare_of(@limit, @walk_ins)
+  shares = credits.share_out(spare, @peers.draining(now), now)
+
+  var grants = List<Letter>()
+  for done, (drainer, count) in shares {
+    invariant every tick: Tick {
+      offered(grants, tick)
+        == if tick == now + 3 { shares[..done].sum(share => share.1) } else { 0 }
+    }
+
+    if count > 0 {
+      grants.push(Letter { from: @id, to: drainer, body: :grant(now + max_delay, count) })
+    }
+  }
+
+  grants
 }
 
 // These are the only planned disconnections.

@@ -75,3 +75,23 @@ spec fn has_release(replies: [Reply], device: DeviceId) -> Bool {
 spec fn has_timed_out(device: DeviceId, link: Link, now: Tick, requests: [Request]) -> Bool {
   now - link.heard_at >= 42 and not has_ping(requests, device, link.session)
 }
+
+// Adds up the credits that these letters grant for one tick, to anyone.
+spec fn offered(letters: [Letter], tick: Tick) -> Int {
+  letters.sum(letter => if letter.body is :grant(good_at, count) and good_at == tick {
+    count
+  } else {
+    0
+  })
+}
+
+// What's left of the limit after holding back a quarter of it, or the last 8 ticks' average of
+// walk-ins if that's more. A limit of 1 has no quarter.
+spec fn spare_of(limit: Int, walk_ins: WalkIns) -> Int {
+  quarter = if limit == 1 { 0 } else { (limit + 3) / 4 }
+  max(limit - max(quarter, walk_ins.per_tick.sum() / 8), 0)
+}
+
+spec fn walk_ins_among(requests: [Request]) -> Int {
+  requests.count(request => request.body is :hello(hello) and not hello.has_credit)
+}

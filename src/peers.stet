@@ -7,7 +7,7 @@ import ./protocol { GatewayId, Letter, LetterBody, Status, Tick }
 // lost ones, and it's also the longest that a crash can go unnoticed.
 pub const status_lifetime = max_delay + 2
 
-pub type Peers { own_id: GatewayId, pub readonly latest: Map<GatewayId, Status?> }
+pub type Peers { pub readonly own_id: GatewayId, pub readonly latest: Map<GatewayId, Status?> }
 
 pub fn Peers.new(own_id: GatewayId, gateway_count: Int) -> Peers {
   var latest = Map<GatewayId, Status?>()
@@ -28,6 +28,8 @@ pub fn Peers.hear(edit self, peer: GatewayId, status: Status) {
 }
 
 pub fn Peers.broadcast(self, body: LetterBody) -> List<Letter> {
+  claim every letter in result { letter.from == @own_id and letter.body == body }
+
   @latest.map((peer, _) => Letter { from: @own_id, to: peer, body })
 }
 
