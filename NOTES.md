@@ -16,12 +16,13 @@
 1. A gateway never disconnects more devices on purpose than its peers gave it credits for. Apart
    from a release or a crash, only silence ends a connection: 42 ticks of it at the gateway, or 36 at
    the device.
-2. Nobody is disconnected on purpose while a crash's victims are still coming back, from 5 ticks
+2. A gateway's grants for one tick add up to no more than its spare handshakes.
+3. Nobody is disconnected on purpose while a crash's victims are still coming back, from 5 ticks
    after the crash.
-3. No gateway accepts more handshakes in a tick than its limit.
-4. A thermostat applies its commands in the order they were issued, and none of them twice.
-5. No command is lost, whatever crashes and however often its thermostat moves.
-6. A gateway is restarted on purpose only once it holds no connections and no commands.
+4. No gateway accepts more handshakes in a tick than its limit.
+5. A thermostat applies its commands in the order they were issued, and none of them twice.
+6. No command is lost, whatever crashes and however often its thermostat moves.
+7. A gateway is restarted on purpose only once it holds no connections and no commands.
 
 ## Other rules
 - Gateways are numbered from 0, and each is drained and restarted once, in that order. No drain

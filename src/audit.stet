@@ -6,8 +6,12 @@ import ./shedding { Contacts }
 // The ticks that gateways are allowed for noticing a crash, counting the one that it happens in.
 pub const notice_ticks = 5
 
+// Walk-ins, which are hellos without a credit, are averaged over this many ticks.
+const walk_in_ticks = 8
+
 pub table Rule    | description: Str {
   within_credits  | "planned disconnections stay within the credits granted"
+  within_spare    | "no gateway grants more credits than it has handshakes to spare"
   paused          | "they pause while crash victims are absorbed"
   none_shed       | "no connection is shed without a release"
   within_limit    | "no gateway exceeds its handshake limit"
@@ -21,6 +25,8 @@ data Account { grantor: GatewayId, holder: GatewayId, tick: Tick }
 pub type Audit {
   limits: List<Limit>,  // For each gateway.
   credits: Map<Account, Int> = Map(),
+  promised: Map<(GatewayId, Tick), Int> = Map(),  // All that a gateway has granted for a tick.
+  walk_ins: Map<GatewayId, Deque<Int>> = Map(),  // In each of its last ticks since it started.
   victims: Map<DeviceId, Tick> = Map(),  // Those still offline, and when their gateway crashed.
   contacts: Contacts,
   pending: Map<DeviceId, Deque<Command>> = Map(),
@@ -37,21 +43,25 @@ pub fn Audit.observe(edit self, events: Events, is_stored: fn(Command) -> Bool) 
   now = events.now
   for crash in events.crashes {
     for device in crash.victims { @victims[device] = now }
+    _ = @walk_ins.swap_remove(crash.gateway)
   }
 
   for restart in events.restarts {
     @check(:restarted_empty, now, restart.devices_left == 0 and not restart.had_commands)
+    _ = @walk_ins.swap_remove(restart.gateway)
   }
 
   for activity in events.activity {
     welcomes = activity.outbox.replies.count(reply => reply.body is :welcome)
     @check(:within_limit, now, welcomes <= @limits[Int(activity.gateway)])
+    @observe_grants(now, activity)
     @observe_credits(now, activity)
     @observe_pause(now, activity)
   }
 
   @check(:none_shed, now, @contacts.find_shed(events).is_empty())
   @credits.retain((account, _) => account.tick > now)
+  @promised.retain((key, _) => key.1 > now)
   for device in events.came_online { _ = @victims.swap_remove(device) }
 
   @observe_commands(events)
@@ -60,6 +70,24 @@ pub fn Audit.observe(edit self, events: Events, is_stored: fn(Command) -> Bool) 
 
 fn Audit.check(edit self, rule: Rule, now: Tick, holds: Bool) {
   if not holds and not @first_broken.has(rule) { @first_broken[rule] = now }
+}
+
+fn Audit.observe_grants(edit self, now: Tick, activity: Activity) {
+  edit recent = @walk_ins.get_or_insert(activity.gateway, Deque())
+  recent.push_back(
+    activity.requests.count(request => request.body is :hello(hello) and not hello.has_credit)
+  )
+  if recent.size > walk_in_ticks { recent.pop_front() }
+
+  limit = @limits[Int(activity.gateway)]
+  walk_ins = recent.map(count => count).sum() / walk_in_ticks
+  for letter in activity.outbox.letters {
+    :grant(tick, count) = letter.body else continue
+    @promised.get_or_insert((activity.gateway, tick), 0) += count
+    total = @promised[(activity.gateway, tick)]
+    leaves_a_quarter = limit == 1 or 4 * total <= 3 * limit
+    @check(:within_spare, now, total + walk_ins <= limit and leaves_a_quarter)
+  }
 }
 
 fn Audit.observe_credits(edit self, now: Tick, activity: Activity) {

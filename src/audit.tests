@@ -1,10 +1,10 @@
 // The nodes never break a rule, so these make up events that do, to show that the audit would see.
 import ./events { Crashed, Restarted }
 import ./gateway { Outbox }
-import ./protocol { Letter, Reply, ReplyBody, Suggestion }
+import ./protocol { Hello, Letter, Reply, ReplyBody, Request, Suggestion }
 
 fn broken(history: [Events], is_stored: Bool = true) -> List<Rule> {
-  var audit = Audit([2, 2], 10)
+  var audit = Audit([2, 8, 2], 100)
   for events in history { audit.observe(events, _ => is_stored) }
   audit.first_broken.keys()
 }
@@ -21,10 +21,27 @@ fn releasing(now: Tick, count: Int) -> Events {
   replying(now, count, :released(Suggestion { gateway: GatewayId(1), dial_at: now }))
 }
 
-fn granting(tick: Tick, count: Size) -> Events {
-  letter = Letter { from: GatewayId(1), to: GatewayId(0), body: :grant(tick, count) }
+fn granting(tick: Tick, count: Size, to: Int = 0, now: Tick = 1) -> Events {
+  letter = Letter { from: GatewayId(1), to: GatewayId(to), body: :grant(tick, count) }
   outbox = Outbox { replies: [], letters: [letter] }
-  Events { now: 1, activity: [Activity { gateway: GatewayId(1), outbox }] }
+  Events { now, activity: [Activity { gateway: GatewayId(1), outbox }] }
+}
+
+// The granting gateway gets `count` hellos, which it leaves unanswered.
+fn dialing(now: Tick, count: Int, has_credit: Bool = false) -> Events {
+  gateway = GatewayId(1)
+  hello = Hello { firmware: :new_firmware, has_credit }
+  requests = List.filled_by(count, i => Request {
+    gateway,
+    device: DeviceId(i),
+    session: 1,
+    body: :hello(hello),
+  })
+
+  Events {
+    now,
+    activity: [Activity { gateway, requests, outbox: Outbox { replies: [], letters: [] } }],
+  }
 }
 
 fn commands(numbers: [Int]) -> List<Command> {
@@ -35,6 +52,25 @@ test "it sees a release without a credit for that tick" {
   expect broken([granting(4, 2), releasing(4, 2)]) == []
   expect broken([granting(4, 2), releasing(4, 3)]) == [:within_credits]
   expect broken([granting(4, 2), releasing(each(3, 5), 1)]) == [:within_credits]
+}
+
+test "it sees grants for one tick that add up to more than three quarters of the limit" {
+  expect broken([granting(4, 3), granting(4, 3, to: 2, now: 2)]) == []
+  expect broken([granting(4, 6), granting(5, 6, to: 2, now: 2)]) == []
+  expect broken([granting(4, 3), granting(4, 4, to: 2, now: 2)]) == [:within_spare]
+}
+
+test "it sees a grant of the handshakes that walk-ins have been taking" {
+  expect broken([dialing(1, 40), granting(5, 3, now: 2)]) == []
+  expect broken([dialing(1, 40), granting(5, 4, now: 2)]) == [:within_spare]
+  expect broken([dialing(1, 40, has_credit: true), granting(5, 6, now: 2)]) == []
+
+  // They count for 8 ticks, or until a crash.
+  quiet = List.filled_by(6, i => dialing(2 + i, 0))
+  expect broken([dialing(1, 40)] + quiet + [granting(11, 4, now: 8)]) == [:within_spare]
+  expect broken([dialing(1, 40)] + quiet + [dialing(8, 0), granting(12, 6, now: 9)]) == []
+  crash = Events { now: 2, crashes: [Crashed { gateway: GatewayId(1), victims: [] }] }
+  expect broken([dialing(1, 40), crash, granting(6, 6, now: 3)]) == []
 }
 
 test "it sees a release while a crash victim is offline" {

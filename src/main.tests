@@ -8,7 +8,7 @@ expect exit_code_for(false, each(true, false)) == 1
 test "a seed always gives the same report, and another seed a different one" with scenarios {
   with_tool(() => {
     first = run_command("--devices 200 --seed 5")
-    expect first.exit_code == 0 and first.stdout.count("held: ") == 7
+    expect first.exit_code == 0 and first.stdout.count("held: ") == 8
     expect run_command("--devices 200 --seed 5") == first
     expect run_command("--devices 200 --seed 6").stdout.cut('\n').1 != first.stdout.cut('\n').1
   })

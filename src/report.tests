@@ -17,7 +17,7 @@ test "a broken rule is named, with its tick" {
   never_issued = Command { device: DeviceId(0), number: 1, degrees: 20 }
   audit.observe(Events { now: 7, applied: [never_issued] }, _ => true)
   expect rules(audit).contains("  BROKEN at tick 7: commands apply in order, and once\n")
-  expect rules(audit).count("held: ") == 6
+  expect rules(audit).count("held: ") == 7
 }
 
 expect bar(0, 0).is_blank()
