@@ -39,10 +39,15 @@ pub type Gateway {
   waitlist: Waitlist,
 }
   claim @peers.own_id == @id
-  claim every pub method { @id == old @id and @limit == old @limit }
-  // Only a tick or a reboot changes the connections, the credits or the count of walk-ins.
+  claim every pub method {
+    @id == old @id and @limit == old @limit and @peers.gateway_count == old @peers.gateway_count
+  }
+  // Only a tick or a reboot changes the connections, the credits, or what it knows of others.
   claim every pub method except [step, reboot] {
-    identical(@links, old @links) and identical(@wallet, old @wallet) and @walk_ins == old @walk_ins
+    identical(@links, old @links)
+      and identical(@wallet, old @wallet)
+      and @walk_ins == old @walk_ins
+      and identical(@peers, old @peers)
   }
 
 // What a gateway receives in one tick, and what it sends.
@@ -57,6 +62,9 @@ pub fn Gateway.new(
   devices: [(DeviceId, Firmware)],
   take rng: random.Rng,
 ) -> Gateway {
+  claim result.id == id and result.limit == limit and result.peers.gateway_count == gateway_count
+  claim every _, known in result.peers.latest { known is none }
+
   links = Map.of(
     devices,
     ((device, firmware)) => (device, Link { session: 0, firmware, heard_at: 0, applied: 0 }),
@@ -71,6 +79,7 @@ pub fn Gateway.reboot(edit self, take rng: random.Rng) {
   claim every device, _ in old @links { @victims.has(device) }
   claim every device, _ in old @victims { @victims.has(device) }
   claim identical(@mailbox, old @mailbox)
+  claim every _, known in @peers.latest { known is none }
 
   var victims = copy @victims
   for device, link in @links { victims[device] = link.session }
@@ -109,6 +118,8 @@ pub fn Gateway.holds(self, device: DeviceId, session: Session) -> Bool {
 
 // Whether a crash, here or anywhere, may have left devices that still have to reconnect.
 pub fn Gateway.is_paused(self, now: Tick) -> Bool {
+  claim result == may_have_victims(self, now)
+
   not @victims.is_empty() or not @peers.are_calm(now)
 }
 
@@ -136,6 +147,13 @@ pub fn Gateway.step(edit self, now: Tick, inbox: Inbox) -> Outbox {
   claim if may_have_victims(self, now) {
     every reply in result.replies { reply.body is not :released(_) }
   }
+
+  // The status that it sends is true, and what it knows of a peer's is what that peer sent.
+  claim every letter in result.letters {
+    if letter.body is :status(status) { is_true_status(status, self, now) }
+  }
+
+  claim every peer: GatewayId { is_known_from(inbox.letters, peer, old @peers, @peers) }
 
   // A connection is kept until it's released, its device dials again, or it times out.
   claim every device, link in old @links {
@@ -219,6 +237,8 @@ fn Gateway.read_letters(edit self, letters: [Letter]) -> List<Letter> {
     answer.from == @id and answer.body is :found(_) | :handoff(_)
   }
 
+  claim @peers.gateway_count == old @peers.gateway_count
+  claim every peer: GatewayId { is_known_from(letters, peer, old @peers, @peers) }
   claim every peer: GatewayId, tick: Tick {
     @wallet.balance(peer, tick) <= (old @wallet).balance(peer, tick) + granted(letters, peer, tick)
   }
@@ -246,6 +266,8 @@ fn Gateway.read_letters(edit self, letters: [Letter]) -> List<Letter> {
 // Returns the answer, if the letter needs one.
 fn Gateway.read_letter(edit self, letter: Letter) -> LetterBody? {
   claim result is none | some(:found(_) | :handoff(_))
+  claim @peers.gateway_count == old @peers.gateway_count
+  claim every peer: GatewayId { is_known_from([letter], peer, old @peers, @peers) }
   claim every peer: GatewayId, tick: Tick {
     @wallet.balance(peer, tick) <= (old @wallet).balance(peer, tick) + grant_in(letter, peer, tick)
   }

@@ -95,3 +95,20 @@ spec fn spare_of(limit: Int, walk_ins: WalkIns) -> Int {
 spec fn walk_ins_among(requests: [Request]) -> Int {
   requests.count(request => request.body is :hello(hello) and not hello.has_credit)
 }
+
+spec fn has_status(letters: [Letter], peer: GatewayId, status: Status) -> Bool {
+  any letter in letters { letter.from == peer and letter.body == :status(status) }
+}
+
+// Whether what's known of `peer` is unchanged, or is a status in one of these letters.
+spec fn is_known_from(letters: [Letter], peer: GatewayId, before: Peers, after: Peers) -> Bool {
+  peers.heard_from(after, peer) == peers.heard_from(before, peer)
+    or (peers.heard_from(after, peer) is some(status) and has_status(letters, peer, status))
+}
+
+spec fn is_true_status(status: Status, gateway: Gateway, now: Tick) -> Bool {
+  status.sent_at == now
+    and status.limit == gateway.limit
+    and status.is_draining == gateway.is_draining
+    and status.is_absorbing == (gateway.victims.size > 0)
+}

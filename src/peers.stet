@@ -7,21 +7,44 @@ import ./protocol { GatewayId, Letter, LetterBody, Status, Tick }
 // lost ones, and it's also the longest that a crash can go unnoticed.
 pub const status_lifetime = max_delay + 2
 
-pub type Peers { pub readonly own_id: GatewayId, pub readonly latest: Map<GatewayId, Status?> }
+pub type Peers {
+  pub readonly own_id: GatewayId,
+  pub readonly gateway_count: Int,
+  pub readonly latest: Map<GatewayId, Status?>,
+}
+  // No other gateway is left out, so the pause waits for all of them.
+  claim every index in 0..@gateway_count {
+    GatewayId(index) == @own_id or @latest.has(GatewayId(index))
+  }
 
 pub fn Peers.new(own_id: GatewayId, gateway_count: Int) -> Peers {
+  claim result.own_id == own_id and result.gateway_count == gateway_count
+  claim every _, known in result.latest { known is none }
+
   var latest = Map<GatewayId, Status?>()
   for index in 0..gateway_count {
     if GatewayId(index) != own_id { latest[GatewayId(index)] = none }
   }
 
-  Peers { own_id, latest }
+  Peers { own_id, gateway_count, latest }
 }
 
 // Returns the same peers, with nothing heard from any.
-pub fn Peers.forgotten(self) -> Peers { Peers(@own_id, @latest.size + 1) }
+pub fn Peers.forgotten(self) -> Peers { Peers(@own_id, @gateway_count) }
+
+// Returns the latest status that has come from `peer`.
+pub spec fn heard_from(peers: Peers, peer: GatewayId) -> Status? {
+  peers.latest.get(peer) else none
+}
 
 pub fn Peers.hear(edit self, peer: GatewayId, status: Status) {
+  claim @own_id == old @own_id and @gateway_count == old @gateway_count
+  claim every other: GatewayId {
+    before = heard_from(old self, other)
+    is_news = other == peer and not (before is some(earlier) and earlier.sent_at >= status.sent_at)
+    heard_from(self, other) == if is_news { some(status) } else { before }
+  }
+
   edit known = @latest.get(peer) else panic("letters come only from peers")
   if known is some(earlier) and earlier.sent_at >= status.sent_at { return }
   known = status
