@@ -48,6 +48,7 @@ pub type Gateway {
       and identical(@wallet, old @wallet)
       and @walk_ins == old @walk_ins
       and identical(@peers, old @peers)
+      and identical(@victims, old @victims)
   }
 
 // What a gateway receives in one tick, and what it sends.
@@ -75,9 +76,13 @@ pub fn Gateway.new(
 // Starts again from what's on the disk: the mailbox, and the devices that were connected or
 // were still being looked for.
 pub fn Gateway.reboot(edit self, take rng: random.Rng) {
-  // Every device that was cut off is looked for.
-  claim every device, _ in old @links { @victims.has(device) }
-  claim every device, _ in old @victims { @victims.has(device) }
+  // Every device that was cut off is looked for, by the session that it lost.
+  claim every device, link in old @links { @victims.get(device) == link.session }
+  claim every device, lost in old @victims {
+    (old @links).has(device) or @victims.get(device) == lost
+  }
+
+  claim @links.is_empty()
   claim identical(@mailbox, old @mailbox)
   claim every _, known in @peers.latest { known is none }
 
@@ -154,6 +159,13 @@ pub fn Gateway.step(edit self, now: Tick, inbox: Inbox) -> Outbox {
   }
 
   claim every peer: GatewayId { is_known_from(inbox.letters, peer, old @peers, @peers) }
+
+  // A victim leaves the list only on word of a later session than the one that it lost.
+  claim every device, lost in old @victims {
+    @victims.get(device) == lost
+      or is_back_here(old self, inbox.requests, device, lost)
+      or inbox.letters.any(letter => shows_back(letter, device, lost))
+  }
 
   // A connection is kept until it's released, its device dials again, or it times out.
   claim every device, link in old @links {
@@ -239,6 +251,10 @@ fn Gateway.read_letters(edit self, letters: [Letter]) -> List<Letter> {
 
   claim @peers.gateway_count == old @peers.gateway_count
   claim every peer: GatewayId { is_known_from(letters, peer, old @peers, @peers) }
+  claim every device, lost in old @victims {
+    @victims.get(device) == lost or letters.any(letter => shows_back(letter, device, lost))
+  }
+
   claim every peer: GatewayId, tick: Tick {
     @wallet.balance(peer, tick) <= (old @wallet).balance(peer, tick) + granted(letters, peer, tick)
   }
@@ -268,6 +284,10 @@ fn Gateway.read_letter(edit self, letter: Letter) -> LetterBody? {
   claim result is none | some(:found(_) | :handoff(_))
   claim @peers.gateway_count == old @peers.gateway_count
   claim every peer: GatewayId { is_known_from([letter], peer, old @peers, @peers) }
+  claim every device, lost in old @victims {
+    @victims.get(device) == lost or shows_back(letter, device, lost)
+  }
+
   claim every peer: GatewayId, tick: Tick {
     @wallet.balance(peer, tick) <= (old @wallet).balance(peer, tick) + grant_in(letter, peer, tick)
   }
@@ -340,6 +360,10 @@ fn Gateway.answer_pings(edit self, now: Tick, requests: [Request]) -> List<Reply
     if request.body is :ping(_) and (old self).holds(request.device, request.session) {
       has_reply(result, request.device, request.session, :pong)
     }
+  }
+
+  claim every device, lost in old @victims {
+    @victims.get(device) == lost or is_back_here(old self, requests, device, lost)
   }
 
   claim every device, link in old @links { @holds(device, link.session) }

@@ -112,3 +112,21 @@ spec fn is_true_status(status: Status, gateway: Gateway, now: Tick) -> Bool {
     and status.is_draining == gateway.is_draining
     and status.is_absorbing == (gateway.victims.size > 0)
 }
+
+// Whether the device has pinged on a later session than `lost`, which the gateway holds.
+spec fn is_back_here(
+  gateway: Gateway,
+  requests: [Request],
+  device: DeviceId,
+  lost: Session,
+) -> Bool {
+  gateway.links.get(device) is some(link)
+    and link.session > lost
+    and has_ping(requests, device, link.session)
+}
+
+// Whether a peer has sighted the device on a later session than `lost`.
+spec fn shows_back(letter: Letter, device: DeviceId, lost: Session) -> Bool {
+  letter.body is :found(sightings)
+    and any sighting in sightings { sighting.device == device and sighting.session > lost }
+}
