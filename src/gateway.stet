@@ -65,6 +65,7 @@ pub fn Gateway.new(
 ) -> Gateway {
   claim result.id == id and result.limit == limit and result.peers.gateway_count == gateway_count
   claim every _, known in result.peers.latest { known is none }
+  claim every _, link in result.links { link.session == 0 and link.applied == 0 }
 
   links = Map.of(
     devices,
@@ -198,6 +199,16 @@ pub fn Gateway.step(edit self, now: Tick, inbox: Inbox) -> Outbox {
     }
   }
 
+  // A sighting repeats what the device itself said: only a ping puts one on record, and only those
+  // on record are passed on.
+  claim every sighting: Sighting {
+    if has_on_record(self, sighting) {
+      has_on_record(old self, sighting) or is_said_in(inbox.requests, sighting)
+    }
+  }
+
+  claim every letter in result.letters { repeats_record(letter.body, old self) }
+
   // A command is kept until there's word that its device has applied it.
   claim every command: Command {
     if (old @mailbox).holds(command) and not @mailbox.holds(command) {
@@ -250,6 +261,7 @@ fn Gateway.read_letters(edit self, letters: [Letter]) -> List<Letter> {
   }
 
   claim @peers.gateway_count == old @peers.gateway_count
+  claim every answer in result { repeats_record(answer.body, old self) }
   claim every peer: GatewayId { is_known_from(letters, peer, old @peers, @peers) }
   claim every device, lost in old @victims {
     @victims.get(device) == lost or letters.any(letter => shows_back(letter, device, lost))
@@ -283,6 +295,7 @@ fn Gateway.read_letters(edit self, letters: [Letter]) -> List<Letter> {
 fn Gateway.read_letter(edit self, letter: Letter) -> LetterBody? {
   claim result is none | some(:found(_) | :handoff(_))
   claim @peers.gateway_count == old @peers.gateway_count
+  claim if result is some(body) { repeats_record(body, old self) }
   claim every peer: GatewayId { is_known_from([letter], peer, old @peers, @peers) }
   claim every device, lost in old @victims {
     @victims.get(device) == lost or shows_back(letter, device, lost)
@@ -366,6 +379,12 @@ fn Gateway.answer_pings(edit self, now: Tick, requests: [Request]) -> List<Reply
     @victims.get(device) == lost or is_back_here(old self, requests, device, lost)
   }
 
+  claim every sighting: Sighting {
+    if has_on_record(self, sighting) {
+      has_on_record(old self, sighting) or is_said_in(requests, sighting)
+    }
+  }
+
   claim every device, link in old @links { @holds(device, link.session) }
   claim every device, link in @links {
     (old self).holds(device, link.session)
@@ -416,7 +435,9 @@ fn Gateway.answer_hellos(edit self, now: Tick, requests: [Request]) -> List<Repl
   claim every device, _ in old @links { @links.has(device) }
   claim every device, link in @links {
     (old @links).get(device) == link
-      or (link.heard_at == now and has_hello(requests, device, link.session))
+      or (link.heard_at == now
+        and link.applied is none
+        and has_hello(requests, device, link.session))
   }
 
   callers = admission.queue(requests)

@@ -130,3 +130,28 @@ spec fn shows_back(letter: Letter, device: DeviceId, lost: Session) -> Bool {
   letter.body is :found(sightings)
     and any sighting in sightings { sighting.device == device and sighting.session > lost }
 }
+
+// Whether the gateway has this sighting on record, as the last ping of a connection that it holds.
+spec fn has_on_record(gateway: Gateway, sighting: Sighting) -> Bool {
+  gateway.links.get(sighting.device) is some(link)
+    and link.session == sighting.session
+    and link.applied == sighting.applied
+}
+
+// Whether the device itself says what the sighting does, in one of these requests.
+spec fn is_said_in(requests: [Request], sighting: Sighting) -> Bool {
+  any request in requests {
+    request.device == sighting.device
+      and request.session == sighting.session
+      and request.body == :ping(sighting.applied)
+  }
+}
+
+// Whether every sighting that the letter passes on is one that the gateway has on record.
+spec fn repeats_record(body: LetterBody, gateway: Gateway) -> Bool {
+  if body is :found(sightings) {
+    every sighting in sightings { has_on_record(gateway, sighting) }
+  } else {
+    true
+  }
+}

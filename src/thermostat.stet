@@ -25,6 +25,7 @@ pub type Thermostat {
 }
   // Commands are applied in the order that they were issued, with none skipped and none repeated.
   claim every position, command in @applied { command.number == position + 1 }
+  claim every pub method { @id == old @id and @session >= old @session }
 
 // Returns a thermostat that's connected to `gateway` at tick 0, in session 0.
 pub fn Thermostat.new(
@@ -34,6 +35,8 @@ pub fn Thermostat.new(
   gateway_count: Int,
   take rng: random.Rng,
 ) -> Thermostat {
+  claim result.id == id and result.session == 0 and result.applied.is_empty()
+
   connection = Connection { gateway, heard_at: 0, ping_at: rng.between(1, ping_after_silence) }
   Thermostat { id, firmware, state: :connected(connection), gateway_count, rng }
 }
@@ -87,6 +90,15 @@ pub fn Thermostat.receive(edit self, now: Tick, reply: Reply) {
 // Runs the timers, after the tick's replies have been received. Returns what to send.
 pub fn Thermostat.step(edit self, now: Tick) -> Request? {
   claim @applied == old @applied
+
+  // What it says is true. A ping gives the number of commands that it has applied, and is only sent
+  // while it's connected. Each hello begins a later session.
+  claim if result is some(request) {
+    request.device == @id and request.session == @session and match request.body {
+      :ping(applied) => applied == @applied.size and @gateway() == request.gateway
+      :hello(hello) => @session > old @session and hello.firmware == @firmware
+    }
+  }
 
   // It gives up on a connection after 36 silent ticks, and no sooner.
   claim if old @state is :connected(before) {
