@@ -50,6 +50,12 @@ pub type Gateway {
       and identical(@peers, old @peers)
       and identical(@victims, old @victims)
   }
+  // Only a tick drops a command.
+  claim every pub method except [step] {
+    every command: Command {
+      if (old @mailbox).holds(command) { @mailbox.holds(command) }
+    }
+  }
 
 // What a gateway receives in one tick, and what it sends.
 pub data Inbox { requests: List<Request> = [], letters: List<Letter> = [] }
@@ -100,7 +106,13 @@ pub fn Gateway.reboot(edit self, take rng: random.Rng) {
 }
 
 // Takes charge of a new command, whether or not its device is connected here.
-pub fn Gateway.submit(edit self, command: Command) { @mailbox.store(command) }
+pub fn Gateway.submit(edit self, command: Command) {
+  claim every other: Command {
+    @mailbox.holds(other) == (other == command or (old @mailbox).holds(other))
+  }
+
+  @mailbox.store(command)
+}
 
 pub fn Gateway.begin_drain(edit self) { @is_draining = true }
 
@@ -217,6 +229,15 @@ pub fn Gateway.step(edit self, now: Tick, inbox: Inbox) -> Outbox {
     }
   }
 
+  // It makes up no command, and sends a device only its own.
+  claim every command: Command {
+    if @mailbox.holds(command) or result.letters.any(letter => hands_over(letter.body, command)) {
+      was_given(old self, inbox.letters, command)
+    }
+  }
+
+  claim every reply in result.replies { delivers_from(reply, @mailbox) }
+
   var letters = @read_letters(inbox.letters)
   var replies = @answer_pings(now, inbox.requests)
   replies += @answer_hellos(now, inbox.requests)
@@ -277,6 +298,12 @@ fn Gateway.read_letters(edit self, letters: [Letter]) -> List<Letter> {
     }
   }
 
+  claim every command: Command {
+    if @mailbox.holds(command) or result.any(answer => hands_over(answer.body, command)) {
+      was_given(old self, letters, command)
+    }
+  }
+
   var answers = List<Letter>()
   for done, letter in letters {
     invariant every peer: GatewayId, tick: Tick {
@@ -311,6 +338,12 @@ fn Gateway.read_letter(edit self, letter: Letter) -> LetterBody? {
     }
   }
 
+  claim every command: Command {
+    if @mailbox.holds(command) or (result is some(body) and hands_over(body, command)) {
+      (old @mailbox).holds(command) or hands_over(letter.body, command)
+    }
+  }
+
   match letter.body {
     :status(status) => @peers.hear(letter.from, status)
     :grant(tick, count) => @wallet.deposit(letter.from, tick, count)
@@ -330,7 +363,10 @@ fn Gateway.read_letter(edit self, letter: Letter) -> LetterBody? {
 }
 
 fn Gateway.deliver_commands(self) -> List<Reply> {
-  claim every reply in result { reply.body is :commands(_) }
+  claim every reply in result {
+    reply.body is :commands(_) and delivers_from(reply, @mailbox)
+  }
+
   claim every peer: GatewayId { releases(result, peer) == 0 }
 
   @mailbox.devices().filter_map(device => {
@@ -399,6 +435,10 @@ fn Gateway.answer_pings(edit self, now: Tick, requests: [Request]) -> List<Reply
     if (old @mailbox).holds(command) and not @mailbox.holds(command) {
       requests.any(request => ping_confirms(request, command))
     }
+  }
+
+  claim every command: Command {
+    if @mailbox.holds(command) { (old @mailbox).holds(command) }
   }
 
   var replies = List<Reply>()

@@ -155,3 +155,21 @@ spec fn repeats_record(body: LetterBody, gateway: Gateway) -> Bool {
     true
   }
 }
+
+spec fn hands_over(body: LetterBody, command: Command) -> Bool {
+  body is :handoff(commands) and commands.has(command)
+}
+
+// Whether the gateway held the command already, or one of these letters hands it over.
+spec fn was_given(gateway: Gateway, letters: [Letter], command: Command) -> Bool {
+  gateway.mailbox.holds(command) or any letter in letters { hands_over(letter.body, command) }
+}
+
+// Whether any commands in the reply are in the mailbox, and are for the device that it's sent to.
+spec fn delivers_from(reply: Reply, mailbox: Mailbox) -> Bool {
+  if reply.body is :commands(commands) {
+    every command in commands { mailbox.holds(command) and command.device == reply.device }
+  } else {
+    true
+  }
+}

@@ -2,6 +2,9 @@
 import ./protocol { Command, DeviceId }
 
 pub type Mailbox { by_device: Map<DeviceId, List<Command>> = Map() }
+  claim every device, commands in @by_device {
+    every command in commands { command.device == device }
+  }
 
 pub fn Mailbox.new() -> Mailbox { Mailbox {} }
 
@@ -16,6 +19,10 @@ pub fn Mailbox.holds(self, command: Command) -> Bool {
 // Returns the device's commands in the order that they were issued. There may be gaps, where
 // another gateway has a command.
 pub fn Mailbox.pending(self, device: DeviceId) -> List<Command> {
+  claim every command: Command {
+    result.has(command) == (@holds(command) and command.device == device)
+  }
+
   commands = @by_device.get(device) else return []
   commands.sorted_by(command => command.number)
 }

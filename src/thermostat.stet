@@ -26,6 +26,7 @@ pub type Thermostat {
   // Commands are applied in the order that they were issued, with none skipped and none repeated.
   claim every position, command in @applied { command.number == position + 1 }
   claim every pub method { @id == old @id and @session >= old @session }
+  claim every pub method except [receive] { @applied == old @applied }
 
 // Returns a thermostat that's connected to `gateway` at tick 0, in session 0.
 pub fn Thermostat.new(
@@ -50,6 +51,11 @@ spec fn ends_connection(body: ReplyBody) -> Bool { body is :released(_) | :refus
 
 pub fn Thermostat.receive(edit self, now: Tick, reply: Reply) {
   claim @applied.size >= old @applied.size and @applied[..old @applied.size] == old @applied
+
+  // It applies only commands that it has been sent.
+  claim every command in @applied[old @applied.size..] {
+    reply.body is :commands(commands) and commands.has(command)
+  }
 
   // It leaves a connection only when it's told to, and a pong or a command restarts its timeout.
   claim @session == old @session
@@ -89,8 +95,6 @@ pub fn Thermostat.receive(edit self, now: Tick, reply: Reply) {
 
 // Runs the timers, after the tick's replies have been received. Returns what to send.
 pub fn Thermostat.step(edit self, now: Tick) -> Request? {
-  claim @applied == old @applied
-
   // What it says is true. A ping gives the number of commands that it has applied, and is only sent
   // while it's connected. Each hello begins a later session.
   claim if result is some(request) {
