@@ -17,6 +17,7 @@ pub fn queue(requests: [Request]) -> List<Caller> {
     }
   }
 
+  claim result.size == requests.count(request => request.body is :hello(_))
   claim result.count(caller => not caller.hello.has_credit)
     == requests.count(request => request.body is :hello(hello) and not hello.has_credit)
 

@@ -144,6 +144,16 @@ pub fn Gateway.is_paused(self, now: Tick) -> Bool {
 pub fn Gateway.step(edit self, now: Tick, inbox: Inbox) -> Outbox {
   claim welcomes(result.replies) <= old @limit and @limit == old @limit
 
+  // No connection begins without a welcome, and an open gateway refuses nobody within its limit.
+  claim every device, link in @links {
+    (old self).holds(device, link.session)
+      or has_reply(result.replies, device, link.session, :welcome)
+  }
+
+  claim if not @is_draining {
+    welcomes(result.replies) == min(hellos(inbox.requests), @limit)
+  }
+
   // Each release uses up a credit for this tick, and credits come only from peers' grants.
   claim every peer: GatewayId, tick: Tick {
     spent = if tick == now { releases(result.replies, peer) } else { 0 }
@@ -162,7 +172,7 @@ pub fn Gateway.step(edit self, now: Tick, inbox: Inbox) -> Outbox {
   claim @walk_ins.per_tick[..]
     == (old @walk_ins).per_tick.with_item_at(now.floor_mod(8), walk_ins_among(inbox.requests))
 
-  claim if may_have_victims(self, now) {
+  claim if may_have_victims(self, now) or not @is_draining {
     every reply in result.replies { reply.body is not :released(_) }
   }
 
@@ -461,6 +471,7 @@ fn Gateway.answer_pings(edit self, now: Tick, requests: [Request]) -> List<Reply
 // Refusing a device costs next to nothing, since it's done before the handshake.
 fn Gateway.answer_hellos(edit self, now: Tick, requests: [Request]) -> List<Reply> {
   claim welcomes(result) <= @limit
+  claim if not @is_draining { welcomes(result) == min(hellos(requests), @limit) }
   claim every reply in result {
     has_hello(requests, reply.device, reply.session)
       and (reply.body is :refused(_)
@@ -477,7 +488,8 @@ fn Gateway.answer_hellos(edit self, now: Tick, requests: [Request]) -> List<Repl
     (old @links).get(device) == link
       or (link.heard_at == now
         and link.applied is none
-        and has_hello(requests, device, link.session))
+        and has_hello(requests, device, link.session)
+        and has_reply(result, device, link.session, :welcome))
   }
 
   callers = admission.queue(requests)
@@ -490,6 +502,8 @@ fn Gateway.answer_hellos(edit self, now: Tick, requests: [Request]) -> List<Repl
 
   var replies = List<Reply>()
   for position, caller in callers {
+    invariant welcomes(replies) == if is_open { min(position, @limit) } else { 0 }
+
     body: ReplyBody = if is_open and position < @limit {
       @links[caller.device] = Link {
         session: caller.session,

@@ -173,3 +173,5 @@ spec fn delivers_from(reply: Reply, mailbox: Mailbox) -> Bool {
     true
   }
 }
+
+spec fn hellos(requests: [Request]) -> Int { requests.count(request => request.body is :hello(_)) }
