@@ -71,7 +71,9 @@ pub fn Gateway.new(
 ) -> Gateway {
   claim result.id == id and result.limit == limit and result.peers.gateway_count == gateway_count
   claim every _, known in result.peers.latest { known is none }
-  claim every _, link in result.links { link.session == 0 and link.applied == 0 }
+  claim every _, link in result.links {
+    link.session == 0 and link.heard_at == 0 and link.applied == 0
+  }
 
   links = Map.of(
     devices,
@@ -215,7 +217,10 @@ pub fn Gateway.step(edit self, now: Tick, inbox: Inbox) -> Outbox {
     match reply.body {
       :reset => not (old self).holds(reply.device, reply.session)
       :refused(_) => has_hello(inbox.requests, reply.device, reply.session)
-      :welcome => @links.has(reply.device) or has_release(result.replies, reply.device)
+      :welcome => has_release(result.replies, reply.device)
+        or (@links.get(reply.device) is some(link)
+          and link.heard_at == now
+          and has_reply(result.replies, reply.device, link.session, :welcome))
       :released(_) => not @links.has(reply.device)
       :pong | :commands(_) => true
     }
@@ -477,7 +482,8 @@ fn Gateway.answer_hellos(edit self, now: Tick, requests: [Request]) -> List<Repl
       and (reply.body is :refused(_)
         or (reply.body is :welcome
           and @links.get(reply.device) is some(link)
-          and link.heard_at == now))
+          and link.heard_at == now
+          and has_reply(result, reply.device, link.session, :welcome)))
   }
 
   claim identical(@wallet, old @wallet)
