@@ -75,6 +75,12 @@ pub fn Gateway.new(
     link.session == 0 and link.heard_at == 0 and link.applied == 0
   }
 
+  claim every device, _ in result.links {
+    any entry in devices { entry.0 == device }
+  }
+
+  claim every command: Command { not result.mailbox.holds(command) }
+
   links = Map.of(
     devices,
     ((device, firmware)) => (device, Link { session: 0, firmware, heard_at: 0, applied: 0 }),

@@ -132,7 +132,7 @@ spec fn shows_back(letter: Letter, device: DeviceId, lost: Session) -> Bool {
 }
 
 // Whether the gateway has this sighting on record, as the last ping of a connection that it holds.
-spec fn has_on_record(gateway: Gateway, sighting: Sighting) -> Bool {
+pub spec fn has_on_record(gateway: Gateway, sighting: Sighting) -> Bool {
   gateway.links.get(sighting.device) is some(link)
     and link.session == sighting.session
     and link.applied == sighting.applied

@@ -1,10 +1,12 @@
 // Runs the gateways and the thermostats over the network, and plays everything around them: the
 // operator who restarts each gateway in turn, the crashes, and the customers who issue commands.
+part world_terms
+
 import random
 import ./events { Activity, Crashed, DrainBegun, Events, Restarted }
-import ./gateway { Gateway, Inbox }
-import ./network { Network }
-import ./protocol { Command, DeviceId, Firmware, GatewayId, Letter, Reply, Request, Tick }
+import ./gateway { Gateway, Inbox, has_on_record }
+import ./network { Network, carries }
+import ./protocol { Command, DeviceId, Firmware, GatewayId, Letter, Reply, Request, Sighting, Tick }
 import ./scenario { Scenario }
 import ./thermostat { Thermostat }
 
@@ -31,7 +33,30 @@ pub type World {
   next_surprise_at: Tick,
   stragglers: List<DeviceId>? = none,  // Once the upheaval is over, the devices not online since.
   rng: random.Rng,
+  history: ProofOnly<List<List<Command>>>,  // For each device, the commands issued so far.
 }
+  claim every index, device in @devices { device.id == DeviceId(index) }
+  claim @history.size == @devices.size and @commands_issued.size == @devices.size
+  claim every index, commands in @history { commands.size == @commands_issued[index] }
+  // No command is lost.
+  claim every command: Command {
+    if was_issued(@history, command) {
+      was_applied(@devices, command) or is_stored(@hosts, command)
+    }
+  }
+  // Whatever is said of a device is true, on the network and in the gateways' records.
+  claim every request: Request {
+    if carries(@requests, request) { is_true_request(@devices, request) }
+  }
+  claim every letter: Letter {
+    if carries(@letters, letter) { is_true_letter(@devices, letter) }
+  }
+  claim every host in @hosts { has_true_records(@devices, host) }
+  claim every method {
+    every command: Command {
+      if was_issued(old @history, command) { was_issued(@history, command) }
+    }
+  }
 
 pub fn World.new(scenario: Scenario) -> World {
   var rng = random.new(scenario.seed)
@@ -60,12 +85,16 @@ pub fn World.new(scenario: Scenario) -> World {
     surprises_left: scenario.surprises,
     next_surprise_at,
     rng,
+    history: proof_only(range_list(0, scenario.devices).map(_ => List<Command>())),
   }
 }
 
 fn fork(edit rng: random.Rng) -> random.Rng { random.new(rng.next()) }
 
 fn make_devices(scenario: Scenario, edit rng: random.Rng) -> List<Thermostat> {
+  claim result.size == scenario.devices
+  claim every index, device in result { device.id == DeviceId(index) and device.applied.is_empty() }
+
   old_count = scenario.devices * scenario.old / 100
   var firmwares = List.filled(old_count, Firmware.old_firmware)
   firmwares.grow_to(scenario.devices, :new_firmware)
@@ -78,19 +107,19 @@ fn make_devices(scenario: Scenario, edit rng: random.Rng) -> List<Thermostat> {
 }
 
 pub fn World.step(edit self) -> Events {
+  claim every command in result.issued { was_issued(@history, command) }
+
   @now += 1
 
-  // These come first, so that nothing arrives in the tick that it was sent.
-  requests = @requests.advance()
+  // This comes first, so that a crash's resets don't arrive in the tick that they were sent.
   replies = @replies.advance()
-  letters = @letters.advance()
 
   var events = Events { now: @now }
   for gateway in @due_crashes() { events.crashes.push(@crash(gateway)) }
   events.restarts = @restart_drained()
   events.drain_begun = @begin_next_drain()
   if @is_in_upheaval() { events.issued = @issue_commands() }
-  events.activity = @run_gateways(requests, letters)
+  events.activity = @run_gateways()
   events.applied = @run_devices(replies)
   events.delivered = replies
   @survey(edit events)
@@ -179,24 +208,33 @@ fn World.take_down(edit self, gateway: GatewayId) {
 
 // Customers tend to press a button several times, so a device often gets a run of commands.
 fn World.issue_commands(edit self) -> List<Command> {
+  claim every command in result { was_issued(@history, command) }
+
   if @devices.is_empty() { return [] }
 
   var issued = List<Command>(), index = @rng.below(@devices.size)
   for _ in 0..@scenario.commands {
     if @rng.chance(0.5) { index = @rng.below(@devices.size) }
     gateway = @route(DeviceId(index)) else break
-    @commands_issued[index] += 1
-    command = Command {
-      device: DeviceId(index),
-      number: @commands_issued[index],
-      degrees: @rng.between(16, 25),
-    }
-
-    @hosts[Int(gateway)].gateway.submit(command)
-    issued.push(command)
+    issued.push(@issue(index, gateway))
   }
 
   issued
+}
+
+fn World.issue(edit self, index: Int, gateway: GatewayId) -> Command {
+  claim was_issued(@history, result)
+
+  @commands_issued[index] += 1
+  command = Command {
+    device: DeviceId(index),
+    number: @commands_issued[index],
+    degrees: @rng.between(16, 25),
+  }
+
+  @hosts[Int(gateway)].gateway.submit(command)
+  @history = proof_only(@history.with_item_at(index, @history[index] + [command]))
+  command
 }
 
 // A command goes to its device's gateway, or else to any that's open. If there's none, the
@@ -209,50 +247,62 @@ fn World.route(edit self, device: DeviceId) -> GatewayId? {
   @rng.choice(open)
 }
 
-fn World.run_gateways(
-  edit self,
-  take requests: List<Request>,
-  take letters: List<Letter>,
-) -> List<Activity> {
-  var inboxes = List.filled(@hosts.size, Inbox {})
-  for request in take requests { inboxes[Int(request.gateway)].requests.push(request) }
-  for letter in take letters { inboxes[Int(letter.to)].letters.push(letter) }
-
-  var activity = List<Activity>()
-  for index, edit host in @hosts {
-    if host.up_at > @now { continue }
-    inbox = replace(edit inboxes[index], Inbox {})
-    outbox = host.gateway.step(@now, inbox)
-    @replies.send(outbox.replies)
-    @letters.send(outbox.letters)
-    activity.push(Activity {
-      gateway: host.gateway.id,
-      requests: inbox.requests,
-      outbox,
-      connections: host.gateway.connection_count(),
-      is_paused: host.gateway.is_paused(@now),
-    })
+fn World.run_gateways(edit self) -> List<Activity> {
+  var inboxes = @collect_inboxes(), activity = List<Activity>()
+  for index in 0..@hosts.size {
+    if @hosts[index].up_at > @now { continue }
+    activity.push(@run_gateway(index, replace(edit inboxes[index], Inbox {})))
   }
 
   activity
 }
 
+// Returns what arrives at each gateway in this tick.
+fn World.collect_inboxes(edit self) -> List<Inbox> {
+  claim every inbox in result { is_true_inbox(@devices, inbox) }
+
+  requests = @requests.advance()
+  letters = @letters.advance()
+  var inboxes = List.filled(@hosts.size, Inbox {})
+  for request in take requests { inboxes[Int(request.gateway)].requests.push(request) }
+  for letter in take letters { inboxes[Int(letter.to)].letters.push(letter) }
+  inboxes
+}
+
+fn World.run_gateway(edit self, index: Size, take inbox: Inbox) -> Activity {
+  proved require is_true_inbox(@devices, inbox)
+
+  edit gateway = @hosts[index].gateway
+  outbox = gateway.step(@now, inbox)
+  @replies.send(outbox.replies)
+  @letters.send(outbox.letters)
+  Activity {
+    gateway: gateway.id,
+    requests: inbox.requests,
+    outbox,
+    connections: gateway.connection_count(),
+    is_paused: gateway.is_paused(@now),
+  }
+}
+
 // Returns the commands that were applied.
 fn World.run_devices(edit self, replies: [Reply]) -> List<Command> {
-  var applied = List<Command>(), requests = List<Request>()
-  for reply in replies {
-    edit device = @devices[Int(reply.device)]
-    applied_before = device.applied.size
-    device.receive(@now, reply)
-    applied.extend(device.applied[applied_before..])
-  }
-
-  for edit device in @devices {
-    if device.step(@now) is some(request) { requests.push(request) }
-  }
-
-  @requests.send(requests)
+  var applied = List<Command>()
+  for reply in replies { @deliver(reply, edit applied) }
+  for index in 0..@devices.size { @run_timers(index) }
   applied
+}
+
+// Adds the commands that the device applies to `applied`.
+fn World.deliver(edit self, reply: Reply, edit applied: List<Command>) {
+  edit device = @devices[Int(reply.device)]
+  applied_before = device.applied.size
+  device.receive(@now, reply)
+  applied.extend(device.applied[applied_before..])
+}
+
+fn World.run_timers(edit self, index: Size) {
+  if @devices[index].step(@now) is some(request) { @requests.send([request]) }
 }
 
 // Finds out who is really online, whatever the devices and the gateways believe.
