@@ -38,6 +38,8 @@ pub type World {
   claim every index, device in @devices { device.id == DeviceId(index) }
   claim @history.size == @devices.size and @commands_issued.size == @devices.size
   claim every index, commands in @history { commands.size == @commands_issued[index] }
+  // Each device has applied the first of the commands that were issued to it: in order, and once.
+  claim every index, device in @devices { device.applied.is_prefix_of(@history[index]) }
   // No command is lost.
   claim every command: Command {
     if was_issued(@history, command) {
@@ -52,6 +54,16 @@ pub type World {
     if carries(@letters, letter) { is_true_letter(@devices, letter) }
   }
   claim every host in @hosts { has_true_records(@devices, host) }
+  // Every command that's stored or on its way is one that a customer issued.
+  claim every command: Command {
+    if is_stored(@hosts, command) { was_issued(@history, command) }
+  }
+  claim every reply: Reply {
+    if carries(@replies, reply) { is_genuine_reply(@history, reply) }
+  }
+  claim every letter: Letter {
+    if carries(@letters, letter) { is_genuine_letter(@history, letter) }
+  }
   claim every method {
     every command: Command {
       if was_issued(old @history, command) { was_issued(@history, command) }
@@ -260,6 +272,9 @@ fn World.run_gateways(edit self) -> List<Activity> {
 // Returns what arrives at each gateway in this tick.
 fn World.collect_inboxes(edit self) -> List<Inbox> {
   claim every inbox in result { is_true_inbox(@devices, inbox) }
+  claim every inbox in result {
+    every letter in inbox.letters { is_genuine_letter(@history, letter) }
+  }
 
   requests = @requests.advance()
   letters = @letters.advance()
@@ -271,6 +286,7 @@ fn World.collect_inboxes(edit self) -> List<Inbox> {
 
 fn World.run_gateway(edit self, index: Size, take inbox: Inbox) -> Activity {
   proved require is_true_inbox(@devices, inbox)
+  proved require every letter in inbox.letters { is_genuine_letter(@history, letter) }
 
   edit gateway = @hosts[index].gateway
   outbox = gateway.step(@now, inbox)
@@ -287,6 +303,8 @@ fn World.run_gateway(edit self, index: Size, take inbox: Inbox) -> Activity {
 
 // Returns the commands that were applied.
 fn World.run_devices(edit self, replies: [Reply]) -> List<Command> {
+  proved require every reply in replies { is_genuine_reply(@history, reply) }
+
   var applied = List<Command>()
   for reply in replies { @deliver(reply, edit applied) }
   for index in 0..@devices.size { @run_timers(index) }
@@ -295,6 +313,8 @@ fn World.run_devices(edit self, replies: [Reply]) -> List<Command> {
 
 // Adds the commands that the device applies to `applied`.
 fn World.deliver(edit self, reply: Reply, edit applied: List<Command>) {
+  proved require is_genuine_reply(@history, reply)
+
   edit device = @devices[Int(reply.device)]
   applied_before = device.applied.size
   device.receive(@now, reply)

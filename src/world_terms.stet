@@ -49,3 +49,22 @@ spec fn has_true_records(devices: [Thermostat], host: Host) -> Bool {
     if has_on_record(host.gateway, sighting) { is_true_sighting(devices, sighting) }
   }
 }
+
+// Whether any commands in the reply were issued, and to the device that it's sent to.
+spec fn is_genuine_reply(history: [List<Command>], reply: Reply) -> Bool {
+  if reply.body is :commands(commands) {
+    every command in commands {
+      was_issued(history, command) and command.device == reply.device
+    }
+  } else {
+    true
+  }
+}
+
+spec fn is_genuine_letter(history: [List<Command>], letter: Letter) -> Bool {
+  if letter.body is :handoff(commands) {
+    every command in commands { was_issued(history, command) }
+  } else {
+    true
+  }
+}
