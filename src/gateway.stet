@@ -91,8 +91,11 @@ pub fn Gateway.new(
 // Starts again from what's on the disk: the mailbox, and the devices that were connected or
 // were still being looked for.
 pub fn Gateway.reboot(edit self, take rng: random.Rng) {
-  // Every device that was cut off is looked for, by the session that it lost.
-  claim every device, link in old @links { @victims.get(device) == link.session }
+  // Every device that was cut off is looked for, by the latest session that it lost.
+  claim every device, link in old @links {
+    @victims.get(device) == max(link.session, (old @victims).get(device) else link.session)
+  }
+
   claim every device, lost in old @victims {
     (old @links).has(device) or @victims.get(device) == lost
   }
@@ -102,7 +105,10 @@ pub fn Gateway.reboot(edit self, take rng: random.Rng) {
   claim every _, known in @peers.latest { known is none }
 
   var victims = copy @victims
-  for device, link in @links { victims[device] = link.session }
+  for device, link in @links {
+    victims[device] = max(link.session, @victims.get(device) else link.session)
+  }
+
   self = Gateway {
     id: @id,
     limit: @limit,

@@ -116,6 +116,17 @@ test "neither a stale sighting nor a second crash makes it forget a victim" {
   expect gateway.is_paused(5)
 }
 
+test "a late hello from an earlier session doesn't make a stale sighting count" {
+  var gateway = gateway_with(0)
+  greeting = hello(0)
+  _ = gateway.step(1, Inbox { requests: [Request { ..greeting, session: 3 }] })
+  gateway.reboot(random.new(2))
+  _ = gateway.step(2, Inbox { requests: [greeting] })
+  gateway.reboot(random.new(3))
+  _ = gateway.step(5, Inbox { letters: calm(5) + [found(0, 2)] })
+  expect gateway.is_paused(5)
+}
+
 test "it vouches only for devices that it has heard from since their welcome" {
   var gateway = gateway_with(1)
   _ = gateway.step(1, Inbox { requests: [hello(1)] })
