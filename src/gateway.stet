@@ -30,10 +30,10 @@ pub type Gateway {
   pub readonly id: GatewayId,
   pub readonly limit: Limit,
   links: Map<DeviceId, Link> = Map(),
-  victims: Map<DeviceId, Session> = Map(),  // Dropped by a crash here, and not seen since.
+  pub readonly victims: Map<DeviceId, Session> = Map(),  // Dropped by a crash here, not seen since.
   pub readonly mailbox: Mailbox = Mailbox(),
   pub readonly is_draining: Bool = false,
-  peers: Peers,
+  pub readonly peers: Peers,
   walk_ins: WalkIns = WalkIns(),
   wallet: Wallet = Wallet(),
   waitlist: Waitlist,

@@ -3,7 +3,7 @@
 part of gateway
 
 // Whether this gateway has crash victims, or can't rule out that a peer has.
-spec fn may_have_victims(gateway: Gateway, now: Tick) -> Bool {
+pub spec fn may_have_victims(gateway: Gateway, now: Tick) -> Bool {
   gateway.victims.size > 0 or not peers.all_report_calm(gateway.peers, now)
 }
 

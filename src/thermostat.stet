@@ -18,6 +18,7 @@ pub type Thermostat {
   pub readonly firmware: Firmware,
   pub readonly session: Session = 0,
   pub readonly applied: List<Command> = [],  // All that it has acted on, in that order.
+  pub readonly last_connected: ProofOnly<Session> = proof_only(0),  // Its latest welcomed session.
   state: State,
   failed_dials: Int = 0,
   gateway_count: Int,
@@ -25,6 +26,12 @@ pub type Thermostat {
 }
   // Commands are applied in the order that they were issued, with none skipped and none repeated.
   claim every position, command in @applied { command.number == position + 1 }
+  // `last_connected` moves on only when the device is connected in a later session.
+  claim @last_connected <= @session
+  claim if @state is :connected(_) { @last_connected == @session }
+  claim every pub method {
+    @state is :connected(_) or @last_connected == old @last_connected
+  }
   claim every pub method { @id == old @id and @session >= old @session }
   claim every pub method except [receive] { @applied == old @applied }
 
@@ -36,7 +43,10 @@ pub fn Thermostat.new(
   gateway_count: Int,
   take rng: random.Rng,
 ) -> Thermostat {
-  claim result.id == id and result.session == 0 and result.applied.is_empty()
+  claim result.id == id
+    and result.session == 0
+    and result.last_connected == 0
+    and result.applied.is_empty()
 
   connection = Connection { gateway, heard_at: 0, ping_at: rng.between(1, ping_after_silence) }
   Thermostat { id, firmware, state: :connected(connection), gateway_count, rng }
@@ -140,6 +150,8 @@ fn Thermostat.dial(edit self, now: Tick, plan: Plan) -> Request {
 }
 
 fn Thermostat.ping(edit self, now: Tick, connection: Connection) -> Request {
+  proved require @state is :connected(_)
+
   @state = :connected(Connection { ..connection, ping_at: now + repeat_ping_after })
   Request {
     gateway: connection.gateway,
@@ -153,6 +165,7 @@ fn Thermostat.ping(edit self, now: Tick, connection: Connection) -> Request {
 fn Thermostat.finish_handshake(edit self, now: Tick) {
   :dialing(gateway, _) = @state else return
   @state = :connected(Connection { gateway, heard_at: now, ping_at: now })
+  @last_connected = proof_only(@session)
   @failed_dials = 0
 }
 

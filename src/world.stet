@@ -4,9 +4,12 @@ part world_terms
 
 import random
 import ./events { Activity, Crashed, DrainBegun, Events, Restarted }
-import ./gateway { Gateway, Inbox, has_on_record }
+import ./gateway { Gateway, Inbox, has_on_record, may_have_victims }
 import ./network { Network, carries }
-import ./protocol { Command, DeviceId, Firmware, GatewayId, Letter, Reply, Request, Sighting, Tick }
+import ./peers { heard_from }
+import ./protocol {
+  Command, DeviceId, Firmware, GatewayId, Letter, Reply, Request, Session, Sighting, Status, Tick,
+}
 import ./scenario { Scenario }
 import ./thermostat { Thermostat }
 
@@ -33,7 +36,11 @@ pub type World {
   next_surprise_at: Tick,
   stragglers: List<DeviceId>? = none,  // Once the upheaval is over, the devices not online since.
   rng: random.Rng,
-  history: ProofOnly<List<List<Command>>>,  // For each device, the commands issued so far.
+
+  // What has really happened so far, for the claims alone.
+  history: ProofOnly<List<List<Command>>>,            // For each device, the commands issued to it.
+  victims: ProofOnly<List<Victim>> = proof_only([]),  // Of every crash.
+  last_run: ProofOnly<Tick> = proof_only(0),          // The latest tick in which a gateway has run.
 }
   claim every index, device in @devices { device.id == DeviceId(index) }
   claim @history.size == @devices.size and @commands_issued.size == @devices.size
@@ -64,6 +71,20 @@ pub type World {
   claim every letter: Letter {
     if carries(@letters, letter) { is_genuine_letter(@history, letter) }
   }
+  // A victim stays on its gateway's list until it's really back, and no status says otherwise.
+  claim @last_run <= @now
+  claim every index, host in @hosts {
+    host.gateway.id == GatewayId(index) and host.gateway.peers.gateway_count == @hosts.size
+  }
+  claim every victim in @victims {
+    if is_away(@devices, victim) { is_listed(@hosts, victim) }
+  }
+  claim every letter: Letter {
+    if carries(@letters, letter) { is_honest_letter(@victims, @devices, @last_run, letter) }
+  }
+  claim every host in @hosts { has_honest_statuses(@victims, @devices, @last_run, host) }
+  // Nothing is struck from the records that these claims rest on.
+  claim every method { (old @victims).is_prefix_of(@victims) }
   claim every method {
     every command: Command {
       if was_issued(old @history, command) { was_issued(@history, command) }
@@ -105,7 +126,9 @@ fn fork(edit rng: random.Rng) -> random.Rng { random.new(rng.next()) }
 
 fn make_devices(scenario: Scenario, edit rng: random.Rng) -> List<Thermostat> {
   claim result.size == scenario.devices
-  claim every index, device in result { device.id == DeviceId(index) and device.applied.is_empty() }
+  claim every index, device in result {
+    device.id == DeviceId(index) and device.applied.is_empty() and device.last_connected == 0
+  }
 
   old_count = scenario.devices * scenario.old / 100
   var firmwares = List.filled(old_count, Firmware.old_firmware)
@@ -119,6 +142,8 @@ fn make_devices(scenario: Scenario, edit rng: random.Rng) -> List<Thermostat> {
 }
 
 pub fn World.step(edit self) -> Events {
+  // From 5 ticks after a crash, nobody is released anywhere until all of its victims are back.
+  claim every activity in result.activity { keeps_pause(@victims, old @devices, @now, activity) }
   claim every command in result.issued { was_issued(@history, command) }
 
   @now += 1
@@ -168,6 +193,13 @@ fn World.due_crashes(edit self) -> List<GatewayId> {
 // The machine resets the connections of the process that died. A device whose reset is lost finds
 // out from the silence.
 fn World.crash(edit self, gateway: GatewayId) -> Crashed {
+  proved require @last_run < @now
+  claim every device in @devices {
+    if (old @hosts)[Int(gateway)].gateway.holds(device.id, device.session) {
+      @victims.has(Victim { gateway, device: device.id, session: device.session, since: @now })
+    }
+  }
+
   victims = @devices_online_at(gateway)
   @replies.send(victims.map(device => Reply {
     device,
@@ -180,6 +212,8 @@ fn World.crash(edit self, gateway: GatewayId) -> Crashed {
 }
 
 fn World.restart_drained(edit self) -> List<Restarted> {
+  proved require @last_run < @now
+
   restarts = @hosts.filter_map(host => {
     if not host.gateway.is_ready_to_restart(@now) { return none }
     Restarted {
@@ -213,7 +247,10 @@ fn World.devices_online_at(self, gateway: GatewayId) -> List<DeviceId> {
 }
 
 fn World.take_down(edit self, gateway: GatewayId) {
+  proved require @last_run < @now
+
   edit host = @hosts[Int(gateway)]
+  @victims = proof_only(@victims + victims_of(host.gateway, @devices, @now))
   host.gateway.reboot(fork(edit @rng))
   host.up_at = @now + @scenario.downtime
 }
@@ -260,6 +297,9 @@ fn World.route(edit self, device: DeviceId) -> GatewayId? {
 }
 
 fn World.run_gateways(edit self) -> List<Activity> {
+  claim every activity in result { keeps_pause(@victims, @devices, @now, activity) }
+
+  @last_run = proof_only(@now)
   var inboxes = @collect_inboxes(), activity = List<Activity>()
   for index in 0..@hosts.size {
     if @hosts[index].up_at > @now { continue }
@@ -273,6 +313,10 @@ fn World.run_gateways(edit self) -> List<Activity> {
 fn World.collect_inboxes(edit self) -> List<Inbox> {
   claim every inbox in result { is_true_inbox(@devices, inbox) }
   claim every inbox in result {
+    every letter in inbox.letters { is_honest_letter(@victims, @devices, @last_run, letter) }
+  }
+
+  claim every inbox in result {
     every letter in inbox.letters { is_genuine_letter(@history, letter) }
   }
 
@@ -285,11 +329,29 @@ fn World.collect_inboxes(edit self) -> List<Inbox> {
 }
 
 fn World.run_gateway(edit self, index: Size, take inbox: Inbox) -> Activity {
+  proved require @last_run == @now
   proved require is_true_inbox(@devices, inbox)
   proved require every letter in inbox.letters { is_genuine_letter(@history, letter) }
+  proved require every letter in inbox.letters {
+    is_honest_letter(@victims, @devices, @last_run, letter)
+  }
+
+  claim keeps_pause(@victims, @devices, @now, result)
 
   edit gateway = @hosts[index].gateway
   outbox = gateway.step(@now, inbox)
+  prove every victim in @victims {
+    if is_away(@devices, victim) and @now - victim.since >= 5 { may_have_victims(gateway, @now) }
+  } by {
+    if victim.gateway != gateway.id {
+      prove 0 <= Int(victim.gateway) < gateway.peers.gateway_count
+      prove gateway.peers.latest.has(victim.gateway)
+      prove if heard_from(gateway.peers, victim.gateway) is some(status) {
+        status.is_absorbing or @now - status.sent_at > 5
+      }
+    }
+  }
+
   @replies.send(outbox.replies)
   @letters.send(outbox.letters)
   Activity {

@@ -16,7 +16,9 @@ spec fn is_stored(hosts: [Host], command: Command) -> Bool {
 
 // Whether the device has really come as far as the sighting says.
 spec fn is_true_sighting(devices: [Thermostat], sighting: Sighting) -> Bool {
-  devices.get(Int(sighting.device)) is some(device) and sighting.applied <= device.applied.size
+  devices.get(Int(sighting.device)) is some(device)
+    and sighting.applied <= device.applied.size
+    and sighting.session <= device.last_connected
 }
 
 spec fn is_true_request(devices: [Thermostat], request: Request) -> Bool {
@@ -67,4 +69,81 @@ spec fn is_genuine_letter(history: [List<Command>], letter: Letter) -> Bool {
   } else {
     true
   }
+}
+
+// A connection that a gateway held when it went down, in tick `since`.
+spec data Victim { gateway: GatewayId, device: DeviceId, session: Session, since: Tick }
+
+spec fn victims_of(gateway: Gateway, devices: [Thermostat], now: Tick) -> [Victim] {
+  held = devices.filter(device => gateway.holds(device.id, device.session))
+  held.map(device => Victim {
+    gateway: gateway.id,
+    device: device.id,
+    session: device.session,
+    since: now,
+  })
+}
+
+// Whether the device has yet to be connected in a later session.
+spec fn is_away(devices: [Thermostat], victim: Victim) -> Bool {
+  devices.get(Int(victim.device)) is some(device) and device.last_connected <= victim.session
+}
+
+// Whether its gateway is looking for it, and won't take word of the lost session for its return.
+spec fn is_listed(hosts: [Host], victim: Victim) -> Bool {
+  hosts.get(Int(victim.gateway)) is some(host)
+    and host.gateway.victims.get(victim.device) is some(lost)
+    and lost >= victim.session
+}
+
+// Whether a status from `sender` has really been sent by now, and hides no victim that's away.
+spec fn is_honest_status(
+  victims: [Victim],
+  devices: [Thermostat],
+  last_run: Tick,
+  sender: GatewayId,
+  status: Status,
+) -> Bool {
+  status.sent_at <= last_run and every victim in victims {
+    if victim.gateway == sender and victim.since <= status.sent_at and is_away(devices, victim) {
+      status.is_absorbing
+    }
+  }
+}
+
+spec fn is_honest_letter(
+  victims: [Victim],
+  devices: [Thermostat],
+  last_run: Tick,
+  letter: Letter,
+) -> Bool {
+  if letter.body is :status(status) {
+    is_honest_status(victims, devices, last_run, letter.from, status)
+  } else {
+    true
+  }
+}
+
+spec fn has_honest_statuses(
+  victims: [Victim],
+  devices: [Thermostat],
+  last_run: Tick,
+  host: Host,
+) -> Bool {
+  every peer: GatewayId {
+    if heard_from(host.gateway.peers, peer) is some(status) {
+      is_honest_status(victims, devices, last_run, peer, status)
+    }
+  }
+}
+
+// Whether the gateway released nobody, or else no victim has been away for 5 ticks.
+spec fn keeps_pause(
+  victims: [Victim],
+  devices: [Thermostat],
+  now: Tick,
+  activity: Activity,
+) -> Bool {
+  (every reply in activity.outbox.replies { reply.body is not :released(_) })
+    or every victim in victims { not is_away(devices, victim) or now - victim.since < 5 }
 }
