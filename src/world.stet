@@ -214,6 +214,9 @@ fn World.crash(edit self, gateway: GatewayId) -> Crashed {
 fn World.restart_drained(edit self) -> List<Restarted> {
   proved require @last_run < @now
 
+  // A planned restart cuts nobody off.
+  claim @victims.size == old @victims.size
+
   restarts = @hosts.filter_map(host => {
     if not host.gateway.is_ready_to_restart(@now) { return none }
     Restarted {
@@ -223,7 +226,12 @@ fn World.restart_drained(edit self) -> List<Restarted> {
     }
   })
 
-  for restart in restarts { @take_down(restart.gateway) }
+  for restart in restarts {
+    invariant every due in restarts { holds_nobody(@hosts, due.gateway) }
+
+    @take_down(restart.gateway)
+  }
+
   restarts
 }
 
@@ -248,6 +256,10 @@ fn World.devices_online_at(self, gateway: GatewayId) -> List<DeviceId> {
 
 fn World.take_down(edit self, gateway: GatewayId) {
   proved require @last_run < @now
+  claim if holds_nobody(old @hosts, gateway) { @victims.size == old @victims.size }
+  claim every other: GatewayId {
+    if holds_nobody(old @hosts, other) { holds_nobody(@hosts, other) }
+  }
 
   edit host = @hosts[Int(gateway)]
   @victims = proof_only(@victims + victims_of(host.gateway, @devices, @now))

@@ -147,3 +147,8 @@ spec fn keeps_pause(
   (every reply in activity.outbox.replies { reply.body is not :released(_) })
     or every victim in victims { not is_away(devices, victim) or now - victim.since < 5 }
 }
+
+spec fn holds_nobody(hosts: [Host], gateway: GatewayId) -> Bool {
+  hosts.get(Int(gateway)) is some(host)
+    and every device: DeviceId, session: Session { not host.gateway.holds(device, session) }
+}
