@@ -2,6 +2,8 @@
 import ./events { Crashed, Restarted }
 import ./gateway { Outbox }
 import ./protocol { Hello, Letter, Reply, ReplyBody, Request, Suggestion }
+import ./scenario { Scenario }
+import ./world { World }
 
 fn broken(history: [Events], is_stored: Bool = true) -> List<Rule> {
   var audit = Audit([2, 8, 2], 100)
@@ -104,4 +106,30 @@ test "it sees the restart of a gateway that isn't empty" {
   (devices_left, had_commands) = each((1, false), (0, true))
   restart = Restarted { gateway: GatewayId(0), devices_left, had_commands }
   expect broken([Events { now: 1, restarts: [restart] }]) == [:restarted_empty]
+}
+
+// Audits a real rollout, but from tick 60 on, `tamper` changes what each gateway is seen to do. By
+// then, an audit that was told of no messages would excuse any outage as a silence.
+fn broken_by(tamper: fn(edit Activity)) -> List<Rule> {
+  var world = World(Scenario { devices: 400, limits: [4], loss: 0, surprises: 0 })
+  var audit = Audit([4, 4, 4, 4], 400)
+  while world.now < 200 {
+    var events = world.step()
+    if events.now >= 60 {
+      for edit activity in events.activity { tamper(edit activity) }
+    }
+
+    audit.observe(events, _ => true)
+  }
+
+  audit.first_broken.keys()
+}
+
+test "in a real rollout, it sees devices dropped in silence, and grants made twice" {
+  expect broken_by((edit _activity) => {}) == []
+  expect broken_by(
+    (edit activity) => activity.outbox.replies.retain(reply => reply.body is not :released(_))
+  ) == [:none_shed]
+  expect broken_by((edit activity) => activity.outbox.letters += copy activity.outbox.letters)
+    == [:within_spare]
 }

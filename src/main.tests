@@ -1,9 +1,20 @@
 // These tests run the real main on a simulated machine.
 import server/scenarios { CommandResult, run_command }
+import ./events { Events }
+import ./protocol { Command, DeviceId }
 
 fn with_tool(scene: fn()) { scenarios.run(main, autostart: false, scene) }
 
 expect exit_code_for(false, each(true, false)) == 1
+
+test "a broken rule makes a finished run exit with 1" {
+  var outcome = simulation.run(Scenario { devices: 8, surprises: 0 })
+  expect exit_code(outcome) == 0
+
+  never_issued = Command { device: DeviceId(0), number: 0, degrees: 20 }
+  outcome.audit.observe(Events { now: outcome.world.now + 1, applied: [never_issued] }, _ => true)
+  expect exit_code(outcome) == 1
+}
 
 test "a seed always gives the same report, and another seed a different one" with scenarios {
   with_tool(() => {

@@ -111,6 +111,10 @@ test "a drain stops for another gateway's crash, and goes on once the victims ar
   release_ticks =
     outcome.metrics.timeline.filter(sample => sample.released > 0).map(sample => sample.now)
 
+  // The audit has seen the same run, and counts the releases from before the crash was noticed.
+  unnoticed = outcome.metrics.timeline.filter(sample => 20 <= sample.now < 25)
+  expect 0 < outcome.audit.released_before_notice == unnoticed.sum(sample => sample.released)
+
   expect release_ticks.any(tick => tick < 20)
   expect not release_ticks.any(tick => 25 <= tick <= absorbed_at)
   expect release_ticks.any(tick => absorbed_at < tick <= absorbed_at + 25)
