@@ -26,7 +26,7 @@
 
 ## Other rules
 - Gateways are numbered from 0, and each is drained and restarted once, in that order. No drain
-  begins during a pause.
+  begins during a pause, and no planned restart happens in one.
 - A gateway that's down for a planned restart is silent too, so it pauses any other drain.
 - A crash during a gateway's drain stands in for its restart. A crash of a gateway that's already
   down starts its downtime again.

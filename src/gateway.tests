@@ -155,6 +155,17 @@ test "a draining gateway releases one device for each credit, and is ready once 
   expect gateway.is_ready_to_restart(3)
 }
 
+test "an empty gateway puts off its restart while a peer is absorbing or silent" {
+  var gateway = gateway_with(0)
+  gateway.begin_drain()
+  troubled = letter(2, each(status(9, is_absorbing: true), status(4)))
+  _ = gateway.step(10, Inbox { letters: [letter(1, status(9)), troubled] })
+  expect not gateway.is_ready_to_restart(10)
+
+  _ = gateway.step(11, Inbox { letters: calm(11) })
+  expect gateway.is_ready_to_restart(11)
+}
+
 test "credits go unspent while a peer is absorbing or silent" {
   var gateway = gateway_with(5)
   gateway.begin_drain()

@@ -144,6 +144,9 @@ fn make_devices(scenario: Scenario, edit rng: random.Rng) -> List<Thermostat> {
 pub fn World.step(edit self) -> Events {
   // From 5 ticks after a crash, nobody is released anywhere until all of its victims are back.
   claim every activity in result.activity { keeps_pause(@victims, old @devices, @now, activity) }
+
+  // No gateway runs twice, so what's claimed of one step of a gateway holds for its whole tick.
+  claim has_each_once(result.activity)
   claim every command in result.issued { was_issued(@history, command) }
 
   @now += 1
@@ -237,6 +240,10 @@ fn World.restart_drained(edit self) -> List<Restarted> {
 
 // A draining gateway turns callers away, so no drain begins while crash victims need the room.
 fn World.begin_next_drain(edit self) -> DrainBegun? {
+  claim if result is some(begun) {
+    not may_have_victims((old @hosts)[Int(begun.gateway)].gateway, @now)
+  }
+
   if @hosts.count(host => not host.is_open(@now)) >= @scenario.at_once { return none }
   edit host = @hosts.get(@next_to_drain) else return none
   if host.gateway.is_paused(@now) { return none }
@@ -310,10 +317,13 @@ fn World.route(edit self, device: DeviceId) -> GatewayId? {
 
 fn World.run_gateways(edit self) -> List<Activity> {
   claim every activity in result { keeps_pause(@victims, @devices, @now, activity) }
+  claim has_each_once(result)
 
   @last_run = proof_only(@now)
   var inboxes = @collect_inboxes(), activity = List<Activity>()
   for index in 0..@hosts.size {
+    invariant every ran in activity { Int(ran.gateway) < index }
+
     if @hosts[index].up_at > @now { continue }
     activity.push(@run_gateway(index, replace(edit inboxes[index], Inbox {})))
   }
@@ -349,6 +359,7 @@ fn World.run_gateway(edit self, index: Size, take inbox: Inbox) -> Activity {
   }
 
   claim keeps_pause(@victims, @devices, @now, result)
+  claim result.gateway == GatewayId(index)
 
   edit gateway = @hosts[index].gateway
   outbox = gateway.step(@now, inbox)

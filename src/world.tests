@@ -60,3 +60,12 @@ test "a crash during a gateway's drain stands in for its restart" {
   restarts = play(edit world).flat_map(tick => tick.restarts)
   expect restarts.map(restart => Int(restart.gateway)) == [1, 2, 3]
 }
+
+test "no drain begins until a crash's victims are back" {
+  crashes: List<Crash> = [Crash { gateway: 1, tick: 1 }]
+  var world = World(Scenario { devices: 400, limits: [2], downtime: 1, surprises: 0, crashes })
+  history = play(edit world)
+  began = history.find_where(tick => tick.drain_begun is not none) else panic("no drain began")
+  came_back = Set.of(history[..began].flat_map(tick => tick.came_online))
+  expect came_back.size == 100 and came_back.has_all(Set.of(history[0].crashes[0].victims))
+}

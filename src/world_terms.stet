@@ -152,3 +152,9 @@ spec fn holds_nobody(hosts: [Host], gateway: GatewayId) -> Bool {
   hosts.get(Int(gateway)) is some(host)
     and every device: DeviceId, session: Session { not host.gateway.holds(device, session) }
 }
+
+spec fn has_each_once(activity: [Activity]) -> Bool {
+  every later in 0..activity.size {
+    every earlier in 0..later { activity[earlier].gateway != activity[later].gateway }
+  }
+}
