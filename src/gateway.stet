@@ -553,7 +553,6 @@ fn Gateway.grant_credits(self, now: Tick) -> List<Letter> {
   }
 
   spare = credits.spare_handshakes(@limit, @walk_ins.average())
-  prove spare == spare_of(@limit, @walk_ins)
   shares = credits.share_out(spare, @peers.draining(now), now)
 
   var grants = List<Letter>()

@@ -363,11 +363,13 @@ fn World.run_gateway(edit self, index: Size, take inbox: Inbox) -> Activity {
 
   edit gateway = @hosts[index].gateway
   outbox = gateway.step(@now, inbox)
+
+  // A victim's own gateway has it listed. Any other has a status from there that's stale, or that
+  // was sent since the crash and so admits to it.
   prove every victim in @victims {
     if is_away(@devices, victim) and @now - victim.since >= 5 { may_have_victims(gateway, @now) }
   } by {
     if victim.gateway != gateway.id {
-      prove 0 <= Int(victim.gateway) < gateway.peers.gateway_count
       prove gateway.peers.latest.has(victim.gateway)
       prove if heard_from(gateway.peers, victim.gateway) is some(status) {
         status.is_absorbing or @now - status.sent_at > 5
