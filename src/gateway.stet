@@ -71,6 +71,7 @@ pub fn Gateway.new(
 ) -> Gateway {
   claim result.id == id and result.limit == limit and result.peers.gateway_count == gateway_count
   claim every _, known in result.peers.latest { known is none }
+  claim every peer: GatewayId, tick: Tick { result.wallet.balance(peer, tick) == 0 }
   claim every _, link in result.links {
     link.session == 0 and link.heard_at == 0 and link.applied == 0
   }
@@ -103,6 +104,7 @@ pub fn Gateway.reboot(edit self, take rng: random.Rng) {
   claim @links.is_empty()
   claim identical(@mailbox, old @mailbox)
   claim every _, known in @peers.latest { known is none }
+  claim every peer: GatewayId, tick: Tick { @wallet.balance(peer, tick) == 0 }
 
   var victims = copy @victims
   for device, link in @links {
