@@ -7,6 +7,8 @@
 - **When has a crash been absorbed?** When every one of its victims has been seen connected again.
   Only the crashed gateway knows who they were, so the pause also lasts until it's back up. A
   gateway that never came back, or a victim that never did, would hold the drains for good.
+- **Is a timeout a planned disconnection?** No. A connection that has really been silent is dropped
+  with no credit, even during a drain or a pause.
 - **What survives a crash?** A gateway's disk, which has its undelivered commands and the list of
   its connections. Losing a disk isn't simulated.
 - **Can old devices tell a repeated command from a new one?** They're taken to, by its number. They
@@ -14,8 +16,8 @@
 
 ## Rules that must always hold
 1. A gateway never disconnects more devices on purpose than its peers gave it credits for. Apart
-   from a release or a crash, only silence ends a connection: 42 ticks of it at the gateway, or 36 at
-   the device.
+   from a release or a crash, only silence ends a connection: 42 ticks of it at the gateway, or 36
+   at the device.
 2. A gateway's grants for one tick add up to no more than its spare handshakes.
 3. Nobody is disconnected on purpose while a crash's victims are still coming back, from 5 ticks
    after the crash.

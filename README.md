@@ -17,7 +17,7 @@ lost messages. The report shows drain progress, reconnection peaks and time offl
 The same options always give the same report, and `--seed` picks another run. The exit code is 0 if
 the run finished, 1 if a rule was broken, 2 for a bad option, and 3 if `--max-ticks` came first.
 The default run takes under a second. A million devices with `--limit 2000` take about 80 seconds
-and 320 MB.
+and 340 MB.
 
 ## How it works
 
@@ -35,26 +35,60 @@ and 320 MB.
   its own copies until the device has applied them.
 
 The nodes' rules are in src/gateway.stet and src/thermostat.stet, and their messages in
-src/protocol.stet. src/world.stet runs them over src/network.stet, and src/audit.stet checks them.
-NOTES.md has the choices made where the spec is silent.
+src/protocol.stet. src/world.stet runs them over src/network.stet, and src/audit.stet checks them,
+with src/shedding.stet. NOTES.md has the choices made where the spec is silent.
 
 ## What's proved
 
-These hold for one node, whatever messages it gets:
-- A gateway welcomes no more devices in a tick than its limit.
-- Each device that it releases uses up a credit for that tick, which a peer's grant gave it.
+These hold for the whole fleet in every scenario, whatever crashes and whichever messages are lost,
+late or out of order:
+- What a thermostat has applied is the first of the commands issued to it, in order and once each.
+- Every other command is still on some gateway's disk.
+- From 5 ticks after a crash, no gateway releases anybody until each of its victims has been
+  connected again.
+- A planned restart cuts nobody off, and no gateway runs twice in a tick.
+
+These hold for one gateway, whatever messages it gets:
+- It welcomes no more devices in a tick than its limit, and no connection begins without a welcome.
+  Unless it's draining, it refuses nobody within that limit.
+- It releases devices only while it's draining, and each uses up a credit for that tick, which a
+  peer's grant gave it.
+- While it's up, it drops a connection only by a release, when the device dials it again, or after
+  42 ticks with no ping. It answers every ping on a connection that it holds, and never resets one.
+- Its grants for a tick add up to no more than its spare handshakes. Those are its limit, less a
+  quarter or less the last 8 ticks' average of hellos without a credit, whichever is more. A limit
+  of 1 has no quarter held back.
 - It releases nobody while it has crash victims on its list, or while a peer's latest status is
-  missing, more than 5 ticks old, or reports victims.
-- It keeps a command, through crashes too, until the device or a peer says that it was applied.
+  missing, more than 5 ticks old, or reports victims. Nor does its drain begin then.
+- The status that it sends is true, and a victim leaves its list only on word of a later session.
+- What it tells a peer about a device is what that device said in a ping, or else the state that
+  the run began in.
 - It's ready to restart only if it holds no connections and no commands.
-- A thermostat applies commands in the order of their numbers, skipping none and repeating none.
 
-## What's only checked or tested
+A thermostat's pings are true. It leaves a connection only when it's told to, or after 36 silent
+ticks.
 
-That the nodes together keep the rules in NOTES.md isn't proved. It's checked in every tick of every
-run, by an audit that sees what really happened, and the report ends with its verdict. The tests run
-it on generated fleets with crashes, and with any share of messages lost.
+### Where the proofs stop
+- They say what never happens, and not that anything gets done. A fleet that released nobody and
+  delivered no command would meet them. Nor do they rule out a panic.
+- Credits are proved against the grants that a gateway receives. That those add up to no more than
+  its peers sent is only audited.
+- That a connection ends only by a crash, a release or a real silence is proved of each end alone.
+  For the two together, it's only audited.
+- A gateway's disk is taken to survive a crash.
 
-These are only tested: that a victim stays on the list until it's really back, that drains finish
-and commands arrive (with up to 40% of messages lost), that a drain seldom overloads its peers, and
-the report's figures.
+The claims are in src/world.stet, src/gateway.stet and src/thermostat.stet, and their terms in
+src/world_terms.stet and src/gateway_terms.stet.
+
+## What's checked at run time
+
+An audit checks all the rules in NOTES.md in every tick of every run, from the messages that were
+really sent and received, and the report ends with its verdicts. The audit itself is only tested, on
+made-up events and on a real run that's been tampered with. The tests run it on generated fleets
+with crashes, and with any share of messages lost.
+
+## What's only tested
+
+That drains finish and commands arrive (with up to 40% of messages lost), that a drain seldom
+overloads its peers, that a planned restart waits out a pause, when a thermostat pings and where it
+dials, and the report's figures and the exit code.
