@@ -44,7 +44,7 @@ These hold for the whole fleet in every scenario, whatever crashes and whichever
 late or out of order:
 - What a thermostat has applied is the first of the commands issued to it, in order and once each.
 - Every other command is still on some gateway's disk.
-- From 5 ticks after a crash, no gateway releases anybody until each of its victims has been
+- From 5 ticks after a crash, no gateway releases anybody until each of the crash's victims has been
   connected again.
 - A planned restart cuts nobody off, and no gateway runs twice in a tick.
 
