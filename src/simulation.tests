@@ -121,3 +121,22 @@ test "a drain stops for another gateway's crash, and goes on once the victims ar
   expect outcome.metrics.drains[GatewayId(0)].end is some(:restarted(_))
   expect outcome.metrics.commands_passed_along > 0
 }
+
+test "a crash's new devices don't wait on, long after there was room for them" {
+  crashes: List<Crash> = [Crash { gateway: 1, tick: 1 }]
+  outcome = run(Scenario {
+    devices: 4000,
+    old: 75,
+    limits: [1],
+    loss: 0,
+    surprises: 0,
+    crashes,
+    commands: 0,
+    max_ticks: 1250,
+  })
+
+  // The four gateways can take all 1,000 victims in about 250 ticks.
+  expect outcome.metrics.crashes[0].still_offline == 0
+  times = outcome.metrics.time_offline[(Cause.crash, Firmware.new_firmware)].summary()
+  expect times is some(summary) and summary.longest <= 400
+}
