@@ -1,5 +1,5 @@
 import ./metrics { Cause }
-import ./protocol { Firmware, GatewayId, Limit }
+import ./protocol { DeviceId, Firmware, GatewayId, Limit }
 import ./scenario { Crash }
 
 type Small = Int where 0 <= it <= 4
@@ -139,4 +139,26 @@ test "a crash's new devices don't wait on, long after there was room for them" {
   expect outcome.metrics.crashes[0].still_offline == 0
   times = outcome.metrics.time_offline[(Cause.crash, Firmware.new_firmware)].summary()
   expect times is some(summary) and summary.longest <= 400
+}
+
+// With no loss, each new device that's offline needs one place in a queue, and nobody else needs
+// any.
+test "a refused device waits only for others that are really coming" (sketch: Sketch) {
+  set_time_limit(120s)
+  small = sketch.scenario(0, max_ticks: 150)
+  scenario = Scenario { ..small, devices: 10 * small.devices }
+  slowest = scenario.limits.min() else panic("a sketch has limits")
+  var world = World(scenario), offline = Set<DeviceId>()
+  while world.now < scenario.max_ticks {
+    events = world.step()
+    offline.extend(events.went_offline)
+    offline.remove_all(Set.of(events.came_online))
+    obedient = offline.filter(device => world.devices[Int(device)].firmware is :new_firmware)
+
+    for reply in events.activity.flat_map(activity => activity.outbox.replies) {
+      if reply.body is :refused(suggestion) and obedient.has(reply.device) {
+        expect 1 <= suggestion.dial_at - events.now <= obedient.size.ceil_div(slowest)
+      }
+    }
+  }
 }
