@@ -35,8 +35,9 @@
 - A surprise crash hits any gateway, 1 to 400 ticks after the start or the surprise before it.
 - Devices with a credit get their handshakes first. Refusing a device doesn't count as a handshake.
 - A draining gateway refuses every caller, unless it knows of no open gateway.
-- A refused new device is told where and when to try next. An old device dials any gateway, after
-  its own period of 5 to 12 ticks, which doubles after each of its first two failures.
+- A refused new device is told where and when to try next, and queues only behind other new ones.
+- An old device dials any gateway, after its own period of 5 to 12 ticks, which doubles after each
+  of its first two failures.
 - A message takes 1 to 3 ticks. A device pings after 10 silent ticks, and gives up after 36.
 - A device is offline unless it and a gateway both hold the same connection. So a device whose
   release was lost is offline from the release, though it doesn't know yet.

@@ -1,6 +1,8 @@
 // Who gets a handshake, and what those who don't are told.
 import random
-import ./protocol { DeviceId, GatewayId, Hello, Limit, Request, Session, Suggestion, Tick }
+import ./protocol {
+  DeviceId, Firmware, GatewayId, Hello, Limit, Request, Session, Suggestion, Tick,
+}
 
 pub data Caller { device: DeviceId, session: Session, hello: Hello }
 
@@ -35,15 +37,28 @@ pub fn queue(requests: [Request]) -> List<Caller> {
 // that they don't come back as one crowd.
 pub type Waitlist {
   rng: random.Rng,
-  last_tick: Tick = 0,  // The latest tick that has been suggested,
-  booked: Int = 0,      // and to how many devices.
+  last_tick: Tick = 0,  // The latest tick that has been booked,
+  booked: Int = 0,      // and by how many devices.
 }
 
 pub fn Waitlist.new(take rng: random.Rng) -> Waitlist { Waitlist { rng } }
 
-pub fn Waitlist.suggest(edit self, now: Tick, open: [OpenGateway]) -> Suggestion {
+pub fn Waitlist.suggest(
+  edit self,
+  now: Tick,
+  open: [OpenGateway],
+  firmware: Firmware,
+) -> Suggestion {
   require not open.is_empty()
 
+  // An old device won't come when it's told, so it takes no place ahead of those that will.
+  dial_at = if firmware is :old_firmware { now + 1 } else { @book(now, open) }
+  chosen = @rng.weighted(open.map(gateway => F64(gateway.limit))) else panic("limits are positive")
+  Suggestion { gateway: open[chosen].id, dial_at }
+}
+
+// Takes the next free place, and returns its tick.
+fn Waitlist.book(edit self, now: Tick, open: [OpenGateway]) -> Tick {
   // Every open gateway may be turning devices away too, so each books only its share of a tick.
   share = open.sum(gateway => gateway.limit) / open.size
   if @last_tick <= now or @booked >= share {
@@ -52,6 +67,5 @@ pub fn Waitlist.suggest(edit self, now: Tick, open: [OpenGateway]) -> Suggestion
   }
 
   @booked += 1
-  chosen = @rng.weighted(open.map(gateway => F64(gateway.limit))) else panic("limits are positive")
-  Suggestion { gateway: open[chosen].id, dial_at: @last_tick }
+  @last_tick
 }

@@ -6,7 +6,7 @@ const small_and_large = [
 test "a crowd is spread over the coming ticks, and over the gateways by their limits" {
   var waitlist = Waitlist(random.new(1)), sent_to_small = 0
   for position in 0..1000 {
-    suggestion = waitlist.suggest(100, small_and_large)
+    suggestion = waitlist.suggest(100, small_and_large, :new_firmware)
     expect suggestion.dial_at == 101 + position / 10
     if suggestion.gateway == GatewayId(0) { sent_to_small += 1 }
   }
@@ -16,6 +16,6 @@ test "a crowd is spread over the coming ticks, and over the gateways by their li
 
 test "once the crowd has gone, there's no wait" {
   var waitlist = Waitlist(random.new(1))
-  for _ in 0..50 { _ = waitlist.suggest(100, small_and_large) }
-  expect waitlist.suggest(200, small_and_large).dial_at == 201
+  for _ in 0..50 { _ = waitlist.suggest(100, small_and_large, :new_firmware) }
+  expect waitlist.suggest(200, small_and_large, :new_firmware).dial_at == 201
 }

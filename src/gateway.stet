@@ -533,7 +533,7 @@ fn Gateway.answer_hellos(edit self, now: Tick, requests: [Request]) -> List<Repl
 
       :welcome
     } else {
-      :refused(@waitlist.suggest(now, open))
+      :refused(@waitlist.suggest(now, open, caller.hello.firmware))
     }
 
     replies.push(Reply { device: caller.device, session: caller.session, body })
