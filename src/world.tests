@@ -69,3 +69,16 @@ test "no drain begins until a crash's victims are back" {
   came_back = Set.of(history[..began].flat_map(tick => tick.came_online))
   expect came_back.size == 100 and came_back.has_all(Set.of(history[0].crashes[0].victims))
 }
+
+test "the old victims of a crash don't all dial on the same schedule" {
+  crashes: List<Crash> = [Crash { gateway: each(0, 7), tick: 1 }]
+  var world =
+    World(Scenario { gateways: 8, devices: 1600, old: 100, loss: 0, surprises: 0, crashes })
+  hellos = List.filled_by(19, _ => world.step().activity.sum(activity => {
+    activity.requests.count(request => request.body is :hello(_))
+  }))
+
+  // A reset and a hello take 1 to 3 ticks each, with a wait of 5 to 12 ticks between them.
+  expect hellos[..10].sum() > 0 and hellos[15..].sum() > 0
+  expect hellos.all(count => count <= 40)
+}
