@@ -82,3 +82,23 @@ test "the old victims of a crash don't all dial on the same schedule" {
   expect hellos[..10].sum() > 0 and hellos[15..].sum() > 0
   expect hellos.all(count => count <= 40)
 }
+
+type FleetSize = Int where 2 <= it <= 24
+
+// Returns how long the device would wait to dial, if its connection were reset.
+fn retry_wait(take device: Thermostat) -> Int {
+  device.receive(0, Reply { device: device.id, session: 0, body: :reset })
+  var now = 0
+  while device.step(now) is none { now += 1 }
+  now
+}
+
+test "every gateway starts with every kind of device" (gateways: FleetSize, seed: Int) {
+  world = World(Scenario { gateways, devices: 400 * gateways, old: 50, seed })
+  for _, held in world.devices.group_by(device => Int(device.gateway() else panic("it's online"))) {
+    old_devices = held.filter(device => device.firmware is :old_firmware)
+    expect held.size == 400 and 130 <= old_devices.size <= 270
+    expect Set.of(old_devices.map(device => retry_wait(device)))
+      == Set.of([5, 6, 7, 8, 9, 10, 11, 12])
+  }
+}
