@@ -21,6 +21,7 @@ pub type Thermostat {
   pub readonly last_connected: ProofOnly<Session> = proof_only(0),  // Its latest welcomed session.
   state: State,
   failed_dials: Int = 0,
+  retry_period: Int,  // An old device has no jitter, but each has a period of its own.
   gateway_count: Int,
   rng: random.Rng,
 }
@@ -49,7 +50,8 @@ pub fn Thermostat.new(
     and result.applied.is_empty()
 
   connection = Connection { gateway, heard_at: 0, ping_at: rng.between(1, ping_after_silence) }
-  Thermostat { id, firmware, state: :connected(connection), gateway_count, rng }
+  retry_period = rng.between(5, 12)
+  Thermostat { id, firmware, state: :connected(connection), retry_period, gateway_count, rng }
 }
 
 // Returns the gateway that this device believes it's connected to.
@@ -187,11 +189,8 @@ fn Thermostat.retry_anywhere(edit self, now: Tick) {
   gateway = GatewayId(@rng.below(@gateway_count))
   wait = match @firmware {
     :new_firmware => @rng.between(1, 4 << min(@failed_dials, 3))
-    :old_firmware => fixed_retry_period(@id) << min(@failed_dials, 2)
+    :old_firmware => @retry_period << min(@failed_dials, 2)
   }
 
   @state = :waiting(Plan { gateway, dial_at: now + wait })
 }
-
-// An old device has no jitter. Each has a period of its own, from 5 to 12 ticks.
-fn fixed_retry_period(id: DeviceId) -> Int { 5 + Int(id).floor_mod(8) }

@@ -1,7 +1,8 @@
 const suggestion = Suggestion { gateway: GatewayId(2), dial_at: 50 }
 
 fn device_with(firmware: Firmware, seed: Int = 1) -> Thermostat {
-  Thermostat(DeviceId(0), firmware, GatewayId(0), 4, random.new(seed))
+  device = Thermostat(DeviceId(0), firmware, GatewayId(0), 4, random.new(seed))
+  Thermostat { ..device, retry_period: 5 }
 }
 
 fn Thermostat.tell(edit self, now: Tick, body: ReplyBody) {
