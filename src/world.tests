@@ -102,3 +102,12 @@ test "every gateway starts with every kind of device" (gateways: FleetSize, seed
       == Set.of([5, 6, 7, 8, 9, 10, 11, 12])
   }
 }
+
+test "while no gateway is open, devices that are still connected get their share of commands" {
+  crashes: List<Crash> = [Crash { gateway: 1, tick: 10 }]
+  var world = World(Scenario { gateways: 2, devices: 2000, surprises: 0, crashes, commands: 100 })
+  issued = List.filled_by(30, _ => world.step().issued.size)
+
+  // Gateway 0 is draining, and still holds about half of the devices.
+  expect issued[..9].sum() == 900 and 800 <= issued[10..].sum() <= 1300
+}
