@@ -111,3 +111,28 @@ test "while no gateway is open, devices that are still connected get their share
   // Gateway 0 is draining, and still holds about half of the devices.
   expect issued[..9].sum() == 900 and 800 <= issued[10..].sum() <= 1300
 }
+
+type FewGateways = Int where 2 <= it <= 4
+type EarlyTick = Int where 1 <= it <= 16
+
+// Gateway 0 drains while all the others crash. There are so many commands that chance won't leave
+// a device out.
+test "each tick's commands are for the devices that can be given one, and for all of those" (
+  gateways: FewGateways,
+  crash_ticks: [EarlyTick; 3],
+  seed: Int,
+) {
+  set_time_limit(120s)
+  crashes = List.filled_by(gateways - 1, i => Crash { gateway: i + 1, tick: crash_ticks[i] })
+  var world = World(Scenario { gateways, devices: 12, limits: [1], crashes, commands: 600, seed })
+  while world.now < 20 {
+    online_at = copy world.online_at
+    events = world.step()
+    is_any_open = world.hosts.any(host => host.is_open(world.now))
+    for index, home in online_at {
+      is_connected = home is some(id) and not events.crashes.any(crash => crash.gateway == id)
+      has_command = events.issued.any(command => command.device == DeviceId(index))
+      expect has_command == (is_connected or is_any_open)
+    }
+  }
+}
