@@ -283,7 +283,7 @@ fn World.issue_commands(edit self) -> List<Command> {
   var issued = List<Command>(), index = @rng.below(@devices.size)
   for _ in 0..@scenario.commands {
     if @rng.chance(0.5) { index = @rng.below(@devices.size) }
-    gateway = @route(DeviceId(index)) else break
+    gateway = @route(DeviceId(index)) else continue
     issued.push(@issue(index, gateway))
   }
 
