@@ -12,4 +12,11 @@ expect_to_give_up_soon() {
   fi
 }
 
+# The backlog may be deep or wide, and may be stuck or keep changing hands.
+for devices in 1 20 1000; do
+  for loss in 100 90 80; do
+    expect_to_give_up_soon --devices "$devices" --loss "$loss" --downtime 20000
+  done
+done
+
 expect_to_give_up_soon --devices 20 --loss 100
