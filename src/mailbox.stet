@@ -1,7 +1,7 @@
 // The commands that a gateway keeps on its disk, until their devices have applied them.
 import ./protocol { Command, DeviceId }
 
-pub type Mailbox { by_device: Map<DeviceId, List<Command>> = Map() }
+pub type Mailbox { by_device: Map<DeviceId, Set<Command>> = Map() }
   claim every device, commands in @by_device {
     every command in commands { command.device == device }
   }
@@ -24,7 +24,7 @@ pub fn Mailbox.pending(self, device: DeviceId) -> List<Command> {
   }
 
   commands = @by_device.get(device) else return []
-  commands.sorted_by(command => command.number)
+  commands.keys().sorted_by(command => command.number)
 }
 
 pub fn Mailbox.store(edit self, command: Command) {
@@ -32,7 +32,7 @@ pub fn Mailbox.store(edit self, command: Command) {
     @holds(other) == (other == command or (old self).holds(other))
   }
 
-  @by_device.get_or_insert(command.device, []).push_unique(command)
+  @by_device.get_or_insert(command.device, Set()).add(command)
 }
 
 // Drops the commands that the device has applied, which are its first `applied`.
