@@ -83,9 +83,10 @@ src/world_terms.stet and src/gateway_terms.stet.
 ## What's checked at run time
 
 An audit checks all the rules in NOTES.md in every tick of every run, from the messages that were
-really sent and received, and the report ends with its verdicts. The audit itself is only tested, on
-made-up events and on a real run that's been tampered with. The tests run it on generated fleets
-with crashes, and with any share of messages lost.
+really sent and received, and the report ends with its verdicts. The one exception is that while
+more than 1,000 commands are waiting, it looks for lost ones less often, and again when the run
+ends. The audit itself is only tested, on made-up events and on a real run that's been tampered
+with. The tests run it on generated fleets with crashes, and with any share of messages lost.
 
 ## What's only tested
 

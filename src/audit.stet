@@ -1,4 +1,4 @@
-// Checks the rules in every tick, from what really happened. It shares no logic with the nodes.
+// Checks the rules tick by tick, from what really happened. It shares no logic with the nodes.
 import ./events { Activity, Events }
 import ./protocol { Command, DeviceId, GatewayId, Limit, Tick }
 import ./shedding { Contacts }
@@ -8,6 +8,10 @@ pub const notice_ticks = 5
 
 // Walk-ins, which are hellos without a credit, are averaged over this many ticks.
 const walk_in_ticks = 8
+
+// A backlog of commands can grow for the whole run. So if there are n times this many, the audit
+// only looks for them all in every nth tick.
+const lookups_per_tick = 1000
 
 pub table Rule    | description: Str {
   within_credits  | "planned disconnections stay within the credits granted"
@@ -30,6 +34,7 @@ pub type Audit {
   victims: Map<DeviceId, Tick> = Map(),  // Those still offline, and when their gateway crashed.
   contacts: Contacts,
   pending: Map<DeviceId, Deque<Command>> = Map(),
+  stored_checked_at: Tick = 0,
   pub readonly first_broken: Map<Rule, Tick> = Map(),
   pub readonly released_before_notice: Int = 0,
 }
@@ -65,7 +70,15 @@ pub fn Audit.observe(edit self, events: Events, is_stored: fn(Command) -> Bool) 
   for device in events.came_online { _ = @victims.swap_remove(device) }
 
   @observe_commands(events)
+  backlog = @pending.map((_, commands) => commands.size).sum()
+  if backlog <= (now - @stored_checked_at) * lookups_per_tick { @check_stored(now, is_stored) }
+}
+
+// Looks for every command that hasn't been applied. Call this when the run ends, since `observe`
+// may have put it off.
+pub fn Audit.check_stored(edit self, now: Tick, is_stored: fn(Command) -> Bool) {
   @check(:none_lost, now, @pending.all((_, commands) => commands.all(is_stored)))
+  @stored_checked_at = now
 }
 
 fn Audit.check(edit self, rule: Rule, now: Tick, holds: Bool) {

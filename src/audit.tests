@@ -102,6 +102,19 @@ test "it sees a command that's repeated, out of order or lost" {
   expect broken([Events { now: 1, issued }], is_stored: false) == [:none_lost]
 }
 
+test "it sees a lost command at once among 1,000, and within n ticks among n thousand" {
+  (backlog, seen_at) = each((1000, 7), (1001, 8), (5000, 10))
+  lost_number = each(1, backlog)
+  issued = commands(List.filled_by(backlog, i => i + 1))
+  var audit = Audit([], 1)
+  for now in 1..=20 {
+    events = Events { now, issued: if now == 1 { issued } else { [] } }
+    audit.observe(events, command => now < 7 or command.number != lost_number)
+  }
+
+  expect audit.first_broken.get(:none_lost) == seen_at
+}
+
 test "it sees the restart of a gateway that isn't empty" {
   (devices_left, had_commands) = each((1, false), (0, true))
   restart = Restarted { gateway: GatewayId(0), devices_left, had_commands }

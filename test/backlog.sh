@@ -2,7 +2,7 @@
 # Runs the built program, $PROGRAM, on fleets whose commands pile up for all 20,000 ticks.
 set -eu
 
-# Each run should take a second or so. The exit code is 124 if it's stopped.
+# Each run should take a second or two. The exit code is 124 if it's stopped.
 expect_to_give_up_soon() {
   code=0
   timeout 30 "$PROGRAM" "$@" > out || code=$?
