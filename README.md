@@ -59,7 +59,8 @@ These hold for one gateway, whatever messages it gets:
   quarter or less the last 8 ticks' average of hellos without a credit, whichever is more. A limit
   of 1 has no quarter held back.
 - It releases nobody while it has crash victims on its list, or while a peer's latest status is
-  missing, more than 5 ticks old, or reports victims. Nor does its drain begin then.
+  missing, more than 5 ticks old, or reports victims. Nor does its drain begin then, and it isn't
+  ready to restart.
 - The status that it sends is true, and a victim leaves its list only on word of a later session.
 - What it tells a peer about a device is what that device said in a ping, or else the state that
   the run began in.
@@ -91,5 +92,5 @@ with. The tests run it on generated fleets with crashes, and with any share of m
 ## What's only tested
 
 That drains finish and commands arrive (with up to 40% of messages lost), that a drain seldom
-overloads its peers, that a planned restart waits out a pause, when a thermostat pings and where it
-dials, and the report's figures and the exit code.
+overloads its peers, when a thermostat pings and where it dials, and the report's figures and the
+exit code.

@@ -141,6 +141,8 @@ pub fn Gateway.is_ready_to_restart(self, now: Tick) -> Bool {
     every command: Command { not @mailbox.holds(command) }
   }
 
+  claim if result { not may_have_victims(self, now) }
+
   @is_draining and @links.is_empty() and @mailbox.is_empty() and not @is_paused(now)
 }
 
