@@ -7,6 +7,12 @@
 - **When has a crash been absorbed?** When every one of its victims has been seen connected again.
   Only the crashed gateway knows who they were, so the pause also lasts until it's back up. A
   gateway that never came back, or a victim that never did, would hold the drains for good.
+- **Should a refused device's wait have a cap?** It has none. A gateway queues devices by the limits
+  of the gateways that are open at the time, and can't call them back sooner. So if a large gateway
+  crashes and leaves only small ones, its new devices may wait on long after it's back. A cap would
+  bring them back sooner, at the price of more refused hellos.
+- **How large may a fleet be?** There's no limit, so one that doesn't fit in memory isn't refused.
+  Memory grows with the square of the gateways, and 1,000 of them take 250 MB.
 - **Is a timeout a planned disconnection?** No. A connection that has really been silent is dropped
   with no credit, even during a drain or a pause.
 - **What survives a crash?** A gateway's disk, which has its undelivered commands and the list of
@@ -45,6 +51,9 @@
   and a gateway may take callers as a last resort.
 - A command goes to its device's gateway, or to any open one if the device is offline. If there's
   none, it isn't issued. Commands stop once the last restart and the last crash are over.
-- A run finishes when, after that, every device has been online and every command is confirmed.
+- A run finishes when, after that, every device has been online and every command is confirmed. On
+  a bad network, many devices may be offline again by then, and the report says how many.
+- A command counts as passed along once it's sent to a peer, even if that message is lost.
 - Connections aren't rebalanced, so the gateway that restarts last ends up nearly empty.
-- Heavy loss slows a rollout: the default one takes 14,000 ticks at 50%, and gives up at 70%.
+- Heavy loss slows a rollout, since devices that time out use up the spare handshakes. The default
+  one takes 12,000 ticks at 50%, and gives up at 60%. With `--limit 5`, it gives up at 40%.

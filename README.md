@@ -16,8 +16,8 @@ lost messages. The report shows drain progress, reconnection peaks and time offl
 
 The same options always give the same report, and `--seed` picks another run. The exit code is 0 if
 the run finished, 1 if a rule was broken, 2 for a bad option, and 3 if `--max-ticks` came first.
-The default run takes under a second. A million devices with `--limit 2000` take about 80 seconds
-and 340 MB.
+The default run takes under a second. A million devices with `--limit 2000` take a minute or
+two, and 360 MB.
 
 ## How it works
 
@@ -91,6 +91,9 @@ with. The tests run it on generated fleets with crashes, and with any share of m
 
 ## What's only tested
 
-That drains finish and commands arrive (with up to 40% of messages lost), that a drain seldom
-overloads its peers, when a thermostat pings and where it dials, and the report's figures and the
-exit code.
+- That drains finish and commands arrive. With up to 40% of messages lost, that's tested on fleets
+  of up to 48 thermostats. A larger fleet on so bad a network may never finish.
+- That a drain seldom overloads its peers.
+- How long a refused thermostat is told to wait, when it pings, and when and where it dials.
+- Which commands get issued. The proofs follow a command only from then on.
+- The report's figures, and the exit code.
