@@ -274,6 +274,11 @@ pub fn Gateway.step(edit self, now: Tick, inbox: Inbox) -> Outbox {
   replies += @answer_hellos(now, inbox.requests)
   @links.retain((_, link) => now - link.heard_at < link_patience)
 
+  // What follows only drops connections and adds replies.
+  prove every device, link in @links {
+    (old self).holds(device, link.session) or has_reply(replies, device, link.session, :welcome)
+  }
+
   prove every peer: GatewayId { releases(replies, peer) == 0 }
   spec funded = @wallet
 
