@@ -162,3 +162,26 @@ test "a refused device waits only for others that are really coming" (sketch: Sk
     }
   }
 }
+
+test "a large crash's victims are back soon after there's room, and not as one crowd" {
+  set_time_limit(120s)
+  fleet = Scenario { gateways: 2, old: 0, surprises: 0, seed: each(1..=8) }
+  scenario = each(
+    Scenario { ..fleet, crashes: [Crash { gateway: 1, tick: 60 }], max_ticks: 540 },
+    Scenario {
+      ..fleet,
+      limits: [100, 5],
+      crashes: [Crash { gateway: 0, tick: 1 }],
+      max_ticks: 300,
+    },
+  )
+
+  outcome = run(scenario)
+  crash = outcome.metrics.crashes[0]
+  expect crash.victims >= 6000 and crash.still_offline == 0
+
+  // A reset and a hello take up to 3 ticks each, with a wait of up to 4 between them.
+  hellos = outcome.metrics.timeline.map(sample => sample.hellos)
+  first_rush = hellos[crash.tick..crash.tick + 10].max() else panic("a rush has ticks")
+  expect hellos[crash.tick + 10..].all(count => count < first_rush)
+}

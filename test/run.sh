@@ -27,6 +27,12 @@ expect_text 'held: no command is lost'
 expect_exit 0 --devices 0
 expect_exit 0 --devices 500 --limit 1000000000
 
+# A crash after the rollout, when one gateway holds everybody, is absorbed in good time.
+late_crash='--gateways 2 --old 0 --surprises 0 --loss 0'
+expect_exit 0 $late_crash --limit 100 --limit 5 --crash 0@2500 --max-ticks 2900
+expect_exit 0 $late_crash --crash 0@1500 --max-ticks 1980
+expect_exit 0 $late_crash --limit 1000 --limit 1 --devices 2000 --crash 0@1500 --max-ticks 1750
+
 expect_exit 3 --max-ticks 40
 expect_text 'still draining'
 
