@@ -172,6 +172,9 @@ pub fn Gateway.step(edit self, now: Tick, inbox: Inbox) -> Outbox {
     welcomes(result.replies) == min(hellos(inbox.requests), @limit)
   }
 
+  // Whatever a device is refused for, it's told to come back in 1 to 60 ticks.
+  claim every reply in result.replies { keeps_wait_short(reply, now) }
+
   // Each release uses up a credit for this tick, and credits come only from peers' grants.
   claim every peer: GatewayId, tick: Tick {
     spent = if tick == now { releases(result.replies, peer) } else { 0 }
@@ -498,6 +501,7 @@ fn Gateway.answer_pings(edit self, now: Tick, requests: [Request]) -> List<Reply
 fn Gateway.answer_hellos(edit self, now: Tick, requests: [Request]) -> List<Reply> {
   claim welcomes(result) <= @limit
   claim if not @is_draining { welcomes(result) == min(hellos(requests), @limit) }
+  claim every reply in result { keeps_wait_short(reply, now) }
   claim every reply in result {
     has_hello(requests, reply.device, reply.session)
       and (reply.body is :refused(_)
