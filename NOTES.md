@@ -7,10 +7,6 @@
 - **When has a crash been absorbed?** When every one of its victims has been seen connected again.
   Only the crashed gateway knows who they were, so the pause also lasts until it's back up. A
   gateway that never came back, or a victim that never did, would hold the drains for good.
-- **Should a refused device's wait have a cap?** It has none. A gateway queues devices by the limits
-  of the gateways that are open at the time, and can't call them back sooner. So if a large gateway
-  crashes and leaves only small ones, its new devices may wait on long after it's back. A cap would
-  bring them back sooner, at the price of more refused hellos.
 - **How large may a fleet be?** There's no limit, so one that doesn't fit in memory isn't refused.
   Memory grows with the square of the gateways, and 1,000 of them take 250 MB.
 - **Is a timeout a planned disconnection?** No. A connection that has really been silent is dropped
@@ -31,6 +27,7 @@
 5. A thermostat applies its commands in the order they were issued, and none of them twice.
 6. No command is lost, whatever crashes and however often its thermostat moves.
 7. A gateway is restarted on purpose only once it holds no connections and no commands.
+8. No refusal tells a thermostat to wait more than 60 ticks.
 
 ## Other rules
 - Gateways are numbered from 0, and each is drained and restarted once, in that order. No drain
@@ -42,6 +39,7 @@
 - Devices with a credit get their handshakes first. Refusing a device doesn't count as a handshake.
 - A draining gateway refuses every caller, unless it knows of no open gateway.
 - A refused new device is told where and when to try next, and queues only behind other new ones.
+  If the next 60 ticks are full, it's given one of them at random, and may be refused again.
 - An old device dials any gateway, after its own period of 5 to 12 ticks, which doubles after each
   of its first two failures.
 - A message takes 1 to 3 ticks. A device pings after 10 silent ticks, and gives up after 36.
@@ -56,4 +54,4 @@
 - A command counts as passed along once it's sent to a peer, even if that message is lost.
 - Connections aren't rebalanced, so the gateway that restarts last ends up nearly empty.
 - Heavy loss slows a rollout, since devices that time out use up the spare handshakes. The default
-  one takes 12,000 ticks at 50%, and gives up at 60%. With `--limit 5`, it gives up at 40%.
+  one takes 17,000 ticks at 50%, and gives up at 60%. With `--limit 5`, it gives up at 40%.

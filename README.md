@@ -51,6 +51,7 @@ late or out of order:
 These hold for one gateway, whatever messages it gets:
 - It welcomes no more devices in a tick than its limit, and no connection begins without a welcome.
   Unless it's draining, it refuses nobody within that limit.
+- Each refusal names one of the next 60 ticks.
 - It releases devices only while it's draining, and each uses up a credit for that tick, which a
   peer's grant gave it.
 - While it's up, it drops a connection only by a release, when the device dials it again, or after
@@ -83,7 +84,7 @@ src/world_terms.stet and src/gateway_terms.stet.
 
 ## What's checked at run time
 
-An audit checks all the rules in NOTES.md in every tick of every run, from the messages that were
+An audit checks rules 1 to 7 of NOTES.md in every tick of every run, from the messages that were
 really sent and received, and the report ends with its verdicts. The one exception is that while
 more than 1,000 commands are waiting, it looks for lost ones less often, and again when the run
 ends. The audit itself is only tested, on made-up events and on a real run that's been tampered
@@ -94,6 +95,7 @@ with. The tests run it on generated fleets with crashes, and with any share of m
 - That drains finish and commands arrive. With up to 40% of messages lost, that's tested on fleets
   of up to 48 thermostats. A larger fleet on so bad a network may never finish.
 - That a drain seldom overloads its peers.
-- How long a refused thermostat is told to wait, when it pings, and when and where it dials.
+- Which of the next 60 ticks a refusal names, and that refused thermostats don't return as a crowd.
+- When a thermostat pings, and when and where it dials.
 - Which commands get issued. The proofs follow a command only from then on.
 - The report's figures, and the exit code.

@@ -4,6 +4,10 @@ import ./protocol {
   DeviceId, Firmware, GatewayId, Hello, Limit, Request, Session, Suggestion, Tick,
 }
 
+// A refused device can't be called back sooner than it was told, however much room opens up. So
+// it's never told to wait longer than this many ticks.
+const max_wait = 60
+
 pub data Caller { device: DeviceId, session: Session, hello: Hello }
 
 // A gateway that's taking connections.
@@ -57,15 +61,16 @@ pub fn Waitlist.suggest(
   Suggestion { gateway: open[chosen].id, dial_at }
 }
 
-// Takes the next free place, and returns its tick.
+// Takes the next free place, and returns its tick. If there's none within `max_wait`, the device
+// gets no place, and tries its luck in any of those ticks.
 fn Waitlist.book(edit self, now: Tick, open: [OpenGateway]) -> Tick {
   // Every open gateway may be turning devices away too, so each books only its share of a tick.
   share = open.sum(gateway => gateway.limit) / open.size
-  if @last_tick <= now or @booked >= share {
-    @last_tick = max(@last_tick, now) + 1
-    @booked = 0
-  }
+  has_room = @last_tick > now and @booked < share
+  tick = if has_room { @last_tick } else { max(@last_tick, now) + 1 }
+  if tick - now > max_wait { return now + @rng.between(1, max_wait) }
 
-  @booked += 1
-  @last_tick
+  @booked = if has_room { @booked + 1 } else { 1 }
+  @last_tick = tick
+  tick
 }
