@@ -48,3 +48,19 @@ test "a scenario that makes no sense is refused" with scenarios {
     expect result.exit_code == 2 and result.stdout == "" and result.stderr.contains(complaint)
   })
 }
+
+test "a fleet that's too large is refused, with the option and its range" with scenarios {
+  (arguments, option, range) = each(
+    ("--gateways 1001", "--gateways", "2 to 1000"),
+    ("--gateways 100000", "--gateways", "2 to 1000"),
+    ("--devices 10000001", "--devices", "0 to 10000000"),
+    ("--devices 1000000000", "--devices", "0 to 10000000"),
+  )
+
+  with_tool(() => {
+    result = run_command("{arguments} --max-ticks 1")
+    expect result.exit_code == 2 and result.stdout == ""
+    expect result.stderr.contains(option) and result.stderr.contains(range)
+    expect run_command("--help").stdout.contains("({range})")
+  })
+}
