@@ -92,6 +92,9 @@ pub type World {
   }
 
 pub fn World.new(scenario: Scenario) -> World {
+  // No scenario, wherever it comes from, makes a larger fleet than README.md gives the memory for.
+  claim result.hosts.size <= 1000 and result.devices.size <= 10_000_000
+
   var rng = random.new(scenario.seed)
   next_surprise_at = rng.between(1, max_surprise_gap)
   devices = make_devices(scenario, edit rng)
