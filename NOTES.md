@@ -7,8 +7,6 @@
 - **When has a crash been absorbed?** When every one of its victims has been seen connected again.
   Only the crashed gateway knows who they were, so the pause also lasts until it's back up. A
   gateway that never came back, or a victim that never did, would hold the drains for good.
-- **How large may a fleet be?** There's no limit, so one that doesn't fit in memory isn't refused.
-  Memory grows with the square of the gateways, and 1,000 of them take 250 MB.
 - **Is a timeout a planned disconnection?** No. A connection that has really been silent is dropped
   with no credit, even during a drain or a pause.
 - **What survives a crash?** A gateway's disk, which has its undelivered commands and the list of

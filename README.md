@@ -19,6 +19,10 @@ the run finished, 1 if a rule was broken, 2 for a bad option, and 3 if `--max-ti
 The default run takes under a second. A million devices with `--limit 2000` take a minute or
 two, and 360 MB.
 
+A fleet has 2 to 1,000 gateways and 0 to 10,000,000 thermostats. 1,000 gateways take about 300 MB,
+and 10,000,000 thermostats about 3.6 GB. Both together take over 4 GB. Waiting commands add to
+that, by 150 bytes or more each, and nothing limits how many pile up on a bad network.
+
 ## How it works
 
 - **Credits.** In each tick, an open gateway grants its spare handshakes to the draining ones. It
@@ -47,6 +51,7 @@ late or out of order:
 - From 5 ticks after a crash, no gateway releases anybody until each of the crash's victims has been
   connected again.
 - A planned restart cuts nobody off, and no gateway runs twice in a tick.
+- It starts with no more than 1,000 gateways and 10,000,000 thermostats.
 
 These hold for one gateway, whatever messages it gets:
 - It welcomes no more devices in a tick than its limit, and no connection begins without a welcome.

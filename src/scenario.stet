@@ -3,10 +3,13 @@ import cli
 import ./network { Percent }
 import ./protocol { Limit }
 
-// The upper bounds only keep the arithmetic in range.
+// These upper bounds only keep the arithmetic in range.
 pub type Count = Int where 0 <= it <= 1_000_000_000
 pub type Positive = Int where 1 <= it <= 1_000_000_000
-pub type GatewayCount = Int where 2 <= it <= 1_000_000_000
+
+// These keep a fleet within memory, which grows with the devices and the square of the gateways.
+pub type GatewayCount = Int where 2 <= it <= 1000
+pub type DeviceCount = Int where 0 <= it <= 10_000_000
 
 const default_limit = 20
 
@@ -28,7 +31,7 @@ Crash is FromText {
 // Simulates a rolling restart of gateways that hold thermostats' connections.
 pub data Scenario {
   gateways: GatewayCount = 4,  // how many gateways
-  devices: Count = 12_000,  // how many thermostats, spread evenly at first
+  devices: DeviceCount = 12_000,  // how many thermostats, spread evenly at first
   old: Percent = 25,  // the percentage of them that ignore redirection
   limits: List<Limit> = [],  // handshakes per tick, 20 unless given; repeat it to vary by gateway
   at_once: Positive = 1,  // how many gateways may be draining or restarting together

@@ -37,3 +37,7 @@ expect_exit 3 --max-ticks 40
 expect_text 'still draining'
 
 expect_exit 2 --gateways 1
+
+# The largest fleets are accepted.
+expect_exit 3 --gateways 1000 --devices 0 --max-ticks 1
+expect_exit 3 --devices 10000000 --max-ticks 1
