@@ -1,5 +1,6 @@
 // Plays a scenario to its end, auditing and measuring it.
 import ./audit { Audit }
+import ./events { Events }
 import ./metrics { Metrics }
 import ./protocol { Command }
 import ./scenario { Scenario }
@@ -11,18 +12,28 @@ pub fn run(scenario: Scenario) -> Outcome {
   // However the run ends, the audit looks for lost commands after its last tick.
   claim after World.step(_) returned _ { Audit.check_stored called }
 
-  var world = World(scenario)
-  limits = List.filled_by(scenario.gateways, index => scenario.limit_of(index))
-  var audit = Audit(limits, scenario.devices)
-  var metrics = Metrics(scenario.gateways, world.devices.map(device => device.firmware))
-  while not world.is_settled() and world.now < scenario.max_ticks {
-    events = world.step()
-    audit.observe(events, command => is_stored(world, command))
-    metrics.observe(events)
+  var outcome = Outcome(scenario)
+  while not outcome.world.is_settled() and outcome.world.now < scenario.max_ticks {
+    events = outcome.world.step()
+    outcome.observe(events)
   }
 
-  audit.check_stored(world.now, command => is_stored(world, command))
-  Outcome { world, audit, metrics }
+  outcome.audit.check_stored(outcome.world.now, command => is_stored(outcome.world, command))
+  outcome
+}
+
+// Returns how things stand before the first tick.
+pub fn Outcome.new(scenario: Scenario) -> Outcome {
+  world = World(scenario)
+  limits = List.filled_by(scenario.gateways, index => scenario.limit_of(index))
+  metrics = Metrics(scenario.gateways, world.devices.map(device => device.firmware))
+  Outcome { world, audit: Audit(limits, scenario.devices), metrics }
+}
+
+// Audits and measures the tick that the world has just played.
+pub fn Outcome.observe(edit self, events: Events) {
+  @audit.observe(events, command => is_stored(@world, command))
+  @metrics.observe(events)
 }
 
 fn is_stored(world: World, command: Command) -> Bool {
