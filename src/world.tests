@@ -1,4 +1,6 @@
+import ./audit { Rule }
 import ./scenario { Crash }
+import ./simulation { Outcome }
 
 // Returns each tick's events, until the world has settled.
 fn play(edit world: World) -> List<Events> {
@@ -135,4 +137,35 @@ test "each tick's commands are for the devices that can be given one, and for al
       expect has_command == (is_connected or is_any_open)
     }
   }
+}
+
+// Takes one command off a gateway's disk, by false word that its device has applied it.
+fn World.drop_command(edit self, index: Size, command: Command) {
+  edit gateway = @hosts[index].gateway
+  others = gateway.mailbox.pending(command.device).filter(other => other != command)
+  sighting = Sighting { device: command.device, session: 0, applied: command.number }
+  letter = Letter { from: gateway.id, to: gateway.id, body: :found([sighting]) }
+  _ = gateway.step(@now, Inbox { letters: [letter] })
+  for other in others { gateway.submit(other) }
+}
+
+test "among thousands of commands, the audit sees one that's off its disk for a single tick" {
+  set_time_limit(120s)
+  lost_at = each(900..910)
+  var outcome = Outcome(Scenario { devices: 20, loss: 100, max_ticks: 1000 })
+  while outcome.world.now < 1000 {
+    events = outcome.world.step()
+    if events.now != lost_at {
+      outcome.observe(events)
+      continue
+    }
+
+    // No message arrives, so no command has been passed along to a second disk.
+    command = outcome.world.hosts[2].gateway.mailbox.pending(DeviceId(7))[50]
+    outcome.world.drop_command(2, command)
+    outcome.observe(events)
+    outcome.world.hosts[2].gateway.submit(command)
+  }
+
+  expect outcome.audit.first_broken == Map.of_pairs([(Rule.none_lost, lost_at)])
 }
