@@ -169,3 +169,64 @@ test "among thousands of commands, the audit sees one that's off its disk for a 
 
   expect outcome.audit.first_broken == Map.of_pairs([(Rule.none_lost, lost_at)])
 }
+
+// Takes one command off a gateway's disk behind its back, by putting another gateway in its place.
+fn World.swap_disk(edit self, index: Size, command: Command) {
+  before = @hosts[index].gateway
+  var after = Gateway(before.id, before.limit, @hosts.size, [], random.new(1))
+  for kept in before.mailbox.devices().flat_map(device => before.mailbox.pending(device)) {
+    if kept != command { after.submit(kept) }
+  }
+
+  @hosts[index].gateway = after
+}
+
+type HeavyLoss = Int where 50 <= it <= 100
+type UpTo50 = Int where 1 <= it <= 50
+type FewTicks = Int where 1 <= it <= 4
+
+// From tick `at`, one waiting command is off some of the disks that had it, for a few ticks.
+data Tampering { at: UpTo50, ticks: FewTicks, pick: u16, spared: [Bool; 2], is_swap: Bool }
+
+test "the audit names the same tick as a look for every command in every tick" (
+  devices: UpTo50,
+  loss: HeavyLoss,
+  tampering: Tampering,
+  seed: Int,
+) {
+  set_time_limit(120s)
+  var outcome = Outcome(Scenario { gateways: 2, devices, loss, commands: 100, seed })
+  var waiting = Set<Command>(), taken = List<(Size, Command)>(), lost_at: Tick? = none
+  for now in 1..=55 {
+    events = outcome.world.step()
+    waiting.extend(events.issued)
+    waiting.remove_all(Set.of(events.applied))
+
+    edit world = outcome.world
+    if now == tampering.at and not waiting.is_empty() {
+      command = waiting.key_at(Int(tampering.pick) % waiting.size)
+      for index in 0..2 {
+        if tampering.spared[index] or not world.hosts[index].gateway.mailbox.holds(command) {
+          continue
+        }
+
+        if tampering.is_swap {
+          world.swap_disk(index, command)
+        } else {
+          world.drop_command(index, command)
+        }
+
+        taken.push((index, command))
+      }
+    } else if now == tampering.at + tampering.ticks {
+      for (index, command) in taken { world.hosts[index].gateway.submit(command) }
+    }
+
+    is_lost =
+      waiting.any(command => not world.hosts.any(host => host.gateway.mailbox.holds(command)))
+    if is_lost and lost_at is none { lost_at = now }
+    outcome.observe(events)
+  }
+
+  expect outcome.audit.first_broken.get(:none_lost) == lost_at
+}
