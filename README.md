@@ -90,10 +90,17 @@ src/world_terms.stet and src/gateway_terms.stet.
 ## What's checked at run time
 
 An audit checks rules 1 to 7 of NOTES.md in every tick of every run, from the messages that were
-really sent and received, and the report ends with its verdicts. The one exception is that while
-more than 1,000 commands are waiting, it looks for lost ones less often, and again when the run
-ends. The audit itself is only tested, on made-up events and on a real run that's been tampered
-with. The tests run it on generated fleets with crashes, and with any share of messages lost.
+really sent and received, and the report ends with its verdicts.
+
+It reports a lost command in the tick that it's lost, however many are waiting. In each tick it
+looks for the new commands, reads each disk's record of what it dropped, and counts what's on the
+disk. If a waiting command was dropped, or a count doesn't match the record, it looks for them all.
+That a mailbox records all that it drops is proved, in src/mailbox.stet. Code that broke that proof,
+and hid the gap with another unrecorded command, would be left to the audit's routine look for them
+all. That comes in every nth tick while n thousand are waiting, and when the run ends.
+
+The audit itself is only tested, on made-up events and on real runs that have been tampered with.
+The tests run it on generated fleets with crashes, and with any share of messages lost.
 
 ## What's only tested
 

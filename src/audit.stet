@@ -1,5 +1,6 @@
-// Checks the rules tick by tick, from what really happened. It shares no logic with the nodes.
+// Checks the rules in every tick, from what really happened. It shares no logic with the nodes.
 import ./events { Activity, Events }
+import ./mailbox { Inspection }
 import ./protocol { Command, DeviceId, GatewayId, Limit, Tick }
 import ./shedding { Contacts }
 
@@ -9,8 +10,8 @@ pub const notice_ticks = 5
 // Walk-ins, which are hellos without a credit, are averaged over this many ticks.
 const walk_in_ticks = 8
 
-// A backlog of commands can grow for the whole run. So if there are n times this many, the audit
-// only looks for them all in every nth tick.
+// As a check on the inspections themselves, the audit also looks for every waiting command when
+// they show nothing amiss. If there are n times this many, it does that in every nth tick.
 const lookups_per_tick = 1000
 
 pub table Rule    | description: Str {
@@ -34,17 +35,24 @@ pub type Audit {
   victims: Map<DeviceId, Tick> = Map(),  // Those still offline, and when their gateway crashed.
   contacts: Contacts,
   pending: Map<DeviceId, Deque<Command>> = Map(),
+  disk_sizes: List<Int>,  // For each gateway, at its last inspection.
   stored_checked_at: Tick = 0,
   pub readonly first_broken: Map<Rule, Tick> = Map(),
   pub readonly released_before_notice: Int = 0,
 }
 
 pub fn Audit.new(limits: [Limit], device_count: Size) -> Audit {
-  Audit { limits, contacts: Contacts(device_count) }
+  Audit { limits, contacts: Contacts(device_count), disk_sizes: List.filled(limits.size, 0) }
 }
 
-// `is_stored` says whether any gateway holds a command at the end of the tick.
-pub fn Audit.observe(edit self, events: Events, is_stored: fn(Command) -> Bool) {
+// `disks` has each gateway's inspection at the end of the tick, and `is_stored` says whether any of
+// them holds a command then.
+pub fn Audit.observe(
+  edit self,
+  events: Events,
+  disks: [Inspection],
+  is_stored: fn(Command) -> Bool,
+) {
   now = events.now
   for crash in events.crashes {
     for device in crash.victims { @victims[device] = now }
@@ -70,12 +78,36 @@ pub fn Audit.observe(edit self, events: Events, is_stored: fn(Command) -> Bool) 
   for device in events.came_online { _ = @victims.swap_remove(device) }
 
   @observe_commands(events)
-  backlog = @pending.map((_, commands) => commands.size).sum()
-  if backlog <= (now - @stored_checked_at) * lookups_per_tick { @check_stored(now, is_stored) }
+  @observe_disks(events, disks, is_stored)
 }
 
-// Looks for every command that hasn't been applied. Call this when the run ends, since `observe`
-// may have put it off.
+// A backlog can grow for the whole run, so it's too slow to look for all of it in every tick. But
+// a command can only go missing in a tick in which it's issued, or in which it leaves a disk.
+fn Audit.observe_disks(
+  edit self,
+  events: Events,
+  disks: [Inspection],
+  is_stored: fn(Command) -> Bool,
+) {
+  var is_amiss = not events.issued.all(is_stored)
+  for index, disk in disks {
+    dropped = disk.changes.dropped
+    is_accounted_for = disk.size == @disk_sizes[index] + disk.changes.added - dropped.size
+    if not is_accounted_for or dropped.any(command => @is_waiting(command)) { is_amiss = true }
+    @disk_sizes[index] = disk.size
+  }
+
+  backlog = @pending.map((_, commands) => commands.size).sum()
+  is_due = backlog <= (events.now - @stored_checked_at) * lookups_per_tick
+  if is_amiss or is_due { @check_stored(events.now, is_stored) }
+}
+
+// A device's commands are numbered as they're issued, so this needn't search its backlog.
+fn Audit.is_waiting(self, command: Command) -> Bool {
+  @pending.get(command.device)?.first() is some(oldest) and oldest.number <= command.number
+}
+
+// Looks for every command that hasn't been applied.
 pub fn Audit.check_stored(edit self, now: Tick, is_stored: fn(Command) -> Bool) {
   @check(:none_lost, now, @pending.all((_, commands) => commands.all(is_stored)))
   @stored_checked_at = now

@@ -1,13 +1,14 @@
 // The nodes never break a rule, so these make up events that do, to show that the audit would see.
 import ./events { Crashed, Restarted }
 import ./gateway { Outbox }
+import ./mailbox { Changes }
 import ./protocol { Hello, Letter, Reply, ReplyBody, Request, Suggestion }
 import ./scenario { Scenario }
 import ./world { World }
 
 fn broken(history: [Events], is_stored: Bool = true) -> List<Rule> {
   var audit = Audit([2, 8, 2], 100)
-  for events in history { audit.observe(events, _ => is_stored) }
+  for events in history { audit.observe(events, [], _ => is_stored) }
   audit.first_broken.keys()
 }
 
@@ -102,14 +103,45 @@ test "it sees a command that's repeated, out of order or lost" {
   expect broken([Events { now: 1, issued }], is_stored: false) == [:none_lost]
 }
 
-test "it sees a lost command at once among 1,000, and within n ticks among n thousand" {
+test "it sees a command lost for one tick, whatever the backlog, with or without a record of it" {
+  (backlog, lost_at) = (each(1, 1000, 1001, 5000), each(1..=7))
+  issued = commands(List.filled_by(backlog, i => i + 1))
+  lost = issued[each(0, backlog - 1)]
+  changes = each(Changes { dropped: [lost] }, Changes {})
+  var audit = Audit([1], 1)
+  for now in 1..=20 {
+    disk = if now == lost_at {
+      Inspection {
+        changes: Changes { ..changes, added: if now == 1 { backlog } else { 0 } },
+        size: backlog - 1,
+      }
+    } else {
+      added = if now == 1 { backlog } else if now == lost_at + 1 { 1 } else { 0 }
+      Inspection { changes: Changes { added }, size: backlog }
+    }
+
+    events = Events { now, issued: if now == 1 { issued } else { [] } }
+    audit.observe(events, [disk], command => now != lost_at or command != lost)
+  }
+
+  expect audit.first_broken.get(:none_lost) == lost_at
+}
+
+test "it sees a command that's issued and never stored, whatever the backlog" {
+  issued = commands(List.filled_by(5000, i => i + 1))
+  var audit = Audit([], 1)
+  audit.observe(Events { now: 1, issued }, [], command => command.number != 5000)
+  expect audit.first_broken.get(:none_lost) == 1
+}
+
+test "if no inspection shows a loss, it still sees it within n ticks among n thousand commands" {
   (backlog, seen_at) = each((1000, 7), (1001, 8), (5000, 10))
   lost_number = each(1, backlog)
   issued = commands(List.filled_by(backlog, i => i + 1))
   var audit = Audit([], 1)
   for now in 1..=20 {
     events = Events { now, issued: if now == 1 { issued } else { [] } }
-    audit.observe(events, command => now < 7 or command.number != lost_number)
+    audit.observe(events, [], command => now < 7 or command.number != lost_number)
   }
 
   expect audit.first_broken.get(:none_lost) == seen_at
@@ -132,7 +164,7 @@ fn broken_by(tamper: fn(edit Activity)) -> List<Rule> {
       for edit activity in events.activity { tamper(edit activity) }
     }
 
-    audit.observe(events, _ => true)
+    audit.observe(events, [], _ => true)
   }
 
   audit.first_broken.keys()

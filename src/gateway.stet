@@ -4,7 +4,7 @@ part gateway_terms
 import random
 import ./admission { OpenGateway, Waitlist }
 import ./credits { WalkIns, Wallet }
-import ./mailbox { Mailbox }
+import ./mailbox { Inspection, Mailbox }
 import ./network { max_delay }
 import ./peers { Peers }
 import ./protocol {
@@ -129,6 +129,8 @@ pub fn Gateway.submit(edit self, command: Command) {
 
   @mailbox.store(command)
 }
+
+pub fn Gateway.inspect_disk(edit self) -> Inspection { @mailbox.inspect() }
 
 pub fn Gateway.begin_drain(edit self) { @is_draining = true }
 

@@ -1,9 +1,23 @@
 // The commands that a gateway keeps on its disk, until their devices have applied them.
 import ./protocol { Command, DeviceId }
 
-pub type Mailbox { by_device: Map<DeviceId, Set<Command>> = Map() }
+// How many commands a mailbox has gained since it was last inspected, and which it has dropped.
+pub data Changes { added: Int = 0, dropped: List<Command> = [] }
+
+// What the audit learns of a disk. `size` is counted afresh, so it shows up an unrecorded change.
+pub data Inspection { changes: Changes, size: Int }
+
+pub type Mailbox { by_device: Map<DeviceId, Set<Command>> = Map(), changes: Changes = Changes {} }
   claim every device, commands in @by_device {
     every command in commands { command.device == device }
+  }
+  // Every command that's dropped is on record until the next inspection.
+  claim every method except [inspect] {
+    every command: Command {
+      if (old self).holds(command) or (old @changes).dropped.has(command) {
+        @holds(command) or @changes.dropped.has(command)
+      }
+    }
   }
 
 pub fn Mailbox.new() -> Mailbox { Mailbox {} }
@@ -32,7 +46,8 @@ pub fn Mailbox.store(edit self, command: Command) {
     @holds(other) == (other == command or (old self).holds(other))
   }
 
-  @by_device.get_or_insert(command.device, Set()).add(command)
+  is_new = @by_device.get_or_insert(command.device, Set()).add(command)
+  if is_new { @changes.added += 1 }
 }
 
 // Drops the commands that the device has applied, which are its first `applied`.
@@ -46,6 +61,16 @@ pub fn Mailbox.confirm(edit self, device: DeviceId, applied: Int) {
   }
 
   edit commands = @by_device.get(device) else return
+  @changes.dropped += commands.filter(command => command.number <= applied).keys()
   commands.retain(command => command.number > applied)
   if commands.is_empty() { _ = @by_device.swap_remove(device) }
+}
+
+// Hands over the record of changes, and starts a new one.
+pub fn Mailbox.inspect(edit self) -> Inspection {
+  claim result.changes == old @changes and identical(@by_device, old @by_device)
+
+  var size = 0
+  for _, commands in @by_device { size += commands.size }
+  Inspection { changes: replace(edit @changes, Changes {}), size }
 }

@@ -12,7 +12,11 @@ test "a broken rule makes a finished run exit with 1" {
   expect exit_code(outcome) == 0
 
   never_issued = Command { device: DeviceId(0), number: 0, degrees: 20 }
-  outcome.audit.observe(Events { now: outcome.world.now + 1, applied: [never_issued] }, _ => true)
+  outcome.audit.observe(
+    Events { now: outcome.world.now + 1, applied: [never_issued] },
+    [],
+    _ => true,
+  )
   expect exit_code(outcome) == 1
 }
 
@@ -62,5 +66,49 @@ test "a fleet that's too large is refused, with the option and its range" with s
     expect result.exit_code == 2 and result.stdout == ""
     expect result.stderr.contains(option) and result.stderr.contains(range)
     expect run_command("--help").stdout.contains("({range})")
+  })
+}
+
+test "the whole report of an empty fleet" with scenarios {
+  with_tool(() => {
+    stdout = """
+      2 gateways, 0 thermostats (0 old), 100% of messages lost, seed 1
+      Gave up, unfinished, at tick 2.
+
+      Timeline (hellos, accepted and offline are the fleet's peaks in one tick)
+        ticks  hellos  accepted  released  to drain  offline
+          1-1       0         0         0         0        0
+          2-2       0         0         0         0        0
+
+      Drain progress
+        none
+
+      Crashes
+        none
+
+      Reconnection peaks (busy and draining count the hellos refused for each reason)
+        gateway  limit  peak hellos  peak accepted  accepted  busy  draining  holds now
+              0     20            0              0         0     0         0          0
+              1     20            0              0         0     0         0          0
+
+      Time offline, in ticks
+        none
+
+      Commands
+        0 issued, 0 applied, 0 of those passed along between gateways
+
+      Rules, checked in every tick
+        held: planned disconnections stay within the credits granted
+        held: no gateway grants more credits than it has handshakes to spare
+        held: they pause while crash victims are absorbed
+        held: no connection is shed without a release
+        held: no gateway exceeds its handshake limit
+        held: commands apply in order, and once
+        held: no command is lost
+        held: a gateway is empty when it's restarted
+
+      """
+    expect run_command("--gateways 2 --devices 0 --loss 100 --surprises 0 --max-ticks 2")
+      == CommandResult { exit_code: 3, stdout }
   })
 }

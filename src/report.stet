@@ -177,7 +177,7 @@ fn commands(metrics: Metrics) -> Text {
 }
 
 fn rules(audit: Audit) -> Text {
-  var text = "Rules, checked throughout the run\n"
+  var text = "Rules, checked in every tick\n"
   for rule in Rule.all {
     verdict = if audit.first_broken.get(rule) is some(tick) {
       "BROKEN at tick {tick}"

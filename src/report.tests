@@ -15,7 +15,7 @@ test "a run that's cut short says what was left undone" {
 test "a broken rule is named, with its tick" {
   var audit = Audit([], 1)
   never_issued = Command { device: DeviceId(0), number: 1, degrees: 20 }
-  audit.observe(Events { now: 7, applied: [never_issued] }, _ => true)
+  audit.observe(Events { now: 7, applied: [never_issued] }, [], _ => true)
   expect rules(audit).contains("  BROKEN at tick 7: commands apply in order, and once\n")
   expect rules(audit).count("held: ") == 7
 }

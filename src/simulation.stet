@@ -32,7 +32,8 @@ pub fn Outcome.new(scenario: Scenario) -> Outcome {
 
 // Audits and measures the tick that the world has just played.
 pub fn Outcome.observe(edit self, events: Events) {
-  @audit.observe(events, command => is_stored(@world, command))
+  disks = @world.inspect_disks()
+  @audit.observe(events, disks, command => is_stored(@world, command))
   @metrics.observe(events)
 }
 

@@ -5,6 +5,7 @@ part world_terms
 import random
 import ./events { Activity, Crashed, DrainBegun, Events, Restarted }
 import ./gateway { Gateway, Inbox, has_on_record, may_have_victims }
+import ./mailbox { Inspection }
 import ./network { Network, carries }
 import ./peers { heard_from }
 import ./protocol {
@@ -172,6 +173,13 @@ pub fn World.step(edit self) -> Events {
 // Whether nothing more is to happen, every device has been back, and no command is waiting.
 pub fn World.is_settled(self) -> Bool {
   @stragglers == [] and @hosts.all(host => host.gateway.mailbox.is_empty())
+}
+
+// Inspects every gateway's disk, whether or not the gateway is up.
+pub fn World.inspect_disks(edit self) -> List<Inspection> {
+  var disks = List<Inspection>()
+  for index in 0..@hosts.size { disks.push(@hosts[index].gateway.inspect_disk()) }
+  disks
 }
 
 fn World.is_in_upheaval(self) -> Bool {

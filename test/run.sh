@@ -36,6 +36,9 @@ expect_exit 0 $late_crash --limit 1000 --limit 1 --devices 2000 --crash 0@1500 -
 expect_exit 3 --max-ticks 40
 expect_text 'still draining'
 
+expect_exit 3 --devices 20 --loss 100 --max-ticks 1000
+expect_text 'held: no command is lost'
+
 expect_exit 2 --gateways 1
 
 # The largest fleets are accepted.
