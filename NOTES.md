@@ -1,18 +1,7 @@
 # Notes
 
 ## Open questions about the spec
-- **How soon must the pause begin?** No gateway can know of a surprise crash in the tick that it
-  happens. Planned disconnections stop within 5 ticks of it, whichever messages are lost. The report
-  counts those that fell in the gap.
-- **When has a crash been absorbed?** When every one of its victims has been seen connected again.
-  Only the crashed gateway knows who they were, so the pause also lasts until it's back up. A
-  gateway that never came back, or a victim that never did, would hold the drains for good.
-- **Is a timeout a planned disconnection?** No. A connection that has really been silent is dropped
-  with no credit, even during a drain or a pause.
-- **What survives a crash?** A gateway's disk, which has its undelivered commands and the list of
-  its connections. Losing a disk isn't simulated.
-- **Can old devices tell a repeated command from a new one?** They're taken to, by its number. They
-  differ from new devices only in how they reconnect.
+None.
 
 ## Rules that must always hold
 1. A gateway never disconnects more devices on purpose than its peers gave it credits for. Apart
@@ -30,6 +19,15 @@
 ## Other rules
 - Gateways are numbered from 0, and each is drained and restarted once, in that order. No drain
   begins during a pause, and no planned restart happens in one.
+- Gateways have 5 ticks to notice a crash, whichever messages are lost. The report counts the
+  releases that fell in that gap.
+- The pause lasts until the crashed gateway is up and has seen every victim connected again. So a
+  gateway or a victim that never came back would hold the drains for good.
+- A timeout needs no credit. A connection that has really been silent is dropped even during a drain
+  or a pause.
+- A gateway's disk survives a crash, with its undelivered commands and the list of its connections.
+- Old devices know a repeated command by its number. They differ from new ones only in how they
+  reconnect.
 - A gateway that's down for a planned restart is silent too, so it pauses any other drain.
 - A crash during a gateway's drain stands in for its restart. A crash of a gateway that's already
   down starts its downtime again.
@@ -47,8 +45,8 @@
   and a gateway may take callers as a last resort.
 - A command goes to its device's gateway, or to any open one if the device is offline. If there's
   none, it isn't issued. Commands stop once the last restart and the last crash are over.
-- A run finishes when, after that, every device has been online and every command is confirmed. On
-  a bad network, many devices may be offline again by then, and the report says how many.
+- A run finishes when, after that, every device has been online and every command is confirmed. It
+  may finish with devices offline again, as many are on a bad network, and the report counts them.
 - A command counts as passed along once it's sent to a peer, even if that message is lost.
 - Connections aren't rebalanced, so the gateway that restarts last ends up nearly empty.
 - Heavy loss slows a rollout, since devices that time out use up the spare handshakes. The default
