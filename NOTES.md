@@ -15,6 +15,7 @@ None.
 6. No command is lost, whatever crashes and however often its thermostat moves.
 7. A gateway is restarted on purpose only once it holds no connections and no commands.
 8. No refusal tells a thermostat to wait more than 60 ticks.
+9. No gateway ever holds more connections than its capacity, half-open ones included.
 
 ## Other rules
 - Gateways are numbered from 0, and each is drained and restarted once, in that order. No drain
@@ -33,7 +34,7 @@ None.
   down starts its downtime again.
 - A surprise crash hits any gateway, 1 to 400 ticks after the start or the surprise before it.
 - Devices with a credit get their handshakes first. Refusing a device doesn't count as a handshake.
-- A draining gateway refuses every caller, unless it knows of no open gateway.
+- A draining gateway refuses every caller, unless it knows of no open gateway with room.
 - A refused new device is told where and when to try next, and queues only behind other new ones.
   If the next 60 ticks are full, it's given one of them at random, and may be refused again.
 - An old device dials any gateway, after its own period of 5 to 12 ticks, which doubles after each
@@ -44,10 +45,32 @@ None.
 - A drain's "held" and "released" can differ, since a half-open connection may time out by itself,
   and a gateway may take callers as a last resort.
 - A command goes to its device's gateway, or to any open one if the device is offline. If there's
-  none, it isn't issued. Commands stop once the last restart and the last crash are over.
+  none, it isn't issued. Commands stop once the last restart and the last crash are over, or with
+  `--rebalance`, once the fleet is first even after that.
 - A run finishes when, after that, every device has been online and every command is confirmed. It
   may finish with devices offline again, as many are on a bad network, and the report counts them.
+  With `--rebalance`, it finishes only in a tick when the fleet is even, and with `--loss 0`, only
+  when everybody is online too.
 - A command counts as passed along once it's sent to a peer, even if that message is lost.
-- Connections aren't rebalanced, so the gateway that restarts last ends up nearly empty.
+- Without `--rebalance`, the gateway that restarts last ends up nearly empty.
 - Heavy loss slows a rollout, since devices that time out use up the spare handshakes. The default
   one takes 17,000 ticks at 50%, and gives up at 60%. With `--limit 5`, it gives up at 40%.
+
+With `--capacity`:
+- A run is refused if a gateway would start above its capacity, or if the devices wouldn't fit
+  without the `--at-once` largest gateways.
+- A full gateway refuses every caller, even one with a credit, unless it holds a connection to that
+  device already. If it has no handshake left for such a device, the refusal counts as busy.
+- A refusal names an open gateway that's believed to have room, or else a draining one that is. If
+  there's neither, it names a full one.
+- A credit takes up room at the gateway that granted it for 9 ticks, used or not, which is as long
+  as a new device can take to arrive. A crash forgets those credits.
+- A gateway with room for less than 9 ticks of handshakes doesn't set the pace for old devices.
+- "Peak held" counts the middle of a tick, when callers are in and nobody has been dropped yet.
+
+With `--rebalance`:
+- It begins when every gateway is back from its planned restart, and lasts for the rest of the run.
+- A gateway above its share releases only new devices, and none that would take it below its share.
+  For this it counts, and releases, only devices that have pinged since their welcome.
+- Each move needs a credit from a gateway below its share, which grants no more than would bring it
+  up to its share.
