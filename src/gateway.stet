@@ -237,7 +237,7 @@ pub fn Gateway.step(edit self, now: Tick, inbox: Inbox) -> Outbox {
   claim every reply in result.replies {
     match reply.body {
       :reset => not (old self).holds(reply.device, reply.session)
-      :refused(_) => has_hello(inbox.requests, reply.device, reply.session)
+      :refused(_, _) => has_hello(inbox.requests, reply.device, reply.session)
       :welcome => has_release(result.replies, reply.device)
         or (@links.get(reply.device) is some(link)
           and link.heard_at == now
@@ -506,7 +506,7 @@ fn Gateway.answer_hellos(edit self, now: Tick, requests: [Request]) -> List<Repl
   claim every reply in result { keeps_wait_short(reply, now) }
   claim every reply in result {
     has_hello(requests, reply.device, reply.session)
-      and (reply.body is :refused(_)
+      and (reply.body is :refused(_, _)
         or (reply.body is :welcome
           and @links.get(reply.device) is some(link)
           and link.heard_at == now
@@ -546,7 +546,10 @@ fn Gateway.answer_hellos(edit self, now: Tick, requests: [Request]) -> List<Repl
 
       :welcome
     } else {
-      :refused(@waitlist.suggest(now, open, caller.hello.firmware))
+      :refused(
+        if is_open { :busy } else { :draining },
+        @waitlist.suggest(now, open, caller.hello.firmware),
+      )
     }
 
     replies.push(Reply { device: caller.device, session: caller.session, body })

@@ -60,7 +60,8 @@ test "each tick, it accepts up to its limit and refuses the rest" {
     outbox = gateway.step(now, Inbox { requests })
     accepted = min(caller_count, 4)
     expect outbox.welcomed().size == accepted and gateway.connection_count() == now * accepted
-    expect outbox.replies.count(reply => reply.body is :refused(_)) == caller_count - accepted
+    expect outbox.replies.count(reply => reply.body is :refused(:busy, _))
+      == caller_count - accepted
   }
 }
 
@@ -182,7 +183,8 @@ test "a draining gateway sends callers to an open peer, and takes them only if t
   var gateway = gateway_with(0)
   gateway.begin_drain()
   outbox = gateway.step(1, Inbox { letters: [letter(2, status(0))], requests: [hello(1)] })
-  expect outbox.replies[0].body == :refused(Suggestion { gateway: GatewayId(2), dial_at: 2 })
+  expect outbox.replies[0].body
+    == :refused(:draining, Suggestion { gateway: GatewayId(2), dial_at: 2 })
   expect gateway.step(9, Inbox { requests: [hello(2)] }).welcomed() == [2]
 }
 

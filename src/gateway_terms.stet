@@ -23,7 +23,7 @@ spec fn are_routine(replies: [Reply]) -> Bool {
 
 // Whether the reply, if it's a refusal, names one of the 60 ticks after `now`.
 spec fn keeps_wait_short(reply: Reply, now: Tick) -> Bool {
-  if reply.body is :refused(suggestion) { 1 <= suggestion.dial_at - now <= 60 } else { true }
+  if reply.body is :refused(_, suggestion) { 1 <= suggestion.dial_at - now <= 60 } else { true }
 }
 
 spec fn granted(letters: [Letter], peer: GatewayId, tick: Tick) -> Int {

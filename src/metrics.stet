@@ -93,7 +93,7 @@ fn Metrics.end_drain(edit self, gateway: GatewayId, end: DrainEnd) {
 
 fn Metrics.observe_gateway(edit self, activity: Activity, edit sample: Sample) {
   accepted = activity.outbox.replies.count(reply => reply.body is :welcome)
-  refused = activity.outbox.replies.count(reply => reply.body is :refused(_))
+  refused = activity.outbox.replies.count(reply => reply.body is :refused(_, _))
   released = activity.outbox.replies.count(reply => reply.body is :released(_))
   sample.hellos += accepted + refused
   sample.accepted += accepted
@@ -104,8 +104,13 @@ fn Metrics.observe_gateway(edit self, activity: Activity, edit sample: Sample) {
   load.peak_accepted = max(load.peak_accepted, accepted)
   load.accepted += accepted
 
-  // A limit is at least 1, so a gateway that refuses everyone does so because it's draining.
-  if accepted > 0 { load.refused_busy += refused } else { load.refused_draining += refused }
+  for reply in activity.outbox.replies {
+    :refused(reason, _) = reply.body else continue
+    match reason {
+      :draining => load.refused_draining += 1
+      :busy => load.refused_busy += 1
+    }
+  }
 
   if edit @drains.get(activity.gateway) is some(drain) and drain.end is none {
     drain.left = activity.connections

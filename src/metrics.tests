@@ -45,11 +45,11 @@ test "time offline is put down to its cause" {
 }
 
 test "peaks count refused hellos too, and refusals are counted by their reason" {
-  refused = ReplyBody.refused(suggestion)
+  busy = ReplyBody.refused(:busy, suggestion)
   metrics = measure([
-    Events { now: 1, activity: replying([:welcome, refused, refused]) },
+    Events { now: 1, activity: replying([:welcome, busy, busy]) },
     Events { now: 2, activity: replying([:welcome, :welcome, :pong]) },
-    Events { now: 3, activity: replying([refused]) },
+    Events { now: 3, activity: replying([:refused(:draining, suggestion)]) },
   ])
   expect metrics.loads[0]
     == Load { peak_hellos: 3, peak_accepted: 2, accepted: 3, refused_busy: 2, refused_draining: 1 }

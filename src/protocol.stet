@@ -45,11 +45,16 @@ pub data Reply { device: DeviceId, session: Session, body: ReplyBody }
 
 pub type ReplyBody =
   | welcome
-  | refused(Suggestion)
+  | refused(Refusal, Suggestion)
   | released(Suggestion)  // A planned disconnection.
   | reset                 // The gateway has no such connection.
   | pong
   | commands(List<Command>)
+
+// Why a caller was turned away.
+pub type Refusal =
+  | draining  // The gateway isn't taking callers.
+  | busy      // It has no handshake left in this tick.
 
 // From one gateway to another.
 pub data Letter { from: GatewayId, to: GatewayId, body: LetterBody }

@@ -156,7 +156,7 @@ test "a refused device waits only for others that are really coming" (sketch: Sk
     obedient = offline.filter(device => world.devices[Int(device)].firmware is :new_firmware)
 
     for reply in events.activity.flat_map(activity => activity.outbox.replies) {
-      if reply.body is :refused(suggestion) and obedient.has(reply.device) {
+      if reply.body is :refused(_, suggestion) and obedient.has(reply.device) {
         expect 1 <= suggestion.dial_at - events.now <= obedient.size.ceil_div(slowest)
       }
     }

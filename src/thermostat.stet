@@ -59,7 +59,7 @@ pub fn Thermostat.gateway(self) -> GatewayId? {
   if @state is :connected(connection) { connection.gateway } else { none }
 }
 
-spec fn ends_connection(body: ReplyBody) -> Bool { body is :released(_) | :refused(_) | :reset }
+spec fn ends_connection(body: ReplyBody) -> Bool { body is :released(_) | :refused(_, _) | :reset }
 
 pub fn Thermostat.receive(edit self, now: Tick, reply: Reply) {
   claim @applied.size >= old @applied.size and @applied[..old @applied.size] == old @applied
@@ -88,7 +88,7 @@ pub fn Thermostat.receive(edit self, now: Tick, reply: Reply) {
 
   match reply.body {
     :welcome => @finish_handshake(now)
-    :refused(suggestion) => {
+    :refused(_, suggestion) => {
       @failed_dials += 1
       @follow(now, suggestion, has_credit: false)
     }

@@ -22,7 +22,7 @@ fn Thermostat.next_dial(edit self, from: Tick) -> (Tick, GatewayId, Hello) {
 
 test "a new device dials where and when it's told, and shows a credit only if it has one" {
   (body, has_credit) =
-    each((ReplyBody.released(suggestion), true), (ReplyBody.refused(suggestion), false))
+    each((ReplyBody.released(suggestion), true), (ReplyBody.refused(:busy, suggestion), false))
   var device = device_with(:new_firmware)
   device.tell(1, body)
   expect device.gateway() is none
