@@ -8,8 +8,8 @@ import ./mailbox { Inspection, Mailbox }
 import ./network { max_delay }
 import ./peers { Peers }
 import ./protocol {
-  Command, DeviceId, Firmware, GatewayId, Letter, LetterBody, Limit, Reply, ReplyBody, Request,
-  Session, Sighting, Status, Suggestion, Tick, device_patience, round_trip,
+  Capacity, Command, DeviceId, Firmware, GatewayId, Letter, LetterBody, Limit, Refusal, Reply,
+  ReplyBody, Request, Session, Sighting, Status, Suggestion, Tick, device_patience, round_trip,
 }
 
 // A gateway waits longer than a device does, so that it's the device that gives up first.
@@ -29,7 +29,10 @@ data Link {
 pub type Gateway {
   pub readonly id: GatewayId,
   pub readonly limit: Limit,
+  pub readonly capacity: Capacity?,
   links: Map<DeviceId, Link> = Map(),
+  // The most links that it has ever had, even in the middle of a tick.
+  pub readonly peak_held: Int,
   pub readonly victims: Map<DeviceId, Session> = Map(),  // Dropped by a crash here, not seen since.
   pub readonly mailbox: Mailbox = Mailbox(),
   pub readonly is_draining: Bool = false,
@@ -39,6 +42,10 @@ pub type Gateway {
   waitlist: Waitlist,
 }
   claim @peers.own_id == @id
+  // It never holds more connections than its capacity.
+  claim @links.size <= @peak_held
+  claim if @capacity is some(capacity) { @peak_held <= capacity }
+  claim every pub method { @capacity == old @capacity and @peak_held >= old @peak_held }
   claim every pub method {
     @id == old @id and @limit == old @limit and @peers.gateway_count == old @peers.gateway_count
   }
@@ -68,7 +75,10 @@ pub fn Gateway.new(
   gateway_count: Int,
   devices: [(DeviceId, Firmware)],
   take rng: random.Rng,
+  capacity: Capacity? = none,
 ) -> Gateway {
+  require if capacity is some(most) { devices.size <= most }
+  claim result.capacity == capacity
   claim result.id == id and result.limit == limit and result.peers.gateway_count == gateway_count
   claim every _, known in result.peers.latest { known is none }
   claim every peer: GatewayId, tick: Tick { result.wallet.balance(peer, tick) == 0 }
@@ -86,7 +96,15 @@ pub fn Gateway.new(
     devices,
     ((device, firmware)) => (device, Link { session: 0, firmware, heard_at: 0, applied: 0 }),
   )
-  Gateway { id, limit, links, peers: Peers(id, gateway_count), waitlist: Waitlist(rng) }
+  Gateway {
+    id,
+    limit,
+    capacity,
+    links,
+    peak_held: links.size,
+    peers: Peers(id, gateway_count),
+    waitlist: Waitlist(rng),
+  }
 }
 
 // Starts again from what's on the disk: the mailbox, and the devices that were connected or
@@ -114,6 +132,8 @@ pub fn Gateway.reboot(edit self, take rng: random.Rng) {
   self = Gateway {
     id: @id,
     limit: @limit,
+    capacity: @capacity,
+    peak_held: @peak_held,
     victims,
     mailbox: @mailbox,
     peers: @peers.forgotten(),
@@ -164,14 +184,21 @@ pub fn Gateway.is_paused(self, now: Tick) -> Bool {
 pub fn Gateway.step(edit self, now: Tick, inbox: Inbox) -> Outbox {
   claim welcomes(result.replies) <= old @limit and @limit == old @limit
 
-  // No connection begins without a welcome, and an open gateway refuses nobody within its limit.
+  // No connection begins without a welcome, and an open gateway refuses nobody within its limit,
+  // except for lack of room.
   claim every device, link in @links {
     (old self).holds(device, link.session)
       or has_reply(result.replies, device, link.session, :welcome)
   }
 
   claim if not @is_draining {
-    welcomes(result.replies) == min(hellos(inbox.requests), @limit)
+    welcomes(result.replies) == min(hellos(inbox.requests) - refused_full(result.replies), @limit)
+  }
+
+  claim every reply in result.replies {
+    if reply.body is :refused(:full, _) {
+      has_no_room_for(old self, reply.device, welcomes(result.replies))
+    }
   }
 
   // Whatever a device is refused for, it's told to come back in 1 to 60 ticks.
@@ -502,7 +529,16 @@ fn Gateway.answer_pings(edit self, now: Tick, requests: [Request]) -> List<Reply
 // Refusing a device costs next to nothing, since it's done before the handshake.
 fn Gateway.answer_hellos(edit self, now: Tick, requests: [Request]) -> List<Reply> {
   claim welcomes(result) <= @limit
-  claim if not @is_draining { welcomes(result) == min(hellos(requests), @limit) }
+  claim if not @is_draining {
+    welcomes(result) == min(hellos(requests) - refused_full(result), @limit)
+  }
+
+  claim every reply in result {
+    if reply.body is :refused(:full, _) {
+      has_no_room_for(old self, reply.device, welcomes(result))
+    }
+  }
+
   claim every reply in result { keeps_wait_short(reply, now) }
   claim every reply in result {
     has_hello(requests, reply.device, reply.session)
@@ -533,23 +569,23 @@ fn Gateway.answer_hellos(edit self, now: Tick, requests: [Request]) -> List<Repl
   is_open = not @is_draining or open.is_empty()
   if is_open { open.push(OpenGateway { id: @id, limit: @limit }) }
 
-  var replies = List<Reply>()
+  var replies = List<Reply>(), accepted = 0
   for position, caller in callers {
-    invariant welcomes(replies) == if is_open { min(position, @limit) } else { 0 }
+    invariant accepted == welcomes(replies)
+    invariant accepted == if is_open { min(position - refused_full(replies), @limit) } else { 0 }
 
-    body: ReplyBody = if is_open and position < @limit {
+    body: ReplyBody = if @refusal(caller.device, is_open, accepted) is some(reason) {
+      :refused(reason, @waitlist.suggest(now, open, caller.hello.firmware))
+    } else {
       @links[caller.device] = Link {
         session: caller.session,
         firmware: caller.hello.firmware,
         heard_at: now,
       }
 
+      @peak_held = max(@peak_held, @links.size)
+      accepted += 1
       :welcome
-    } else {
-      :refused(
-        if is_open { :busy } else { :draining },
-        @waitlist.suggest(now, open, caller.hello.firmware),
-      )
     }
 
     replies.push(Reply { device: caller.device, session: caller.session, body })
@@ -557,6 +593,18 @@ fn Gateway.answer_hellos(edit self, now: Tick, requests: [Request]) -> List<Repl
 
   replies
 }
+
+// Returns why the device can't be welcomed, after `accepted` others in this tick.
+fn Gateway.refusal(self, device: DeviceId, is_open: Bool, accepted: Int) -> Refusal? {
+  if not is_open { return :draining }
+
+  // A connection that replaces the device's own takes no more room.
+  if @is_full() and not @links.has(device) { return :full }
+
+  if accepted < @limit { none } else { :busy }
+}
+
+fn Gateway.is_full(self) -> Bool { @capacity is some(capacity) and @links.size >= capacity }
 
 // The credits are for the tick by which every peer's grant has arrived, to be spent as one batch.
 fn Gateway.grant_credits(self, now: Tick) -> List<Letter> {

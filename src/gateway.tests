@@ -1,9 +1,9 @@
 import ./protocol { Hello, RequestBody }
 
 // Returns gateway 0 of three, which holds new devices 0 to `device_count - 1`.
-fn gateway_with(device_count: Int, limit: Limit = 4) -> Gateway {
+fn gateway_with(device_count: Int, limit: Limit = 4, capacity: Capacity? = none) -> Gateway {
   devices = List.filled_by(device_count, i => (DeviceId(i), Firmware.new_firmware))
-  Gateway(GatewayId(0), limit, 3, devices, random.new(1))
+  Gateway(GatewayId(0), limit, 3, devices, random.new(1), capacity)
 }
 
 fn request(device: Int, session: Session, body: RequestBody) -> Request {
@@ -221,4 +221,46 @@ test "commands survive a crash" {
   gateway.reboot(random.new(2))
   outbox = gateway.step(9, Inbox { letters: [found(0, 1)] })
   expect outbox.letters_to(1)[0] == :handoff([command(0, 1)])
+}
+
+fn Outbox.refusals(self) -> List<Refusal> {
+  @replies.filter_map(reply => if reply.body is :refused(reason, _) { reason } else { none })
+}
+
+test "a full gateway refuses every caller, even with a credit, but lets one replace its own link" {
+  var gateway = gateway_with(2, limit: 2, capacity: 3)
+  requests: List<Request> = [
+    hello(5, has_credit: true),
+    hello(6, has_credit: true),
+    hello(7),
+    hello(0),
+    hello(1),
+    hello(8),
+  ]
+  outbox = gateway.step(1, Inbox { requests })
+
+  // Those refused as full take no handshake from device 0. Device 1 lacks only a handshake.
+  expect outbox.welcomed() == [5, 0] and outbox.refusals() == [:full, :full, :busy, :full]
+  expect gateway.connection_count() == 3 and gateway.holds(DeviceId(0), 1)
+}
+
+test "a half-open connection takes up room until it times out" {
+  var gateway = gateway_with(0, capacity: 1)
+  for now in 1..=44 {
+    outbox = gateway.step(now, Inbox { requests: [hello(now)] })
+    expect outbox.welcomed() == if now is 1 | 44 { [now] } else { [] }
+  }
+}
+
+test "its peak counts the start and the middle of a tick, and outlasts a crash as its capacity does" {
+  var gateway = gateway_with(2, capacity: 3)
+  expect gateway.peak_held == 2
+
+  _ = gateway.step(42, Inbox { requests: [hello(5)] })
+  expect gateway.connection_count() == 1 and gateway.peak_held == 3
+
+  gateway.reboot(random.new(2))
+  expect gateway.peak_held == 3
+  expect gateway.step(50, Inbox { requests: List.filled_by(4, i => hello(i)) }).refusals()
+    == [:full]
 }

@@ -9,6 +9,17 @@ pub spec fn may_have_victims(gateway: Gateway, now: Tick) -> Bool {
 
 spec fn welcomes(replies: [Reply]) -> Int { replies.count(reply => reply.body is :welcome) }
 
+spec fn refused_full(replies: [Reply]) -> Int {
+  replies.count(reply => reply.body is :refused(:full, _))
+}
+
+// Whether the device is a stranger, and the gateway could be full once it has `welcomed` others.
+spec fn has_no_room_for(gateway: Gateway, device: DeviceId, welcomed: Int) -> Bool {
+  gateway.capacity is some(capacity)
+    and gateway.links.size + welcomed >= capacity
+    and not gateway.links.has(device)
+}
+
 // Counts the planned disconnections that were charged to `peer`.
 spec fn releases(replies: [Reply], peer: GatewayId) -> Int {
   replies.count(reply => reply.body is :released(suggestion) and suggestion.gateway == peer)

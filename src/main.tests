@@ -40,6 +40,14 @@ test "a scenario that makes no sense is refused" with scenarios {
   (arguments, complaint) = each(
     ("--gateways 1", "--gateways"),
     ("--limit 0", "--limit"),
+    ("--capacity 0", "--capacity"),
+    ("--capacity 1000000001", "--capacity"),
+    ("--capacity 2999 --capacity 20000", "--capacity is less than a gateway starts with"),
+    ("--devices 9 --capacity 2 --capacity 9", "--capacity is less than a gateway starts with"),
+    ("--capacity 3999", "--capacity leaves too little room"),
+    ("--capacity 5999 --capacity 9000 --at-once 2", "--capacity leaves too little room"),
+    ("--gateways 2 --capacity 20000 --capacity 11999 --capacity 20000", "--capacity leaves too"),
+    ("--capacity 9000 --at-once 9", "--at-once has to leave a gateway open"),
     ("--loss 101", "--loss"),
     ("--at-once 4", "--at-once has to leave a gateway open"),
     ("--crash 4@10", "--crash names a gateway that doesn't exist"),
@@ -50,6 +58,19 @@ test "a scenario that makes no sense is refused" with scenarios {
   with_tool(() => {
     result = run_command(arguments)
     expect result.exit_code == 2 and result.stdout == "" and result.stderr.contains(complaint)
+  })
+}
+
+test "an exact fit is allowed" with scenarios {
+  arguments = each(
+    "--devices 12 --capacity 4",
+    "--devices 12 --capacity 6 --capacity 9 --at-once 2",
+    "--devices 9 --capacity 3 --capacity 2 --capacity 9 --capacity 9",
+    "--devices 0 --capacity 1",
+  )
+
+  with_tool(() => {
+    expect run_command("{arguments} --max-ticks 1").exit_code == 3
   })
 }
 

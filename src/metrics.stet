@@ -20,6 +20,7 @@ pub data Load {
   accepted: Int = 0,
   refused_busy: Int = 0,
   refused_draining: Int = 0,
+  refused_full: Int = 0,
 }
 
 pub data Drain {
@@ -108,6 +109,7 @@ fn Metrics.observe_gateway(edit self, activity: Activity, edit sample: Sample) {
     :refused(reason, _) = reply.body else continue
     match reason {
       :draining => load.refused_draining += 1
+      :full => load.refused_full += 1
       :busy => load.refused_busy += 1
     }
   }

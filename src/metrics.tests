@@ -50,9 +50,16 @@ test "peaks count refused hellos too, and refusals are counted by their reason" 
     Events { now: 1, activity: replying([:welcome, busy, busy]) },
     Events { now: 2, activity: replying([:welcome, :welcome, :pong]) },
     Events { now: 3, activity: replying([:refused(:draining, suggestion)]) },
+    Events { now: 4, activity: replying([:refused(:full, suggestion)]) },
   ])
-  expect metrics.loads[0]
-    == Load { peak_hellos: 3, peak_accepted: 2, accepted: 3, refused_busy: 2, refused_draining: 1 }
+  expect metrics.loads[0] == Load {
+    peak_hellos: 3,
+    peak_accepted: 2,
+    accepted: 3,
+    refused_busy: 2,
+    refused_draining: 1,
+    refused_full: 1,
+  }
 }
 
 test "a drain is followed until its restart, and no further" {

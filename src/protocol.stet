@@ -8,6 +8,9 @@ pub type Tick = Int
 // The most handshakes that a gateway can do in one tick.
 pub type Limit = Int where 1 <= it <= 1_000_000_000
 
+// The most connections that a gateway may hold, half-open ones included.
+pub type Capacity = Int where 1 <= it <= 1_000_000_000
+
 // A device numbers its attempts to connect, counting up. Each message names its session, so that a
 // late one can't disturb a newer connection.
 pub type Session = Int
@@ -51,9 +54,10 @@ pub type ReplyBody =
   | pong
   | commands(List<Command>)
 
-// Why a caller was turned away.
+// Why a caller was turned away, which is the first of these that applies.
 pub type Refusal =
   | draining  // The gateway isn't taking callers.
+  | full      // It has no room for another connection.
   | busy      // It has no handshake left in this tick.
 
 // From one gateway to another.

@@ -1,7 +1,7 @@
 // Everything that decides a run. The same scenario always plays out the same way.
 import cli
 import ./network { Percent }
-import ./protocol { Limit }
+import ./protocol { Capacity, Limit }
 
 // These upper bounds only keep the arithmetic in range.
 pub type Count = Int where 0 <= it <= 1_000_000_000
@@ -34,21 +34,27 @@ pub data Scenario {
   devices: DeviceCount = 12_000,  // how many thermostats, spread evenly at first
   old: Percent = 25,  // the percentage of them that ignore redirection
   limits: List<Limit> = [],  // handshakes per tick, 20 unless given; repeat it to vary by gateway
-  at_once: Positive = 1,  // how many gateways may be draining or restarting together
-  downtime: Positive = 30,  // ticks that a gateway stays down after a restart or a crash
-  loss: Percent = 2,  // the percentage of messages that are lost
-  surprises: Count = 1,  // how many crashes come at random times
-  crashes: List<Crash> = [],  // also crash this gateway at this tick
-  commands: Count = 10,  // commands issued per tick
+  // the most connections a gateway may hold, any number unless given; repeat it to vary by gateway
+  capacities: List<Capacity> = [],
+  at_once: Positive = 1,         // how many gateways may be draining or restarting together
+  downtime: Positive = 30,       // ticks that a gateway stays down after a restart or a crash
+  loss: Percent = 2,             // the percentage of messages that are lost
+  surprises: Count = 1,          // how many crashes come at random times
+  crashes: List<Crash> = [],     // also crash this gateway at this tick
+  commands: Count = 10,          // commands issued per tick
   max_ticks: Positive = 20_000,  // give up after this many ticks
-  seed: Int = 1,  // chooses the random events
+  seed: Int = 1,                 // chooses the random events
 }
   where at_once < gateways, "--at-once has to leave a gateway open",
-    crashes.all(crash => crash.gateway < gateways), "--crash names a gateway that doesn't exist"
+    crashes.all(crash => crash.gateway < gateways), "--crash names a gateway that doesn't exist",
+    fits_at_start(capacities, gateways, devices), "--capacity is less than a gateway starts with",
+    fits_without_largest(capacities, gateways, devices, at_once),
+    "--capacity leaves too little room for the devices without the --at-once largest gateways"
 
 pub Scenario is cli.Cli {
   old as "--old PERCENT",
   limits as "--limit N",
+  capacities as "--capacity N",
   loss as "--loss PERCENT",
   crashes as "--crash GATEWAY@TICK"
 }
@@ -56,4 +62,34 @@ pub Scenario is cli.Cli {
 // The limits repeat if there are more gateways than limits.
 pub fn Scenario.limit_of(self, index: Size) -> Limit {
   if @limits.is_empty() { default_limit } else { @limits[index % @limits.size] }
+}
+
+// The capacities repeat in the same way.
+pub fn Scenario.capacity_of(self, index: Size) -> Capacity? {
+  if @capacities.is_empty() { none } else { @capacities[index % @capacities.size] }
+}
+
+// Returns each gateway's capacity, or an empty list if none was given.
+fn for_each_gateway(capacities: [Capacity], gateways: GatewayCount) -> List<Int> {
+  if capacities.is_empty() { return [] }
+  List.filled_by(gateways, index => capacities[index % capacities.size])
+}
+
+// Devices are dealt out in turn, so the first gateways start with any that are left over.
+fn fits_at_start(capacities: [Capacity], gateways: GatewayCount, devices: DeviceCount) -> Bool {
+  for index, capacity in for_each_gateway(capacities, gateways) {
+    if (devices - index).ceil_div(gateways) > capacity { return false }
+  }
+
+  true
+}
+
+fn fits_without_largest(
+  capacities: [Capacity],
+  gateways: GatewayCount,
+  devices: DeviceCount,
+  at_once: Positive,
+) -> Bool {
+  ascending = for_each_gateway(capacities, gateways).sorted()
+  capacities.is_empty() or devices <= ascending.first_items(max(gateways - at_once, 0)).sum()
 }

@@ -46,6 +46,9 @@ pub type World {
   claim every index, device in @devices { device.id == DeviceId(index) }
   claim @history.size == @devices.size and @commands_issued.size == @devices.size
   claim every index, commands in @history { commands.size == @commands_issued[index] }
+  // No gateway has ever held more connections than the scenario allows it.
+  claim every index, host in @hosts { keeps_capacity(@scenario, index, host.gateway) }
+  claim every method { @scenario == old @scenario }
   // Each device has applied the first of the commands that were issued to it: in order, and once.
   claim every index, device in @devices { device.applied.is_prefix_of(@history[index]) }
   // No command is lost.
@@ -95,6 +98,7 @@ pub type World {
 pub fn World.new(scenario: Scenario) -> World {
   // No scenario, wherever it comes from, makes a larger fleet than README.md gives the memory for.
   claim result.hosts.size <= 1000 and result.devices.size <= 10_000_000
+  claim result.scenario == scenario
 
   var rng = random.new(scenario.seed)
   next_surprise_at = rng.between(1, max_surprise_gap)
@@ -107,7 +111,8 @@ pub fn World.new(scenario: Scenario) -> World {
       none
     })
 
-    Host { gateway: Gateway(id, scenario.limit_of(index), scenario.gateways, held, fork(edit rng)) }
+    (limit, capacity) = (scenario.limit_of(index), scenario.capacity_of(index))
+    Host { gateway: Gateway(id, limit, scenario.gateways, held, fork(edit rng), capacity) }
   })
 
   World {

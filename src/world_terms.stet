@@ -158,3 +158,12 @@ spec fn has_each_once(activity: [Activity]) -> Bool {
     every earlier in 0..later { activity[earlier].gateway != activity[later].gateway }
   }
 }
+
+// Whether the gateway has the capacity that was asked for, and has never been above it.
+spec fn keeps_capacity(scenario: Scenario, index: Int, gateway: Gateway) -> Bool {
+  capacities = scenario.capacities
+  if capacities.size == 0 { return gateway.capacity is none }
+  gateway.capacity is some(capacity)
+    and capacities.get(index % capacities.size) == capacity
+    and gateway.connection_count() <= gateway.peak_held <= capacity
+}
