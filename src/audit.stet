@@ -1,7 +1,7 @@
 // Checks the rules in every tick, from what really happened. It shares no logic with the nodes.
 import ./events { Activity, Events }
 import ./mailbox { Inspection }
-import ./protocol { Command, DeviceId, GatewayId, Limit, Tick }
+import ./protocol { Capacity, Command, DeviceId, GatewayId, Limit, Tick }
 import ./shedding { Contacts }
 
 // The ticks that gateways are allowed for noticing a crash, counting the one that it happens in.
@@ -23,12 +23,14 @@ pub table Rule    | description: Str {
   in_order_once   | "commands apply in order, and once"
   none_lost       | "no command is lost"
   restarted_empty | "a gateway is empty when it's restarted"
+  within_capacity | "no gateway exceeds its capacity"
 }
 
 data Account { grantor: GatewayId, holder: GatewayId, tick: Tick }
 
 pub type Audit {
-  limits: List<Limit>,  // For each gateway.
+  limits: List<Limit>,         // For each gateway.
+  capacities: List<Capacity>,  // The same, or empty if the run has none.
   credits: Map<Account, Int> = Map(),
   promised: Map<(GatewayId, Tick), Int> = Map(),  // All that a gateway has granted for a tick.
   walk_ins: Map<GatewayId, Deque<Int>> = Map(),  // In each of its last ticks since it started.
@@ -41,8 +43,22 @@ pub type Audit {
   pub readonly released_before_notice: Int = 0,
 }
 
-pub fn Audit.new(limits: [Limit], device_count: Size) -> Audit {
-  Audit { limits, contacts: Contacts(device_count), disk_sizes: List.filled(limits.size, 0) }
+pub fn Audit.new(
+  limits: [Limit],
+  device_count: Size,
+  take capacities: List<Capacity> = [],
+) -> Audit {
+  Audit {
+    limits,
+    capacities,
+    contacts: Contacts(device_count),
+    disk_sizes: List.filled(limits.size, 0),
+  }
+}
+
+// Returns the rules that it checks.
+pub fn Audit.rules(self) -> List<Rule> {
+  Rule.all.filter(rule => rule is not :within_capacity or not @capacities.is_empty())
 }
 
 // `disks` has each gateway's inspection at the end of the tick, and `is_stored` says whether any of
@@ -67,6 +83,10 @@ pub fn Audit.observe(
   for activity in events.activity {
     welcomes = activity.outbox.replies.count(reply => reply.body is :welcome)
     @check(:within_limit, now, welcomes <= @limits[Int(activity.gateway)])
+    if @capacities.get(Int(activity.gateway)) is some(capacity) {
+      @check(:within_capacity, now, max(activity.connections, activity.peak_held) <= capacity)
+    }
+
     @observe_grants(now, activity)
     @observe_credits(now, activity)
     @observe_pause(now, activity)

@@ -95,6 +95,20 @@ test "it sees a handshake over the limit" {
   expect broken([replying(1, 3, :welcome)]) == [:within_limit]
 }
 
+test "it sees a gateway above its own capacity, at the end of a tick or in the middle" {
+  (held, is_mid_tick) = (each(5, 6), each(false, true))
+  activity = Activity {
+    gateway: GatewayId(1),
+    outbox: Outbox { replies: [], letters: [] },
+    connections: if is_mid_tick { 0 } else { held },
+    peak_held: if is_mid_tick { held } else { 0 },
+  }
+
+  var audit = Audit([1, 1], 9, [9, 5])
+  audit.observe(Events { now: 7, activity: [activity] }, [], _ => true)
+  expect audit.first_broken.get(:within_capacity) == if held > 5 { some(7) } else { none }
+}
+
 test "it sees a command that's repeated, out of order or lost" {
   issued = commands([1, 2])
   expect broken([Events { now: 1, issued, applied: issued }], is_stored: false) == []

@@ -29,5 +29,6 @@ pub data Activity {
   requests: List<Request> = [],  // Those that reached it.
   outbox: Outbox,
   connections: Int = 0,
+  peak_held: Int = 0,  // So far, counting the middle of each tick.
   is_paused: Bool = false,
 }

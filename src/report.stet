@@ -1,6 +1,6 @@
 // Words the outcome of a run.
 import unicode { Align }
-import ./audit { Audit, Rule, notice_ticks }
+import ./audit { Audit, notice_ticks }
 import ./metrics { Cause, Drain, Metrics, Sample }
 import ./protocol { Firmware, Tick }
 import ./simulation { Outcome }
@@ -178,7 +178,7 @@ fn commands(metrics: Metrics) -> Text {
 
 fn rules(audit: Audit) -> Text {
   var text = "Rules, checked in every tick\n"
-  for rule in Rule.all {
+  for rule in audit.rules() {
     verdict = if audit.first_broken.get(rule) is some(tick) {
       "BROKEN at tick {tick}"
     } else {

@@ -20,6 +20,8 @@ test "a broken rule is named, with its tick" {
   expect rules(audit).count("held: ") == 7
 }
 
+expect rules(Audit([1], 1, [1])).ends_with("restarted\n  held: no gateway exceeds its capacity\n")
+
 expect bar(0, 0).is_blank()
 expect bar(1, 1000).trim_end() == "#"
 expect bar(1000, 1000) == "#".repeat(bar_width)

@@ -26,8 +26,11 @@ pub fn run(scenario: Scenario) -> Outcome {
 pub fn Outcome.new(scenario: Scenario) -> Outcome {
   world = World(scenario)
   limits = List.filled_by(scenario.gateways, index => scenario.limit_of(index))
+  capacities = List
+    .filled_by(scenario.gateways, index => scenario.capacity_of(index))
+    .filter_map(given => given)
   metrics = Metrics(scenario.gateways, world.devices.map(device => device.firmware))
-  Outcome { world, audit: Audit(limits, scenario.devices), metrics }
+  Outcome { world, audit: Audit(limits, scenario.devices, capacities), metrics }
 }
 
 // Audits and measures the tick that the world has just played.

@@ -400,6 +400,7 @@ fn World.run_gateway(edit self, index: Size, take inbox: Inbox) -> Activity {
     requests: inbox.requests,
     outbox,
     connections: gateway.connection_count(),
+    peak_held: gateway.peak_held,
     is_paused: gateway.is_paused(@now),
   }
 }

@@ -181,6 +181,15 @@ fn World.swap_disk(edit self, index: Size, command: Command) {
   @hosts[index].gateway = after
 }
 
+test "the audit sees a real gateway that has lost its capacity fill past it" {
+  var outcome = Outcome(Scenario { gateways: 3, devices: 60, capacities: [30], surprises: 0 })
+  held = List.filled_by(31, i => (DeviceId(i), Firmware.new_firmware))
+  outcome.world.hosts[1].gateway = Gateway(GatewayId(1), 20, 3, held, random.new(1))
+  events = outcome.world.step()
+  outcome.observe(events)
+  expect outcome.audit.first_broken.get(:within_capacity) == 1
+}
+
 type HeavyLoss = Int where 50 <= it <= 100
 type UpTo50 = Int where 1 <= it <= 50
 type FewTicks = Int where 1 <= it <= 4
