@@ -62,7 +62,7 @@ With `--capacity`:
 - A full gateway refuses every caller, even one with a credit, unless it holds a connection to that
   device already. If it has no handshake left for such a device, the refusal counts as busy.
 - A refusal names an open gateway that's believed to have room, or else a draining one that is. If
-  there's neither, it names a full one.
+  there's neither, the gateway names itself.
 - A credit takes up room at the gateway that granted it for 9 ticks, used or not, which is as long
   as a new device can take to arrive. A crash forgets those credits.
 - A gateway with room for less than 9 ticks of handshakes doesn't set the pace for old devices.

@@ -340,6 +340,7 @@ fn Gateway.status(self, now: Tick) -> Status {
     limit: @limit,
     is_draining: @is_draining,
     is_absorbing: not @victims.is_empty(),
+    is_full: @is_full(),
   }
 }
 
@@ -565,9 +566,8 @@ fn Gateway.answer_hellos(edit self, now: Tick, requests: [Request]) -> List<Repl
   @walk_ins.record(now, callers.count(caller => not caller.hello.has_credit))
 
   // A draining gateway opens again as a last resort, rather than leave devices with nowhere to go.
-  var open = @peers.open(now)
-  is_open = not @is_draining or open.is_empty()
-  if is_open { open.push(OpenGateway { id: @id, limit: @limit }) }
+  is_open = not @is_draining or @peers.open(now).is_empty()
+  var destinations = @destinations(now, is_open)
 
   var replies = List<Reply>(), accepted = 0
   for position, caller in callers {
@@ -575,7 +575,7 @@ fn Gateway.answer_hellos(edit self, now: Tick, requests: [Request]) -> List<Repl
     invariant accepted == if is_open { min(position - refused_full(replies), @limit) } else { 0 }
 
     body: ReplyBody = if @refusal(caller.device, is_open, accepted) is some(reason) {
-      :refused(reason, @waitlist.suggest(now, open, caller.hello.firmware))
+      :refused(reason, @waitlist.suggest(now, destinations, caller.hello.firmware))
     } else {
       @links[caller.device] = Link {
         session: caller.session,
@@ -584,6 +584,7 @@ fn Gateway.answer_hellos(edit self, now: Tick, requests: [Request]) -> List<Repl
       }
 
       @peak_held = max(@peak_held, @links.size)
+      if @is_full() { destinations = @destinations(now, is_open) }
       accepted += 1
       :welcome
     }
@@ -602,6 +603,18 @@ fn Gateway.refusal(self, device: DeviceId, is_open: Bool, accepted: Int) -> Refu
   if @is_full() and not @links.has(device) { return :full }
 
   if accepted < @limit { none } else { :busy }
+}
+
+// Returns the gateways that a refusal may name.
+fn Gateway.destinations(self, now: Tick, is_open: Bool) -> List<OpenGateway> {
+  own = OpenGateway { id: @id, limit: @limit }
+  var open = @peers.open(now)
+  if is_open and not @is_full() { open.push(own) }
+  if not open.is_empty() { return open }
+
+  // Draining gateways take callers now. If they're full too, the device may as well ask here again.
+  last_resorts = @peers.with_room(now, is_draining: true)
+  if last_resorts.is_empty() { [own] } else { last_resorts }
 }
 
 fn Gateway.is_full(self) -> Bool { @capacity is some(capacity) and @links.size >= capacity }

@@ -264,3 +264,51 @@ test "its peak counts the start and the middle of a tick, and outlasts a crash a
   expect gateway.step(50, Inbox { requests: List.filled_by(4, i => hello(i)) }).refusals()
     == [:full]
 }
+
+fn full(sent_at: Tick, is_draining: Bool = false) -> LetterBody {
+  :status(Status { sent_at, limit: 4, is_draining, is_absorbing: false, is_full: true })
+}
+
+// Returns the gateways that its refusals name.
+fn Outbox.named(self) -> List<Int> {
+  named =
+    @replies.filter_map(reply => if reply.body is :refused(_, to) { Int(to.gateway) } else { none })
+  Set.of(named).keys().sorted()
+}
+
+test "a refusal names an open gateway with room, or else a draining one, or else its own" {
+  (capacity, first, second, named): (Capacity, LetterBody, LetterBody, List<Int>) = each(
+    (9, status(0), full(0), [0, 1]),
+    (9, full(0), status(0, is_draining: true), [0]),
+    (4, status(0), status(0, is_draining: true), [1]),
+    (4, full(0), status(0, is_draining: true), [2]),
+    (4, full(0), full(0, is_draining: true), [0]),
+  )
+
+  // With room for 4, it fills up during this tick.
+  var gateway = gateway_with(0, capacity: capacity)
+  letters: List<Letter> = [letter(1, first), letter(2, second)]
+  outbox = gateway.step(1, Inbox { letters, requests: List.filled_by(50, i => hello(i)) })
+  expect outbox.named() == named
+  expect outbox.letters_to(1).any(body => body is :status(sent) and sent.is_full == (capacity == 4))
+}
+
+test "a draining gateway takes callers while no open one has room, up to its own capacity" {
+  var gateway = gateway_with(1, capacity: 2)
+  gateway.begin_drain()
+  letters: List<Letter> = [letter(1, full(0)), letter(2, full(0))]
+  outbox = gateway.step(1, Inbox { letters, requests: [hello(5), hello(6)] })
+  expect outbox.welcomed() == [5] and outbox.refusals() == [:full]
+
+  // It's still full, but that's no longer the first reason.
+  later = gateway.step(2, Inbox { letters: [letter(2, status(1))], requests: [hello(6)] })
+  expect later.refusals() == [:draining] and later.named() == [2]
+}
+
+test "a full peer has no turn to pay for old devices" {
+  devices = List.filled_by(5, i => (DeviceId(i), Firmware.old_firmware))
+  var gateway = Gateway(GatewayId(0), 4, 3, devices, random.new(1))
+  gateway.begin_drain()
+  letters: List<Letter> = [letter(1, full(0)), letter(2, status(0)), letter(2, :grant(1, 3))]
+  expect gateway.step(1, Inbox { letters }).destinations() == [2, 2, 2]
+}

@@ -127,6 +127,7 @@ spec fn is_true_status(status: Status, gateway: Gateway, now: Tick) -> Bool {
     and status.limit == gateway.limit
     and status.is_draining == gateway.is_draining
     and status.is_absorbing == (gateway.victims.size > 0)
+    and status.is_full == (gateway.capacity == gateway.links.size)
 }
 
 // Whether the device has pinged on a later session than `lost`, which the gateway holds.

@@ -70,12 +70,16 @@ pub fn Peers.are_calm(self, now: Tick) -> Bool {
   @latest.all((_, known) => if_fresh(known, now) is some(status) and not status.is_absorbing)
 }
 
-pub fn Peers.open(self, now: Tick) -> List<OpenGateway> {
+// Returns the peers that are believed to have room, and that are draining or else that aren't.
+pub fn Peers.with_room(self, now: Tick, is_draining: Bool) -> List<OpenGateway> {
   @latest.filter_map((id, known) => {
     status = try if_fresh(known, now)
-    if status.is_draining { none } else { OpenGateway { id, limit: status.limit } }
+    if status.is_full or status.is_draining != is_draining { return none }
+    OpenGateway { id, limit: status.limit }
   })
 }
+
+pub fn Peers.open(self, now: Tick) -> List<OpenGateway> { @with_room(now, is_draining: false) }
 
 pub fn Peers.draining(self, now: Tick) -> List<GatewayId> {
   @latest.filter_map((id, known) => {

@@ -72,7 +72,13 @@ pub type LetterBody =
 
 // `is_absorbing` says that the sender crashed, and hasn't yet found all the devices that it
 // dropped.
-pub data Status { sent_at: Tick, limit: Limit, is_draining: Bool, is_absorbing: Bool }
+pub data Status {
+  sent_at: Tick,
+  limit: Limit,
+  is_draining: Bool,
+  is_absorbing: Bool,
+  is_full: Bool = false,
+}
 
 // A device that has been heard from on a connection to the sender.
 pub data Sighting { device: DeviceId, session: Session, applied: Int }
