@@ -1,8 +1,13 @@
 // Admission credits. One credit lets a draining gateway disconnect one device, in one given tick.
 // The gateway that grants it sets aside a handshake for that device.
+import ./network { max_delay }
 import ./protocol { DeviceId, GatewayId, Limit, Tick }
 
 const load_window = 8  // ticks
+
+// The most ticks from a grant to its device's arrival. The grant, the release and the hello each
+// have to cross the network.
+const move_ticks = 3 * max_delay
 
 // How many devices have lately asked for a handshake without a credit. They're old devices, crash
 // victims and those whose release was lost.
@@ -27,6 +32,18 @@ pub fn spare_handshakes(limit: Limit, walk_ins: Size) -> Size {
   headroom = if limit == 1 { 0 } else { limit.ceil_div(4) }
   max(limit - max(headroom, walk_ins), 0)
 }
+
+// The credits that a gateway has granted so lately that their devices may still be on their way.
+pub type Promises { pub readonly per_tick: [Size; move_ticks - 1] = [0; move_ticks - 1] }
+
+pub fn Promises.new() -> Promises { Promises {} }
+
+pub fn Promises.record(edit self, now: Tick, count: Size) {
+  @per_tick[now.floor_mod(@per_tick.size)] = count
+}
+
+// Returns how much of `room` hasn't been promised.
+pub fn Promises.left_of(self, room: Int) -> Size { max(room - @per_tick.sum(), 0) }
 
 // Splits `spare` credits evenly. What's left over goes to different gateways in each tick, so that
 // even a single credit reaches them all in turn.

@@ -3,7 +3,7 @@ part gateway_terms
 
 import random
 import ./admission { OpenGateway, Waitlist }
-import ./credits { WalkIns, Wallet }
+import ./credits { Promises, WalkIns, Wallet }
 import ./mailbox { Inspection, Mailbox }
 import ./network { max_delay }
 import ./peers { Peers }
@@ -38,6 +38,7 @@ pub type Gateway {
   pub readonly is_draining: Bool = false,
   pub readonly peers: Peers,
   walk_ins: WalkIns = WalkIns(),
+  promises: Promises = Promises(),
   wallet: Wallet = Wallet(),
   waitlist: Waitlist,
 }
@@ -54,6 +55,7 @@ pub type Gateway {
     identical(@links, old @links)
       and identical(@wallet, old @wallet)
       and @walk_ins == old @walk_ins
+      and @promises == old @promises
       and identical(@peers, old @peers)
       and identical(@victims, old @victims)
   }
@@ -216,6 +218,15 @@ pub fn Gateway.step(edit self, now: Tick, inbox: Inbox) -> Outbox {
   claim every tick: Tick {
     offered(result.letters, tick)
       <= if tick == now + 3 and not @is_draining { spare_of(@limit, @walk_ins) } else { 0 }
+  }
+
+  // Nor do they add up to more than its room, less what it granted in the 8 ticks before.
+  claim if @capacity is some(capacity) {
+    fits_within(capacity, @links.size, old @promises, offered(result.letters, now + 3))
+  }
+
+  claim if not @is_draining {
+    is_recorded(offered(result.letters, now + 3), now, old @promises, @promises)
   }
 
   claim every letter in result.letters { letter.from == @id }
@@ -620,19 +631,26 @@ fn Gateway.destinations(self, now: Tick, is_open: Bool) -> List<OpenGateway> {
 fn Gateway.is_full(self) -> Bool { @capacity is some(capacity) and @links.size >= capacity }
 
 // The credits are for the tick by which every peer's grant has arrived, to be spent as one batch.
-fn Gateway.grant_credits(self, now: Tick) -> List<Letter> {
+fn Gateway.grant_credits(edit self, now: Tick) -> List<Letter> {
   claim every letter in result { letter.from == @id and letter.body is :grant(_, _) }
   claim every tick: Tick {
     offered(result, tick)
       == if tick == now + 3 and not @peers.draining(now).is_empty() {
-        spare_of(@limit, @walk_ins)
+        grantable(old self)
       } else {
         0
       }
   }
 
-  spare = credits.spare_handshakes(@limit, @walk_ins.average())
+  claim is_recorded(offered(result, now + 3), now, old @promises, @promises)
+
+  var spare = credits.spare_handshakes(@limit, @walk_ins.average())
+  if @capacity is some(capacity) {
+    spare = min(spare, @promises.left_of(capacity - @links.size))
+  }
+
   shares = credits.share_out(spare, @peers.draining(now), now)
+  @promises.record(now, shares.sum(share => share.1))
 
   var grants = List<Letter>()
   for done, (drainer, count) in shares {

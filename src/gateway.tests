@@ -312,3 +312,26 @@ test "a full peer has no turn to pay for old devices" {
   letters: List<Letter> = [letter(1, full(0)), letter(2, status(0)), letter(2, :grant(1, 3))]
   expect gateway.step(1, Inbox { letters }).destinations() == [2, 2, 2]
 }
+
+// Adds up the credits that it granted.
+fn Outbox.granted(self) -> Int {
+  @letters.sum(sent => if sent.body is :grant(_, count) { Int(count) } else { 0 })
+}
+
+test "it grants only the room that it has, and not again until those devices could have come" {
+  var gateway = gateway_with(2, capacity: 9)
+  granted = List.filled_by(12, i => {
+    now = i + 1
+    requests = if now == 8 {
+      List.filled_by(2, device => hello(5 + device, has_credit: true))
+    } else {
+      []
+    }
+
+    gateway.step(now, Inbox { letters: [letter(1, status(now, is_draining: true))], requests })
+      .granted()
+  })
+
+  // Two of the seven came, so there's room for five more.
+  expect granted == [3, 3, 1, 0, 0, 0, 0, 0, 0, 1, 3, 1]
+}

@@ -108,6 +108,26 @@ spec fn spare_of(limit: Int, walk_ins: WalkIns) -> Int {
   max(limit - max(quarter, walk_ins.per_tick.sum() / 8), 0)
 }
 
+// Its spare handshakes, as far as it has room that it hasn't promised.
+spec fn grantable(gateway: Gateway) -> Int {
+  spare = spare_of(gateway.limit, gateway.walk_ins)
+  taken = gateway.links.size + gateway.promises.per_tick.sum()
+  if gateway.capacity is some(capacity) { min(spare, max(capacity - taken, 0)) } else { spare }
+}
+
+// Whether a gateway would hold no more than `most`, if devices came for `count` new credits and for
+// all those that were promised before.
+spec fn fits_within(most: Int, held: Int, promises: Promises, count: Int) -> Bool {
+  count == 0 or held + promises.per_tick.sum() + count <= most
+}
+
+// Whether `count` has taken the place of what was granted 8 ticks ago.
+spec fn is_recorded(count: Int, now: Tick, before: Promises, after: Promises) -> Bool {
+  every slot in 0..8 {
+    after.per_tick[slot] == if slot == now.floor_mod(8) { count } else { before.per_tick[slot] }
+  }
+}
+
 spec fn walk_ins_among(requests: [Request]) -> Int {
   requests.count(request => request.body is :hello(hello) and not hello.has_credit)
 }

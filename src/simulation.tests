@@ -185,3 +185,11 @@ test "a large crash's victims are back soon after there's room, and not as one c
   first_rush = hellos[crash.tick..crash.tick + 10].max() else panic("a rush has ticks")
   expect hellos[crash.tick + 10..].all(count => count < first_rush)
 }
+
+test "with credits only for real room, few hellos find a gateway full" {
+  set_time_limit(120s)
+  outcome = run(Scenario { capacities: [4400], old: 0, surprises: 0, loss: 0, seed: each(1..=8) })
+  expect outcome.world.is_settled() and outcome.world.now <= 1200
+  expect outcome.audit.first_broken.is_empty()
+  expect outcome.metrics.loads.sum(load => load.refused_full) <= 50
+}
