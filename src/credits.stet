@@ -45,6 +45,9 @@ pub fn Promises.record(edit self, now: Tick, count: Size) {
 // Returns how much of `room` hasn't been promised.
 pub fn Promises.left_of(self, room: Int) -> Size { max(room - @per_tick.sum(), 0) }
 
+// Whether a gateway could be filled in the time that one device takes to move.
+pub fn is_nearly_full(room: Int, limit: Limit) -> Bool { room < move_ticks * limit }
+
 // Splits `spare` credits evenly. What's left over goes to different gateways in each tick, so that
 // even a single credit reaches them all in turn.
 pub fn share_out(spare: Size, drainers: [GatewayId], now: Tick) -> List<(GatewayId, Size)> {
@@ -66,7 +69,7 @@ pub fn share_out(spare: Size, drainers: [GatewayId], now: Tick) -> List<(Gateway
 pub data Payment { device: DeviceId, payer: GatewayId }
 
 // The credits that a draining gateway has been granted.
-pub type Wallet { credits: Map<(GatewayId, Tick), Size> = Map(), old_devices_paid: Size = 0 }
+pub type Wallet { credits: Map<(GatewayId, Tick), Size> = Map(), turns_taken: Size = 0 }
 
 pub fn Wallet.new() -> Wallet { Wallet {} }
 
@@ -98,6 +101,7 @@ pub fn Wallet.pay_for_batch(
   open: [GatewayId],
   old_devices: [DeviceId],
   new_devices: [DeviceId],
+  nearly_full: Set<GatewayId> = Set(),
 ) -> List<Payment> {
   claim every grantor: GatewayId, tick: Tick {
     spent = if tick == now { paid_by(result, grantor) } else { 0 }
@@ -108,10 +112,8 @@ pub fn Wallet.pay_for_batch(
 
   var batch = List<Payment>()
   for device in old_devices {
-    payer = open[@old_devices_paid % open.size]
-    if not @spend(payer, now) { break }
+    payer = @spend_in_turn(now, open, nearly_full) else break
     batch.push(Payment { device, payer })
-    @old_devices_paid += 1
   }
 
   for device in new_devices {
@@ -125,6 +127,27 @@ pub fn Wallet.pay_for_batch(
 
 pub spec fn paid_by(batch: [Payment], grantor: GatewayId) -> Int {
   batch.count(payment => payment.payer == grantor)
+}
+
+// Spends a credit of the gateway whose turn it is, and returns that gateway.
+//
+// One that's nearly full loses its turn if it has no credit. It grants only now and then, perhaps
+// always to another drain, so to wait for it could be to wait for good.
+fn Wallet.spend_in_turn(
+  edit self,
+  now: Tick,
+  open: [GatewayId],
+  nearly_full: Set<GatewayId>,
+) -> GatewayId? {
+  for _ in open {
+    payer = open[@turns_taken % open.size]
+    has_paid = @spend(payer, now)
+    if not has_paid and not nearly_full.has(payer) { return none }
+    @turns_taken += 1
+    if has_paid { return payer }
+  }
+
+  none
 }
 
 fn Wallet.spend(edit self, grantor: GatewayId, now: Tick) -> Bool {

@@ -42,6 +42,15 @@ test "a gateway that misses its turn to pay for an old device still owes it in t
   expect wallet.pay_for_batch(8, [small, large], devices(0, 9), []).is_empty()
 }
 
+test "a nearly full gateway pays in turn while it can, but old devices don't wait for it" {
+  var wallet = Wallet()
+  wallet.deposit(small, 7, 1)
+  wallet.deposit(large, 7, 3)
+  nearly_full = Set.of([small, large][..each(1, 2)])
+  batch = wallet.pay_for_batch(7, [small, large], devices(0, 50), [], nearly_full)
+  expect batch.map(payment => payment.payer) == [small, large, large, large]
+}
+
 test "a credit is good only in its own tick" {
   var wallet = Wallet()
   wallet.deposit(small, 7, 5)

@@ -352,6 +352,8 @@ fn Gateway.status(self, now: Tick) -> Status {
     is_draining: @is_draining,
     is_absorbing: not @victims.is_empty(),
     is_full: @is_full(),
+    is_nearly_full: @capacity is some(capacity)
+      and credits.is_nearly_full(capacity - @links.size, @limit),
   }
 }
 
@@ -683,8 +685,14 @@ fn Gateway.release_batch(edit self, now: Tick) -> List<Reply> {
   if @is_paused(now) { return [] }
 
   open = @peers.open(now).map(peer => peer.id)
-  batch =
-    @wallet.pay_for_batch(now, open, @devices_with(:old_firmware), @devices_with(:new_firmware))
+  nearly_full = Set.of(@peers.reporting(now, status => status.is_nearly_full))
+  batch = @wallet.pay_for_batch(
+    now,
+    open,
+    @devices_with(:old_firmware),
+    @devices_with(:new_firmware),
+    nearly_full,
+  )
 
   var replies = List<Reply>()
   for done, payment in batch {

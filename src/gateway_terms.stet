@@ -148,6 +148,8 @@ spec fn is_true_status(status: Status, gateway: Gateway, now: Tick) -> Bool {
     and status.is_draining == gateway.is_draining
     and status.is_absorbing == (gateway.victims.size > 0)
     and status.is_full == (gateway.capacity == gateway.links.size)
+    and status.is_nearly_full
+      == (gateway.capacity is some(capacity) and capacity - gateway.links.size < 9 * gateway.limit)
 }
 
 // Whether the device has pinged on a later session than `lost`, which the gateway holds.

@@ -81,11 +81,16 @@ pub fn Peers.with_room(self, now: Tick, is_draining: Bool) -> List<OpenGateway> 
 
 pub fn Peers.open(self, now: Tick) -> List<OpenGateway> { @with_room(now, is_draining: false) }
 
-pub fn Peers.draining(self, now: Tick) -> List<GatewayId> {
+// Returns the peers that have lately sent a status, and whose latest one passes the test.
+pub fn Peers.reporting(self, now: Tick, passes: fn(Status) -> Bool) -> List<GatewayId> {
   @latest.filter_map((id, known) => {
     status = try if_fresh(known, now)
-    if status.is_draining { id } else { none }
+    if passes(status) { id } else { none }
   })
+}
+
+pub fn Peers.draining(self, now: Tick) -> List<GatewayId> {
+  @reporting(now, status => status.is_draining)
 }
 
 fn if_fresh(known: Status?, now: Tick) -> Status? {

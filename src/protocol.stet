@@ -78,6 +78,7 @@ pub data Status {
   is_draining: Bool,
   is_absorbing: Bool,
   is_full: Bool = false,
+  is_nearly_full: Bool = false,  // Its grants may be held back by its room, not by its handshakes.
 }
 
 // A device that has been heard from on a connection to the sender.

@@ -193,3 +193,47 @@ test "with credits only for real room, few hellos find a gateway full" {
   expect outcome.audit.first_broken.is_empty()
   expect outcome.metrics.loads.sum(load => load.refused_full) <= 50
 }
+
+// Each gateway's last credits come every 9 ticks, and so always go to the same one of three drains.
+test "drains of old devices don't wait for good on nearly full gateways" {
+  outcome = run(Scenario {
+    gateways: 6,
+    at_once: 3,
+    devices: 6,
+    old: 100,
+    capacities: [2, 2, 2, 3, each(2, 3, 51), 2],
+    loss: 0,
+    surprises: 0,
+    commands: 0,
+  })
+
+  expect outcome.world.is_settled() and outcome.audit.first_broken.is_empty()
+}
+
+// Gives the gateways the least capacity that's allowed, and then each its `extra`.
+fn Scenario.with_tight_capacities(self, extra: [Small; 3]) -> Scenario {
+  least = max(@devices.ceil_div(@gateways - @at_once), 1)
+  Scenario { ..self, capacities: extra.map(more => least + more * more) }
+}
+
+test "no rule is broken in a tight fleet, however many messages are lost" (
+  sketch: Sketch,
+  extra: [Small; 3],
+  loss: Loss,
+) {
+  set_time_limit(120s)
+  scenario = sketch.scenario(loss, max_ticks: 300).with_tight_capacities(extra)
+  expect run(scenario).audit.first_broken.is_empty()
+}
+
+type LightLoss = Int where 0 <= it <= 10
+
+test "a tight fleet finishes, with up to 10% of messages lost" (
+  sketch: Sketch,
+  extra: [Small; 3],
+  loss: LightLoss,
+) {
+  set_time_limit(120s)
+  outcome = run(sketch.scenario(loss, max_ticks: 20_000).with_tight_capacities(extra))
+  expect outcome.world.is_settled() and outcome.audit.first_broken.is_empty()
+}
