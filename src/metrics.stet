@@ -21,6 +21,7 @@ pub data Load {
   refused_busy: Int = 0,
   refused_draining: Int = 0,
   refused_full: Int = 0,
+  moved: Int = 0,  // Released outside its drain, to rebalance the fleet.
 }
 
 pub data Drain {
@@ -119,6 +120,8 @@ fn Metrics.observe_gateway(edit self, activity: Activity, edit sample: Sample) {
     drain.released += released
     if activity.is_paused { drain.ticks_paused += 1 }
     sample.left_to_drain += activity.connections
+  } else {
+    load.moved += released
   }
 }
 

@@ -86,6 +86,22 @@ test "a drain is followed until its restart, and no further" {
   }
 }
 
+test "a release after a gateway's restart is a move, and no part of its drain" {
+  restart = Restarted { gateway: first, devices_left: 0, had_commands: false }
+  metrics = measure([
+    Events {
+      now: 1,
+      drain_begun: DrainBegun { gateway: first, connections: 1 },
+      activity: replying([:released(suggestion)]),
+    },
+    Events { now: 2, restarts: [restart] },
+    Events { now: 3, activity: replying([:released(suggestion), :released(suggestion)]) },
+  ])
+
+  expect metrics.timeline.map(sample => sample.released) == [1, 0, 2]
+  expect metrics.drains[first].released == 1 and metrics.loads[0].moved == 2
+}
+
 test "a command that's passed along twice counts once" {
   command = Command { device: DeviceId(0), number: 1, degrees: 20 }
   handoff = Letter { from: first, to: second, body: :handoff([command]) }

@@ -9,16 +9,17 @@ const timeline_rows = 30
 const bar_width = 16
 
 pub fn render(outcome: Outcome) -> Text {
-  sections = [
+  var sections: List<Text> = [
     overview(outcome),
     timeline(outcome.metrics),
     drains(outcome.metrics),
     crashes(outcome.metrics),
     peaks(outcome),
-    time_offline(outcome.metrics),
-    commands(outcome.metrics),
-    rules(outcome.audit),
   ]
+
+  scenario = outcome.world.scenario
+  if not scenario.capacities.is_empty() { sections.push(connections_held(outcome)) }
+  sections += [time_offline(outcome.metrics), commands(outcome.metrics), rules(outcome.audit)]
   sections.join("\n")
 }
 
@@ -146,6 +147,21 @@ fn peaks(outcome: Outcome) -> Text {
     header,
     rows,
   )
+}
+
+fn connections_held(outcome: Outcome) -> Text {
+  shares = outcome.world.scenario.shares()
+  rows = List.filled_by(outcome.world.hosts.size, index => {
+    gateway = outcome.world.hosts[index].gateway
+    load = outcome.metrics.loads[index]
+    capacity: Text = if gateway.capacity is some(most) { "{most}" } else { "-" }
+    cells([index])
+      + [capacity]
+      + cells([gateway.peak_held, load.refused_full, shares[index], load.moved])
+  })
+
+  header = ["gateway", "capacity", "peak held", "full", "share", "moved"]
+  section("Connections held (full counts the hellos refused for lack of room)", header, rows)
 }
 
 fn time_offline(metrics: Metrics) -> Text {

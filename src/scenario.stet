@@ -69,6 +69,13 @@ pub fn Scenario.capacity_of(self, index: Size) -> Capacity? {
   if @capacities.is_empty() { none } else { @capacities[index % @capacities.size] }
 }
 
+// Returns each gateway's share of the devices. Without capacities, they all weigh the same.
+pub fn Scenario.shares(self) -> List<Int> {
+  weights = List.filled_by(@gateways, index => Int(@capacity_of(index) else 1))
+  total = weights.sum()
+  weights.map(weight => (@devices * weight).ceil_div(total))
+}
+
 // Returns each gateway's capacity, or an empty list if none was given.
 fn for_each_gateway(capacities: [Capacity], gateways: GatewayCount) -> List<Int> {
   if capacities.is_empty() { return [] }

@@ -33,6 +33,10 @@ expect_exit 0 $late_crash --limit 100 --limit 5 --crash 0@2500 --max-ticks 2900
 expect_exit 0 $late_crash --crash 0@1500 --max-ticks 1980
 expect_exit 0 $late_crash --limit 1000 --limit 1 --devices 2000 --crash 0@1500 --max-ticks 1750
 
+# An exact fit, with a crash that fills the draining gateway up again.
+expect_exit 0 --capacity 4000 --surprises 0 --loss 0 --crash 2@40
+expect_text 'held: no gateway exceeds its capacity'
+
 expect_exit 3 --max-ticks 40
 expect_text 'still draining'
 
