@@ -1,4 +1,4 @@
-// Admission credits. One credit lets a draining gateway disconnect one device, in one given tick.
+// Admission credits. One credit lets a gateway disconnect one device, in one given tick.
 // The gateway that grants it sets aside a handshake for that device.
 import ./network { max_delay }
 import ./protocol { DeviceId, GatewayId, Limit, Tick }
@@ -68,7 +68,7 @@ pub fn share_out(spare: Size, drainers: [GatewayId], now: Tick) -> List<(Gateway
 // A device to disconnect, and the gateway whose credit paid for it.
 pub data Payment { device: DeviceId, payer: GatewayId }
 
-// The credits that a draining gateway has been granted.
+// The credits that a draining or rebalancing gateway has been granted.
 pub type Wallet { credits: Map<(GatewayId, Tick), Size> = Map(), turns_taken: Size = 0 }
 
 pub fn Wallet.new() -> Wallet { Wallet {} }

@@ -36,6 +36,7 @@ pub type Gateway {
   pub readonly victims: Map<DeviceId, Session> = Map(),  // Dropped by a crash here, not seen since.
   pub readonly mailbox: Mailbox = Mailbox(),
   pub readonly is_draining: Bool = false,
+  pub readonly share: Size? = none,  // Of the fleet's devices, once it's rebalancing.
   pub readonly peers: Peers,
   walk_ins: WalkIns = WalkIns(),
   promises: Promises = Promises(),
@@ -50,6 +51,7 @@ pub type Gateway {
   claim every pub method {
     @id == old @id and @limit == old @limit and @peers.gateway_count == old @peers.gateway_count
   }
+  claim every pub method except [begin_rebalancing] { @share == old @share }
   // Only a tick or a reboot changes the connections, the credits, or what it knows of others.
   claim every pub method except [step, reboot] {
     identical(@links, old @links)
@@ -80,7 +82,7 @@ pub fn Gateway.new(
   capacity: Capacity? = none,
 ) -> Gateway {
   require if capacity is some(most) { devices.size <= most }
-  claim result.capacity == capacity
+  claim result.capacity == capacity and result.share is none
   claim result.id == id and result.limit == limit and result.peers.gateway_count == gateway_count
   claim every _, known in result.peers.latest { known is none }
   claim every peer: GatewayId, tick: Tick { result.wallet.balance(peer, tick) == 0 }
@@ -138,6 +140,7 @@ pub fn Gateway.reboot(edit self, take rng: random.Rng) {
     peak_held: @peak_held,
     victims,
     mailbox: @mailbox,
+    share: @share,
     peers: @peers.forgotten(),
     waitlist: Waitlist(rng),
   }
@@ -155,6 +158,8 @@ pub fn Gateway.submit(edit self, command: Command) {
 pub fn Gateway.inspect_disk(edit self) -> Inspection { @mailbox.inspect() }
 
 pub fn Gateway.begin_drain(edit self) { @is_draining = true }
+
+pub fn Gateway.begin_rebalancing(edit self, share: Size) { @share = share }
 
 pub fn Gateway.is_ready_to_restart(self, now: Tick) -> Bool {
   claim if result {
@@ -220,9 +225,13 @@ pub fn Gateway.step(edit self, now: Tick, inbox: Inbox) -> Outbox {
       <= if tick == now + 3 and not @is_draining { spare_of(@limit, @walk_ins) } else { 0 }
   }
 
-  // Nor do they add up to more than its room, less what it granted in the 8 ticks before.
+  // Nor could they take it past its capacity or its share, with those of the 8 ticks before.
   claim if @capacity is some(capacity) {
     fits_within(capacity, @links.size, old @promises, offered(result.letters, now + 3))
+  }
+
+  claim if @share is some(share) {
+    fits_within(share, @links.size, old @promises, offered(result.letters, now + 3))
   }
 
   claim if not @is_draining {
@@ -233,8 +242,13 @@ pub fn Gateway.step(edit self, now: Tick, inbox: Inbox) -> Outbox {
   claim @walk_ins.per_tick[..]
     == (old @walk_ins).per_tick.with_item_at(now.floor_mod(8), walk_ins_among(inbox.requests))
 
-  claim if may_have_victims(self, now) or not @is_draining {
+  claim if may_have_victims(self, now) or (not @is_draining and @share is none) {
     every reply in result.replies { reply.body is not :released(_) }
+  }
+
+  // Outside a drain, it moves only new devices, to peers below their share, and keeps its own.
+  claim if not @is_draining {
+    every reply in result.replies { is_fair_move(reply, old self, self) }
   }
 
   // The status that it sends is true, and what it knows of a peer's is what that peer sent.
@@ -325,7 +339,8 @@ pub fn Gateway.step(edit self, now: Tick, inbox: Inbox) -> Outbox {
   prove every peer: GatewayId { releases(replies, peer) == 0 }
   spec funded = @wallet
 
-  if @is_draining { replies += @release_batch(now) } else { letters += @grant_credits(now) }
+  if @is_draining or @share is not none { replies += @release_batch(now) }
+  if not @is_draining { letters += @grant_credits(now) }
   @wallet.expire(now)
 
   if now % retry_period == 0 {
@@ -354,6 +369,8 @@ fn Gateway.status(self, now: Tick) -> Status {
     is_full: @is_full(),
     is_nearly_full: @capacity is some(capacity)
       and credits.is_nearly_full(capacity - @links.size, @limit),
+    has_surplus: not @surplus().is_empty(),
+    is_below_share: @share is some(share) and @links.size < share,
   }
 }
 
@@ -637,7 +654,7 @@ fn Gateway.grant_credits(edit self, now: Tick) -> List<Letter> {
   claim every letter in result { letter.from == @id and letter.body is :grant(_, _) }
   claim every tick: Tick {
     offered(result, tick)
-      == if tick == now + 3 and not @peers.draining(now).is_empty() {
+      == if tick == now + 3 and not @peers.shedding(now).is_empty() {
         grantable(old self)
       } else {
         0
@@ -651,7 +668,8 @@ fn Gateway.grant_credits(edit self, now: Tick) -> List<Letter> {
     spare = min(spare, @promises.left_of(capacity - @links.size))
   }
 
-  shares = credits.share_out(spare, @peers.draining(now), now)
+  if @share is some(share) { spare = min(spare, @promises.left_of(share - @links.size)) }
+  shares = credits.share_out(spare, @peers.shedding(now), now)
   @promises.record(now, shares.sum(share => share.1))
 
   var grants = List<Letter>()
@@ -681,18 +699,30 @@ fn Gateway.release_batch(edit self, now: Tick) -> List<Reply> {
   claim every reply in result { reply.body is :released(_) and not @links.has(reply.device) }
   claim every device, link in @links { (old @links).get(device) == link }
   claim every device, _ in old @links { @links.has(device) or has_release(result, device) }
+  claim if not @is_draining {
+    every reply in result { is_fair_move(reply, old self, self) }
+  }
 
   if @is_paused(now) { return [] }
 
-  open = @peers.open(now).map(peer => peer.id)
-  nearly_full = Set.of(@peers.reporting(now, status => status.is_nearly_full))
-  batch = @wallet.pay_for_batch(
-    now,
-    open,
-    @devices_with(:old_firmware),
-    @devices_with(:new_firmware),
-    nearly_full,
-  )
+  batch = if @is_draining {
+    open = @peers.open(now).map(peer => peer.id)
+    nearly_full = Set.of(@peers.reporting(now, status => status.is_nearly_full))
+    @wallet.pay_for_batch(
+      now,
+      open,
+      @devices_with(:old_firmware),
+      @devices_with(:new_firmware),
+      nearly_full,
+    )
+  } else {
+    @wallet.pay_for_batch(
+      now,
+      @peers.reporting(now, status => status.is_below_share),
+      [],
+      @surplus(),
+    )
+  }
 
   var replies = List<Reply>()
   for done, payment in batch {
@@ -716,4 +746,19 @@ fn Gateway.release_batch(edit self, now: Tick) -> List<Reply> {
 
 fn Gateway.devices_with(self, firmware: Firmware) -> List<DeviceId> {
   @links.filter_map((device, link) => if link.firmware == firmware { device } else { none })
+}
+
+// Returns the new devices that it can move without going below its share. A connection that hasn't
+// pinged may be half-open, so it's neither counted on nor moved.
+fn Gateway.surplus(self) -> List<DeviceId> {
+  share = @share else return []
+  if @links.size <= share { return [] }
+
+  confirmed = @links.count((_, link) => link.applied is not none)
+  var movable = @links.filter_map((device, link) => {
+    if link.firmware is :new_firmware and link.applied is not none { device } else { none }
+  })
+
+  movable.truncate(max(confirmed - share, 0))
+  movable
 }

@@ -335,3 +335,85 @@ test "it grants only the room that it has, and not again until those devices cou
   // Two of the seven came, so there's room for five more.
   expect granted == [3, 3, 1, 0, 0, 0, 0, 0, 0, 1, 3, 1]
 }
+
+fn rebalancing(
+  sent_at: Tick,
+  has_surplus: Bool = false,
+  is_below_share: Bool = false,
+) -> LetterBody {
+  :status(Status {
+    sent_at,
+    limit: 4,
+    is_draining: false,
+    is_absorbing: false,
+    has_surplus,
+    is_below_share,
+  })
+}
+
+// Both peers grant 9 credits for this tick, but only peer 2 is below its share.
+fn offers(now: Tick) -> List<Letter> {
+  [
+    letter(1, rebalancing(now - 1)),
+    letter(2, rebalancing(now - 1, is_below_share: true)),
+    letter(1, :grant(now, 9)),
+    letter(2, :grant(now, 9)),
+  ]
+}
+
+fn Outbox.status(self) -> Status {
+  :status(sent) = @letters[@letters.size - 1].body else panic("a tick ends with a status")
+  sent
+}
+
+test "once it's rebalancing, it moves new devices down to its share, and stays open" {
+  var gateway = gateway_with(5)
+  expect gateway.step(1, Inbox { letters: offers(1) }).destinations() == []
+
+  gateway.begin_rebalancing(2)
+  expect gateway.step(2, Inbox { letters: calm(2) }).status().has_surplus
+  outbox = gateway.step(3, Inbox { letters: offers(3), requests: [hello(7)] })
+  expect outbox.destinations() == [2, 2, 2] and outbox.welcomed() == [7]
+  expect not outbox.status().has_surplus and not outbox.status().is_below_share
+
+  // The newcomer counts only when it has pinged.
+  expect gateway.step(4, Inbox { letters: offers(4) }).destinations() == []
+  expect gateway.step(5, Inbox { letters: offers(5), requests: [ping(7, 1)] }).destinations() == [2]
+  expect gateway.connection_count() == 2
+}
+
+test "it moves no old device, and asks for no credits when only those are left" {
+  devices = List.filled_by(
+    5,
+    i => (DeviceId(i), if i == 3 { Firmware.new_firmware } else { :old_firmware }),
+  )
+  var gateway = Gateway(GatewayId(0), 4, 3, devices, random.new(1))
+  gateway.begin_rebalancing(1)
+  outbox = gateway.step(1, Inbox { letters: offers(1) })
+  expect outbox.replies.map(reply => reply.device) == [DeviceId(3)]
+  expect not outbox.status().has_surplus
+}
+
+test "moves pause while a peer is absorbing or silent" {
+  var gateway = gateway_with(5)
+  gateway.begin_rebalancing(2)
+  troubled = letter(1, each(status(9, is_absorbing: true), status(4)))
+  expect gateway.step(10, Inbox { letters: [troubled] + offers(10)[1..] }).destinations() == []
+  expect gateway.step(11, Inbox { letters: offers(11) }).destinations() == [2, 2, 2]
+}
+
+test "below its share, it grants what it lacks to peers with a surplus, even after a crash" {
+  var gateway = gateway_with(0, capacity: 9)
+  gateway.begin_rebalancing(4)
+  gateway.reboot(random.new(2))
+  outboxes = List.filled_by(3, i => {
+    letters: List<Letter> = [
+      letter(1, rebalancing(i)),
+      letter(2, rebalancing(i, has_surplus: true)),
+    ]
+    gateway.step(i + 1, Inbox { letters })
+  })
+
+  expect outboxes.map(outbox => outbox.granted()) == [3, 1, 0]
+  expect outboxes[0].letters_to(2)[0] == :grant(4, 3) and outboxes[2].status().is_below_share
+}

@@ -25,6 +25,18 @@ spec fn releases(replies: [Reply], peer: GatewayId) -> Int {
   replies.count(reply => reply.body is :released(suggestion) and suggestion.gateway == peer)
 }
 
+// Whether the reply, if it's a release, is of a new device, to a peer that last said it was below
+// its share, and leaves the gateway with its own share.
+spec fn is_fair_move(reply: Reply, before: Gateway, after: Gateway) -> Bool {
+  :released(suggestion) = reply.body else return true
+  before.links.get(reply.device) is some(link)
+    and link.firmware is :new_firmware
+    and peers.heard_from(after.peers, suggestion.gateway) is some(status)
+    and status.is_below_share
+    and after.share is some(share)
+    and after.links.size >= share
+}
+
 // Whether these replies neither accept a device nor release one.
 spec fn are_routine(replies: [Reply]) -> Bool {
   every reply in replies {
@@ -108,11 +120,13 @@ spec fn spare_of(limit: Int, walk_ins: WalkIns) -> Int {
   max(limit - max(quarter, walk_ins.per_tick.sum() / 8), 0)
 }
 
-// Its spare handshakes, as far as it has room that it hasn't promised.
+// Its spare handshakes, as far as it has unpromised room below its capacity and its share.
 spec fn grantable(gateway: Gateway) -> Int {
   spare = spare_of(gateway.limit, gateway.walk_ins)
   taken = gateway.links.size + gateway.promises.per_tick.sum()
-  if gateway.capacity is some(capacity) { min(spare, max(capacity - taken, 0)) } else { spare }
+  to_capacity = if gateway.capacity is some(capacity) { capacity - taken } else { spare }
+  to_share = if gateway.share is some(share) { share - taken } else { spare }
+  max(min(spare, min(to_capacity, to_share)), 0)
 }
 
 // Whether a gateway would hold no more than `most`, if devices came for `count` new credits and for
@@ -150,6 +164,12 @@ spec fn is_true_status(status: Status, gateway: Gateway, now: Tick) -> Bool {
     and status.is_full == (gateway.capacity == gateway.links.size)
     and status.is_nearly_full
       == (gateway.capacity is some(capacity) and capacity - gateway.links.size < 9 * gateway.limit)
+    and status.is_below_share == (gateway.share is some(share) and gateway.links.size < share)
+    and if status.has_surplus {
+      gateway.share is some(share) and gateway.links.size > share
+    } else {
+      true
+    }
 }
 
 // Whether the device has pinged on a later session than `lost`, which the gateway holds.

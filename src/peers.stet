@@ -89,8 +89,9 @@ pub fn Peers.reporting(self, now: Tick, passes: fn(Status) -> Bool) -> List<Gate
   })
 }
 
-pub fn Peers.draining(self, now: Tick) -> List<GatewayId> {
-  @reporting(now, status => status.is_draining)
+// Returns the peers that want credits.
+pub fn Peers.shedding(self, now: Tick) -> List<GatewayId> {
+  @reporting(now, status => status.is_draining or status.has_surplus)
 }
 
 fn if_fresh(known: Status?, now: Tick) -> Status? {

@@ -78,7 +78,9 @@ pub data Status {
   is_draining: Bool,
   is_absorbing: Bool,
   is_full: Bool = false,
-  is_nearly_full: Bool = false,  // Its grants may be held back by its room, not by its handshakes.
+  is_nearly_full: Bool = false,  // Its room may be what limits its grants.
+  has_surplus: Bool = false,     // It's rebalancing, and has devices to move.
+  is_below_share: Bool = false,  // It's rebalancing, and could take some.
 }
 
 // A device that has been heard from on a connection to the sender.
