@@ -186,3 +186,53 @@ test "the whole report of a fleet with capacities" with scenarios {
       == CommandResult { exit_code: 3, stdout }
   })
 }
+
+test "the whole report of a fleet that's to be rebalanced" with scenarios {
+  with_tool(() => {
+    stdout = """
+      2 gateways, 5 thermostats (1 old), 100% of messages lost, seed 1
+      Gave up, unfinished, at tick 2.
+
+      Timeline (hellos, accepted and offline are the fleet's peaks in one tick)
+        ticks  hellos  accepted  released  to drain  offline
+          1-1       0         0         0         0        0
+          2-2       0         0         0         0        0
+
+      Drain progress
+        none
+
+      Crashes
+        none
+
+      Reconnection peaks (busy and draining count the hellos refused for each reason)
+        gateway  limit  peak hellos  peak accepted  accepted  busy  draining  holds now
+              0     20            0              0         0     0         0          3
+              1     20            0              0         0     0         0          2
+
+      Connections held (full counts the hellos refused for lack of room)
+        gateway  capacity  peak held  full  share  moved
+              0         -          3     0      3      0
+              1         -          2     0      3      0
+
+      Time offline, in ticks
+        none
+
+      Commands
+        0 issued, 0 applied, 0 of those passed along between gateways
+
+      Rules, checked in every tick
+        held: planned disconnections stay within the credits granted
+        held: no gateway grants more credits than it has handshakes to spare
+        held: they pause while crash victims are absorbed
+        held: no connection is shed without a release
+        held: no gateway exceeds its handshake limit
+        held: commands apply in order, and once
+        held: no command is lost
+        held: a gateway is empty when it's restarted
+
+      """
+    fleet = "--gateways 2 --devices 5 --rebalance"
+    expect run_command("{fleet} --loss 100 --surprises 0 --commands 0 --max-ticks 2")
+      == CommandResult { exit_code: 3, stdout }
+  })
+}

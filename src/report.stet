@@ -18,7 +18,10 @@ pub fn render(outcome: Outcome) -> Text {
   ]
 
   scenario = outcome.world.scenario
-  if not scenario.capacities.is_empty() { sections.push(connections_held(outcome)) }
+  if scenario.rebalance or not scenario.capacities.is_empty() {
+    sections.push(connections_held(outcome))
+  }
+
   sections += [time_offline(outcome.metrics), commands(outcome.metrics), rules(outcome.audit)]
   sections.join("\n")
 }

@@ -36,6 +36,7 @@ pub data Scenario {
   limits: List<Limit> = [],  // handshakes per tick, 20 unless given; repeat it to vary by gateway
   // the most connections a gateway may hold, any number unless given; repeat it to vary by gateway
   capacities: List<Capacity> = [],
+  rebalance: Bool = false,       // after the restarts, move new thermostats until the fleet is even
   at_once: Positive = 1,         // how many gateways may be draining or restarting together
   downtime: Positive = 30,       // ticks that a gateway stays down after a restart or a crash
   loss: Percent = 2,             // the percentage of messages that are lost

@@ -237,3 +237,14 @@ test "a tight fleet finishes, with up to 10% of messages lost" (
   outcome = run(sketch.scenario(loss, max_ticks: 20_000).with_tight_capacities(extra))
   expect outcome.world.is_settled() and outcome.audit.first_broken.is_empty()
 }
+
+test "the default fleet ends level, in good time and with few needless moves" {
+  set_time_limit(120s)
+  outcome = run(Scenario { rebalance: true, surprises: 0, loss: 0, seed: each(1..=8) })
+  expect outcome.world.is_settled() and outcome.world.now <= 1200
+  expect outcome.audit.first_broken.is_empty()
+  expect outcome.metrics.loads.sum(load => load.moved) <= 3900
+
+  held = outcome.world.hosts.map(host => host.gateway.connection_count())
+  expect held.sum() == 12_000 and held.all(count => count <= 3030)
+}

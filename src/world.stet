@@ -35,7 +35,7 @@ pub type World {
   next_to_drain: Size = 0,
   surprises_left: Int,
   next_surprise_at: Tick,
-  stragglers: List<DeviceId>? = none,  // Once the upheaval is over, the devices not online since.
+  stragglers: List<DeviceId>? = none,  // Once commands have stopped, the devices not online since.
   rng: random.Rng,
 
   // What has really happened so far, for the claims alone.
@@ -167,17 +167,44 @@ pub fn World.step(edit self) -> Events {
   for gateway in @due_crashes() { events.crashes.push(@crash(gateway)) }
   events.restarts = @restart_drained()
   events.drain_begun = @begin_next_drain()
-  if @is_in_upheaval() { events.issued = @issue_commands() }
+  @begin_rebalancing()
+  has_commands = @are_commands_due()
+  if has_commands { events.issued = @issue_commands() }
   events.activity = @run_gateways()
   events.applied = @run_devices(replies)
   events.delivered = replies
   @survey(edit events)
+  if not has_commands { @update_stragglers() }
   events
 }
 
 // Whether nothing more is to happen, every device has been back, and no command is waiting.
 pub fn World.is_settled(self) -> Bool {
-  @stragglers == [] and @hosts.all(host => host.gateway.mailbox.is_empty())
+  @stragglers == []
+    and @hosts.all(host => host.gateway.mailbox.is_empty())
+    and (not @scenario.rebalance or @is_rebalanced())
+}
+
+// Moves go on after the fleet is even, so this waits for the devices that they took offline. It
+// can't if messages are lost, since there may then never be a tick with everybody online.
+fn World.is_rebalanced(self) -> Bool {
+  @is_even() and (@scenario.loss > 0 or @online_at.all(gateway => gateway is not none))
+}
+
+// Whether no gateway has more devices online than its share plus 1%, unless they're all old.
+fn World.is_even(self) -> Bool {
+  var online = List.filled(@hosts.size, 0), has_new = List.filled(@hosts.size, false)
+  for index, device in @devices {
+    gateway = @online_at[index] else continue
+    online[Int(gateway)] += 1
+    if device.firmware is :new_firmware { has_new[Int(gateway)] = true }
+  }
+
+  for index, share in @scenario.shares() {
+    if has_new[index] and online[index] > share + share / 100 { return false }
+  }
+
+  true
 }
 
 // Inspects every gateway's disk, whether or not the gateway is up.
@@ -187,11 +214,18 @@ pub fn World.inspect_disks(edit self) -> List<Inspection> {
   disks
 }
 
+// Commands stop for good once the upheaval is over, and the fleet is even if it's meant to be.
+fn World.are_commands_due(self) -> Bool {
+  @stragglers is none and (@is_in_upheaval() or (@scenario.rebalance and not @is_even()))
+}
+
 fn World.is_in_upheaval(self) -> Bool {
-  @next_to_drain < @hosts.size
-    or @surprises_left > 0
-    or @scenario.crashes.any(crash => crash.tick > @now)
-    or @hosts.any(host => not host.is_open(@now))
+  not @are_all_back() or @surprises_left > 0 or @scenario.crashes.any(crash => crash.tick > @now)
+}
+
+// Whether every gateway has had its planned restart, and is up.
+fn World.are_all_back(self) -> Bool {
+  @next_to_drain >= @hosts.size and @hosts.all(host => host.is_open(@now))
 }
 
 fn World.due_crashes(edit self) -> List<GatewayId> {
@@ -267,6 +301,12 @@ fn World.begin_next_drain(edit self) -> DrainBegun? {
   host.gateway.begin_drain()
   @next_to_drain += 1
   DrainBegun { gateway: host.gateway.id, connections: host.gateway.connection_count() }
+}
+
+// A gateway keeps its share through a crash, so telling it again changes nothing.
+fn World.begin_rebalancing(edit self) {
+  if not @scenario.rebalance or not @are_all_back() { return }
+  for index, share in @scenario.shares() { @hosts[index].gateway.begin_rebalancing(share) }
 }
 
 fn World.devices_online_at(self, gateway: GatewayId) -> List<DeviceId> {
@@ -438,8 +478,9 @@ fn World.survey(edit self, edit events: Events) {
     if not was_online and gateway is not none { events.came_online.push(device.id) }
     @online_at[index] = gateway
   }
+}
 
-  if @is_in_upheaval() { return }
+fn World.update_stragglers(edit self) {
   waiting = @stragglers.take() else @devices.map(device => device.id)
   @stragglers = waiting.filter(device => @online_at[Int(device)] is none)
 }
