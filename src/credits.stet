@@ -108,6 +108,11 @@ pub fn Wallet.pay_for_batch(
     spent + @balance(grantor, tick) == (old self).balance(grantor, tick)
   }
 
+  claim if old_devices.is_empty() {
+    result.size <= new_devices.size
+      and every payment in result { open.has(payment.payer) and new_devices.has(payment.device) }
+  }
+
   if open.is_empty() { return [] }
 
   var batch = List<Payment>()
@@ -139,6 +144,11 @@ fn Wallet.spend_in_turn(
   open: [GatewayId],
   nearly_full: Set<GatewayId>,
 ) -> GatewayId? {
+  claim every grantor: GatewayId, tick: Tick {
+    spent = if tick == now and result == grantor { 1 } else { 0 }
+    spent + @balance(grantor, tick) == (old self).balance(grantor, tick)
+  }
+
   for _ in open {
     payer = open[@turns_taken % open.size]
     has_paid = @spend(payer, now)

@@ -336,12 +336,43 @@ pub fn Gateway.step(edit self, now: Tick, inbox: Inbox) -> Outbox {
     (old self).holds(device, link.session) or has_reply(replies, device, link.session, :welcome)
   }
 
+  prove every device, link in @links {
+    link.applied is none or (old @links).get(device)?.firmware == link.firmware
+  }
+
+  prove every device, link in @links {
+    link.heard_at == now
+      or ((old @links).get(device) == link and not has_ping(inbox.requests, device, link.session))
+  }
+
+  prove every sighting: Sighting {
+    if has_on_record(self, sighting) {
+      has_on_record(old self, sighting) or is_said_in(inbox.requests, sighting)
+    }
+  }
+
+  prove every reply in replies {
+    if reply.body is :welcome {
+      @links.get(reply.device) is some(link)
+        and link.heard_at == now
+        and has_reply(replies, reply.device, link.session, :welcome)
+    }
+  }
+
   prove every peer: GatewayId { releases(replies, peer) == 0 }
+  prove every tick: Tick { offered(letters, tick) == 0 }
   spec funded = @wallet
 
   if @is_draining or @share is not none { replies += @release_batch(now) }
-  if not @is_draining { letters += @grant_credits(now) }
+  prove @promises == old @promises
+  if not @is_draining {
+    grants = @grant_credits(now)
+    letters += grants
+    prove offered(letters, now + 3) == offered(grants, now + 3)
+  }
+
   @wallet.expire(now)
+  spec granting = letters
 
   if now % retry_period == 0 {
     replies += @deliver_commands()
@@ -357,10 +388,13 @@ pub fn Gateway.step(edit self, now: Tick, inbox: Inbox) -> Outbox {
   }
 
   letters += @peers.broadcast(:status(@status(now)))
+  prove every tick: Tick { offered(letters, tick) == offered(granting, tick) }
   Outbox { replies, letters }
 }
 
 fn Gateway.status(self, now: Tick) -> Status {
+  claim is_true_status(result, self, now)
+
   Status {
     sent_at: now,
     limit: @limit,
@@ -521,6 +555,8 @@ fn Gateway.answer_pings(edit self, now: Tick, requests: [Request]) -> List<Reply
   }
 
   claim every device, link in old @links { @holds(device, link.session) }
+  claim @links.size == old @links.size
+  claim every device, link in @links { (old @links).get(device)?.firmware == link.firmware }
   claim every device, link in @links {
     (old self).holds(device, link.session)
       and if has_ping(requests, device, link.session) {
@@ -560,6 +596,7 @@ fn Gateway.answer_pings(edit self, now: Tick, requests: [Request]) -> List<Reply
 // Refusing a device costs next to nothing, since it's done before the handshake.
 fn Gateway.answer_hellos(edit self, now: Tick, requests: [Request]) -> List<Reply> {
   claim welcomes(result) <= @limit
+  claim @peak_held >= old @peak_held
   claim if not @is_draining {
     welcomes(result) == min(hellos(requests) - refused_full(result), @limit)
   }
@@ -601,7 +638,11 @@ fn Gateway.answer_hellos(edit self, now: Tick, requests: [Request]) -> List<Repl
 
   var replies = List<Reply>(), accepted = 0
   for position, caller in callers {
-    invariant accepted == welcomes(replies)
+    invariant accepted == welcomes(replies) and @links.size <= (old @links).size + accepted
+    invariant every reply in replies {
+      if reply.body is :refused(:full, _) { has_no_room_for(old self, reply.device, accepted) }
+    }
+
     invariant accepted == if is_open { min(position - refused_full(replies), @limit) } else { 0 }
 
     body: ReplyBody = if @refusal(caller.device, is_open, accepted) is some(reason) {
@@ -700,7 +741,9 @@ fn Gateway.release_batch(edit self, now: Tick) -> List<Reply> {
   claim every device, link in @links { (old @links).get(device) == link }
   claim every device, _ in old @links { @links.has(device) or has_release(result, device) }
   claim if not @is_draining {
-    every reply in result { is_fair_move(reply, old self, self) }
+    every reply in result {
+      is_fair_move(reply, old self, self) and (old @links).get(reply.device)?.applied is not none
+    }
   }
 
   if @is_paused(now) { return [] }
@@ -726,6 +769,13 @@ fn Gateway.release_batch(edit self, now: Tick) -> List<Reply> {
 
   var replies = List<Reply>()
   for done, payment in batch {
+    invariant @links.size + done == (old @links).size
+    invariant every reply in replies {
+      any paid in batch {
+        reply.device == paid.device and reply.body is :released(to) and to.gateway == paid.payer
+      }
+    }
+
     invariant every peer: GatewayId {
       releases(replies, peer) == credits.paid_by(batch[..done], peer)
     }
@@ -751,6 +801,11 @@ fn Gateway.devices_with(self, firmware: Firmware) -> List<DeviceId> {
 // Returns the new devices that it can move without going below its share. A connection that hasn't
 // pinged may be half-open, so it's neither counted on nor moved.
 fn Gateway.surplus(self) -> List<DeviceId> {
+  claim result.is_empty() or (@share is some(share) and @links.size - result.size >= share)
+  claim every device in result {
+    @links.get(device) is some(link) and link.firmware is :new_firmware and link.applied is not none
+  }
+
   share = @share else return []
   if @links.size <= share { return [] }
 

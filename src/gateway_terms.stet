@@ -137,8 +137,8 @@ spec fn fits_within(most: Int, held: Int, promises: Promises, count: Int) -> Boo
 
 // Whether `count` has taken the place of what was granted 8 ticks ago.
 spec fn is_recorded(count: Int, now: Tick, before: Promises, after: Promises) -> Bool {
-  every slot in 0..8 {
-    after.per_tick[slot] == if slot == now.floor_mod(8) { count } else { before.per_tick[slot] }
+  after.per_tick[now.floor_mod(8)] == count and every slot in 0..8 {
+    slot == now.floor_mod(8) or after.per_tick[slot] == before.per_tick[slot]
   }
 }
 

@@ -83,6 +83,8 @@ pub fn Peers.open(self, now: Tick) -> List<OpenGateway> { @with_room(now, is_dra
 
 // Returns the peers that have lately sent a status, and whose latest one passes the test.
 pub fn Peers.reporting(self, now: Tick, passes: fn(Status) -> Bool) -> List<GatewayId> {
+  claim every peer in result { heard_from(self, peer) is some(status) and passes(status) }
+
   @latest.filter_map((id, known) => {
     status = try if_fresh(known, now)
     if passes(status) { id } else { none }
