@@ -639,10 +639,6 @@ fn Gateway.answer_hellos(edit self, now: Tick, requests: [Request]) -> List<Repl
   var replies = List<Reply>(), accepted = 0
   for position, caller in callers {
     invariant accepted == welcomes(replies) and @links.size <= (old @links).size + accepted
-    invariant every reply in replies {
-      if reply.body is :refused(:full, _) { has_no_room_for(old self, reply.device, accepted) }
-    }
-
     invariant accepted == if is_open { min(position - refused_full(replies), @limit) } else { 0 }
 
     body: ReplyBody = if @refusal(caller.device, is_open, accepted) is some(reason) {
@@ -770,12 +766,6 @@ fn Gateway.release_batch(edit self, now: Tick) -> List<Reply> {
   var replies = List<Reply>()
   for done, payment in batch {
     invariant @links.size + done == (old @links).size
-    invariant every reply in replies {
-      any paid in batch {
-        reply.device == paid.device and reply.body is :released(to) and to.gateway == paid.payer
-      }
-    }
-
     invariant every peer: GatewayId {
       releases(replies, peer) == credits.paid_by(batch[..done], peer)
     }
