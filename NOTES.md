@@ -1,7 +1,12 @@
 # Notes
 
 ## Open questions about the spec
-None.
+- Does a very slow run count as stuck? With an exact fit and many gateways, an old device needs many
+  tries to find the one with room, and restarts and pauses wait for it. `--gateways 20 --capacity
+  632` finishes at tick 28,191, past the default `--max-ticks`. For now such a run gives up as any
+  other.
+- Should a rebalanced run that loses messages wait for its last moves? For now only `--loss 0` waits
+  until everybody is online, so another run may finish with a few devices still moving.
 
 ## Rules that must always hold
 1. A gateway never disconnects more devices on purpose than its peers gave it credits for. Apart

@@ -12,6 +12,7 @@ lost messages. The report shows drain progress, reconnection peaks and time offl
     tmp/main --surprises 0 --crash 2@40          # a crash in the middle of gateway 0's drain
     tmp/main --old 100 --limit 30 --limit 5      # only old devices; every other gateway is small
     tmp/main --gateways 8 --at-once 2 --loss 20  # two drains at a time, on a bad network
+    tmp/main --capacity 4400 --rebalance         # cap each gateway, and end level
     tmp/main --help
 
 The same options always give the same report, and `--seed` picks another run. The exit code is 0 if
@@ -23,14 +24,38 @@ A fleet has 2 to 1,000 gateways and 0 to 10,000,000 thermostats. 1,000 gateways 
 and 10,000,000 thermostats about 3.6 GB. Both together take over 4 GB. Waiting commands add to
 that, by 150 bytes or more each, and nothing limits how many pile up on a bad network.
 
+### Capacities and rebalancing
+
+`--capacity N` is the most connections that a gateway may hold, half-open ones included. Repeat it
+to vary it by gateway, as with `--limit`. The run is refused if a gateway would start above its
+capacity, or if the thermostats wouldn't fit without the `--at-once` largest gateways. An exact fit
+is allowed, but it's slow: old thermostats dial at random until they find the one gateway with room.
+`--gateways 20 --capacity 632` takes 28,000 ticks, so it needs a higher `--max-ticks`. With 10% more
+room, it takes about 5,000.
+
+`--rebalance` evens out the fleet once every gateway is back from its restart, and again after any
+later crash. A gateway's share is the thermostats times its capacity, divided by the total capacity
+and rounded up. Without `--capacity`, all gateways weigh the same. The fleet is even when no gateway
+has more thermostats online than its share plus 1%, unless all of them are old. Commands go on until
+then, and the run finishes only while the fleet is even.
+
+With either option, the report has a section "Connections held". It gives each gateway's capacity,
+the most that it ever held, the hellos that it refused as full, its share, and how many thermostats
+it moved by rebalancing.
+
 ## How it works
 
 - **Credits.** In each tick, an open gateway grants its spare handshakes to the draining ones. It
-  holds back a quarter of its limit, or more if more devices have been arriving unannounced. A credit
-  pays for one disconnection in one given tick, and can't be saved up.
+  holds back a quarter of its limit, or more if more devices have been arriving unannounced. A
+  credit pays for one disconnection in one given tick, and can't be saved up.
 - **Batches.** A draining gateway releases as many devices as that tick's credits pay for. A new
   device is sent to the gateway that paid. An old one may land anywhere, so the open gateways pay
   for those in turn, and the one with the fewest credits sets their pace.
+- **Room.** A full gateway refuses callers, and sends them to one with room. If no open gateway has
+  any, a draining one takes them. A gateway grants credits only for room that it hasn't promised
+  already. Old devices don't wait for the credits of one that's full or nearly so.
+- **Moves.** While rebalancing, a gateway below its share grants credits for what it lacks. One
+  above its share spends them on new devices, and stays open meanwhile.
 - **Crashes.** A gateway releases nobody unless every peer has said, in the last 5 ticks, that it
   has no crash victims. A crashed gateway is silent, and once it's back it reports victims until it
   has seen each of them connected again.
@@ -50,20 +75,27 @@ late or out of order:
 - Every other command is still on some gateway's disk.
 - From 5 ticks after a crash, no gateway releases anybody until each of the crash's victims has been
   connected again.
+- No gateway ever holds more connections than its capacity.
 - A planned restart cuts nobody off, and no gateway runs twice in a tick.
 - It starts with no more than 1,000 gateways and 10,000,000 thermostats.
 
 These hold for one gateway, whatever messages it gets:
 - It welcomes no more devices in a tick than its limit, and no connection begins without a welcome.
-  Unless it's draining, it refuses nobody within that limit.
+  Unless it's draining, it refuses nobody within that limit, except as full. It does that only to a
+  device that it doesn't hold, when those that it held and those that it welcomes reach its
+  capacity.
 - Each refusal names one of the next 60 ticks.
-- It releases devices only while it's draining, and each uses up a credit for that tick, which a
-  peer's grant gave it.
+- It releases devices only while it's draining or rebalancing, and each uses up a credit for that
+  tick, which a peer's grant gave it.
+- Outside a drain, it releases only devices that it has on record as new, and only to a peer that
+  last said it was below its share. It's left with at least its own share of connections.
 - While it's up, it drops a connection only by a release, when the device dials it again, or after
   42 ticks with no ping. It answers every ping on a connection that it holds, and never resets one.
 - Its grants for a tick add up to no more than its spare handshakes. Those are its limit, less a
   quarter or less the last 8 ticks' average of hellos without a credit, whichever is more. A limit
   of 1 has no quarter held back.
+- It grants no credit that could take it past its capacity, or past its share while rebalancing,
+  counting its connections and its grants of the 8 ticks before. A crash forgets those grants.
 - It releases nobody while it has crash victims on its list, or while a peer's latest status is
   missing, more than 5 ticks old, or reports victims. Nor does its drain begin then, and it isn't
   ready to restart.
@@ -90,7 +122,8 @@ src/world_terms.stet and src/gateway_terms.stet.
 ## What's checked at run time
 
 An audit checks rules 1 to 7 of NOTES.md in every tick of every run, from the messages that were
-really sent and received, and the report ends with its verdicts.
+really sent and received, and the report ends with its verdicts. With `--capacity` it checks rule 9
+too, from the connections that each gateway holds and its record of the most that it has held.
 
 It reports a lost command in the tick that it's lost, however many are waiting. In each tick it
 looks for the new commands, reads each disk's record of what it dropped, and counts what's on the
@@ -106,7 +139,13 @@ The tests run it on generated fleets with crashes, and with any share of message
 
 - That drains finish and commands arrive. With up to 40% of messages lost, that's tested on fleets
   of up to 48 thermostats. A larger fleet on so bad a network may never finish.
-- That a drain seldom overloads its peers.
+- That runs with `--capacity` or `--rebalance` finish, with up to 10% lost, on such fleets and a few
+  of the default size.
+- That a drain seldom overloads its peers, or finds them full.
+- Which capacities are refused, which gateway a refusal names, and when a draining one takes
+  callers.
+- The shares, when rebalancing begins, that a gateway knows its old devices from its new ones and
+  asks for credits when it has some to move, and that the fleet ends even.
 - Which of the next 60 ticks a refusal names, and that refused thermostats don't return as a crowd.
 - When a thermostat pings, and when and where it dials.
 - Which commands get issued. The proofs follow a command only from then on.
