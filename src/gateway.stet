@@ -641,6 +641,11 @@ fn Gateway.answer_hellos(edit self, now: Tick, requests: [Request]) -> List<Repl
     invariant accepted == welcomes(replies) and @links.size <= (old @links).size + accepted
     invariant accepted == if is_open { min(position - refused_full(replies), @limit) } else { 0 }
 
+    // Links are only added here, so a gateway that was full for one caller is still full.
+    invariant every reply in replies {
+      if reply.body is :refused(:full, _) { has_no_room_for(old self, reply.device, accepted) }
+    }
+
     body: ReplyBody = if @refusal(caller.device, is_open, accepted) is some(reason) {
       :refused(reason, @waitlist.suggest(now, destinations, caller.hello.firmware))
     } else {
