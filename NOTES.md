@@ -1,12 +1,10 @@
 # Notes
 
 ## Open questions about the spec
-- Does a very slow run count as stuck? With an exact fit and many gateways, an old device needs many
-  tries to find the one with room, and restarts and pauses wait for it. `--gateways 20 --capacity
-  632` finishes at tick 28,191, past the default `--max-ticks`. For now such a run gives up as any
-  other.
-- Should a rebalanced run that loses messages wait for its last moves? For now only `--loss 0` waits
-  until everybody is online, so another run may finish with a few devices still moving.
+- What if a crash ends the drain of a gateway that's to retire? Its disk may then have commands and
+  victims, which rules 3 and 6 don't let it take with it. For now it retires in that tick, and the
+  operator copies its disk to another gateway. If a disk can't be read once its gateway is off, the
+  gateway would have to come back and finish its drain instead, and so retire later.
 
 ## Rules that must always hold
 1. A gateway never disconnects more devices on purpose than its peers gave it credits for. Apart
@@ -21,14 +19,17 @@
 7. A gateway is restarted on purpose only once it holds no connections and no commands.
 8. No refusal tells a thermostat to wait more than 60 ticks.
 9. No gateway ever holds more connections than its capacity, half-open ones included.
+10. A retired gateway never holds a connection again.
+11. With up to 10% of messages lost, retiring gateways leaves no run stuck.
 
 ## Other rules
-- Gateways are numbered from 0, and each is drained and restarted once, in that order. No drain
-  begins during a pause, and no planned restart happens in one.
+- Gateways are numbered from 0, and each is drained once, in that order, and then restarted or
+  retired. No drain begins during a pause, and no planned restart or retirement happens in one.
 - Gateways have 5 ticks to notice a crash, whichever messages are lost. The report counts the
   releases that fell in that gap.
 - The pause lasts until the crashed gateway is up and has seen every victim connected again. So a
-  gateway or a victim that never came back would hold the drains for good.
+  victim that never came back would hold the drains for good, and so would a gateway, unless it has
+  retired.
 - A timeout needs no credit. A connection that has really been silent is dropped even during a drain
   or a pause.
 - A gateway's disk survives a crash, with its undelivered commands and the list of its connections.
@@ -55,7 +56,8 @@
 - A run finishes when, after that, every device has been online and every command is confirmed. It
   may finish with devices offline again, as many are on a bad network, and the report counts them.
   With `--rebalance`, it finishes only in a tick when the fleet is even, and with `--loss 0`, only
-  when everybody is online too.
+  when everybody is online too. With loss, it needn't wait for its last moves.
+- A run that's only slow isn't stuck, and gives up at `--max-ticks` as any other.
 - A command counts as passed along once it's sent to a peer, even if that message is lost.
 - Without `--rebalance`, the gateway that restarts last ends up nearly empty.
 - Heavy loss slows a rollout, since devices that time out use up the spare handshakes. The default
@@ -74,8 +76,21 @@ With `--capacity`:
 - "Peak held" counts the middle of a tick, when callers are in and nobody has been dropped yet.
 
 With `--rebalance`:
-- It begins when every gateway is back from its planned restart, and lasts for the rest of the run.
+- It begins when every gateway has retired or is back from its planned restart, and lasts for the
+  rest of the run.
 - A gateway above its share releases only new devices, and none that would take it below its share.
   For this it counts, and releases, only devices that have pinged since their welcome.
 - Each move needs a credit from a gateway below its share, which grants no more than would bring it
   up to its share.
+
+With `--retire`:
+- Every other gateway learns of a retirement in its tick, even one that's down, and remembers it
+  through a crash. So the next drain can begin in that same tick.
+- A gateway retires only once it holds no connections and no commands, unless a crash ends its drain.
+- After such a crash, the next gateway to be drained takes over its commands and looks for its
+  victims, and the pause lasts until they're back. If none is left to drain, the first that stays
+  does. That copy doesn't count as passing a command along.
+- A crash before its drain doesn't retire a gateway. It comes back, and waits for its turn.
+- A surprise crash may hit a retired gateway. The run lasts until every crash has come, but has no
+  downtime to wait for after that one.
+- If a run could be refused both for `--retire` and for another option, `--retire` is named.
