@@ -52,15 +52,16 @@ pub type Gateway {
     @id == old @id and @limit == old @limit and @peers.gateway_count == old @peers.gateway_count
   }
   claim every pub method except [begin_rebalancing] { @share == old @share }
-  // Only a tick or a reboot changes the connections, the credits, or what it knows of others.
+  // Only a tick or a reboot changes the connections or the credits, or what it knows of others
+  // unless one of them retires.
   claim every pub method except [step, reboot] {
     identical(@links, old @links)
       and identical(@wallet, old @wallet)
       and @walk_ins == old @walk_ins
       and @promises == old @promises
-      and identical(@peers, old @peers)
       and identical(@victims, old @victims)
   }
+  claim every pub method except [step, reboot, retire_peer] { identical(@peers, old @peers) }
   // Only a tick drops a command.
   claim every pub method except [step] {
     every command: Command {
@@ -160,6 +161,8 @@ pub fn Gateway.inspect_disk(edit self) -> Inspection { @mailbox.inspect() }
 pub fn Gateway.begin_drain(edit self) { @is_draining = true }
 
 pub fn Gateway.begin_rebalancing(edit self, share: Size) { @share = share }
+
+pub fn Gateway.retire_peer(edit self, peer: GatewayId) { @peers.retire(peer) }
 
 pub fn Gateway.is_ready_to_restart(self, now: Tick) -> Bool {
   claim if result {

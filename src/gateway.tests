@@ -417,3 +417,18 @@ test "below its share, it grants what it lacks to peers with a surplus, even aft
   expect outboxes.map(outbox => outbox.granted()) == [3, 1, 0]
   expect outboxes[0].letters_to(2)[0] == :grant(4, 3) and outboxes[2].status().is_below_share
 }
+
+test "it drains without a retired peer, even after a crash, and spends none of its credits" {
+  var gateway = gateway_with(0)
+  gateway.retire_peer(GatewayId(1))
+  if each(false, true) { gateway.reboot(random.new(2)) }
+  _ = gateway.step(1, Inbox { requests: [hello(1), hello(2)] })
+  gateway.begin_drain()
+
+  grants: List<Letter> = [letter(1, :grant(2, 9)), letter(2, :grant(2, 1))]
+  outbox = gateway.step(2, Inbox { letters: calm(2) + grants })
+  expect outbox.destinations() == [2] and outbox.letters_to(1) == []
+
+  later = gateway.step(20, Inbox { letters: [letter(2, status(19)), letter(2, :grant(20, 1))] })
+  expect later.destinations() == [2] and gateway.is_ready_to_restart(20)
+}

@@ -11,26 +11,40 @@ pub type Peers {
   pub readonly own_id: GatewayId,
   pub readonly gateway_count: Int,
   pub readonly latest: Map<GatewayId, Status?>,
+  pub readonly retired: Set<GatewayId>,
 }
-  // No other gateway is left out, so the pause waits for all of them.
+  // No other gateway is left out unless it has retired, so the pause waits for all the rest.
   claim every index in 0..@gateway_count {
-    GatewayId(index) == @own_id or @latest.has(GatewayId(index))
+    GatewayId(index) == @own_id or @latest.has(GatewayId(index)) or @retired.has(GatewayId(index))
   }
+  claim every peer in @retired { not @latest.has(peer) }
 
-pub fn Peers.new(own_id: GatewayId, gateway_count: Int) -> Peers {
+pub fn Peers.new(
+  own_id: GatewayId,
+  gateway_count: Int,
+  take retired: Set<GatewayId> = Set(),
+) -> Peers {
   claim result.own_id == own_id and result.gateway_count == gateway_count
+  claim identical(result.retired, old retired)
   claim every _, known in result.latest { known is none }
 
   var latest = Map<GatewayId, Status?>()
   for index in 0..gateway_count {
-    if GatewayId(index) != own_id { latest[GatewayId(index)] = none }
+    peer = GatewayId(index)
+    if peer != own_id and not retired.has(peer) { latest[peer] = none }
   }
 
-  Peers { own_id, gateway_count, latest }
+  Peers { own_id, gateway_count, latest, retired }
 }
 
 // Returns the same peers, with nothing heard from any.
-pub fn Peers.forgotten(self) -> Peers { Peers(@own_id, @gateway_count) }
+pub fn Peers.forgotten(self) -> Peers { Peers(@own_id, @gateway_count, copy @retired) }
+
+// From now on, it neither waits for `peer` nor writes to it, nor sends devices there.
+pub fn Peers.retire(edit self, peer: GatewayId) {
+  @latest.retain((id, _) => id != peer)
+  _ = @retired.add(peer)
+}
 
 // Returns the latest status that has come from `peer`.
 pub spec fn heard_from(peers: Peers, peer: GatewayId) -> Status? {
@@ -41,11 +55,17 @@ pub fn Peers.hear(edit self, peer: GatewayId, status: Status) {
   claim @own_id == old @own_id and @gateway_count == old @gateway_count
   claim every other: GatewayId {
     before = heard_from(old self, other)
-    is_news = other == peer and not (before is some(earlier) and earlier.sent_at >= status.sent_at)
+    is_news = other == peer
+      and not @retired.has(peer)
+      and not (before is some(earlier) and earlier.sent_at >= status.sent_at)
     heard_from(self, other) == if is_news { some(status) } else { before }
   }
 
-  edit known = @latest.get(peer) else panic("letters come only from peers")
+  edit known = @latest.get(peer) else {
+    if @retired.has(peer) { return }  // Its last statuses were still on their way.
+    panic("letters come only from peers")
+  }
+
   if known is some(earlier) and earlier.sent_at >= status.sent_at { return }
   known = status
 }

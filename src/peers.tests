@@ -19,3 +19,15 @@ test "a late status from before a crash doesn't end the pause" {
   peers.hear(GatewayId(1), status(10))
   expect not peers.are_calm(13)
 }
+
+test "a retired peer isn't waited for or written to, whatever still arrives from it" {
+  var peers = Peers(GatewayId(1), 3)
+  peers.hear(GatewayId(0), status(10))
+  peers.retire(GatewayId(0))
+  peers.hear(GatewayId(0), status(11, is_absorbing: each(false, true)))
+  expect not peers.are_calm(12)
+
+  peers.hear(GatewayId(2), status(11))
+  expect peers.are_calm(12) and peers.open(12).map(peer => peer.id) == [GatewayId(2)]
+  expect peers.broadcast(:seek([])).map(letter => letter.to) == [GatewayId(2)]
+}
