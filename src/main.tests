@@ -53,6 +53,16 @@ test "a scenario that makes no sense is refused" with scenarios {
     ("--crash 4@10", "--crash names a gateway that doesn't exist"),
     ("--crash 1", "GATEWAY@TICK"),
     ("--crash 1@0", "GATEWAY@TICK"),
+    ("--retire 4", "--retire names a gateway that doesn't exist"),
+    ("--retire -1", "--retire"),
+    ("--gateways 3 --retire 0 --retire 2", "--retire has to leave more than --at-once"),
+    ("--gateways 2 --retire 0 --retire 1", "--retire has to leave more than --at-once"),
+    ("--at-once 3 --retire 0", "--retire has to leave more than --at-once"),
+    ("--at-once 4 --retire 0", "--retire has to leave more than --at-once"),
+    ("--capacity 5999 --retire 1", "--retire leaves too little --capacity"),
+    ("--capacity 3999 --retire 1", "--retire leaves too little --capacity"),
+    ("--capacity 4000 --capacity 8000 --retire 1", "--retire leaves too little --capacity"),
+    ("--gateways 5 --at-once 2 --capacity 5999 --retire 1", "--retire leaves too little"),
   )
 
   with_tool(() => {
@@ -67,6 +77,9 @@ test "an exact fit is allowed" with scenarios {
     "--devices 12 --capacity 6 --capacity 9 --at-once 2",
     "--devices 9 --capacity 3 --capacity 2 --capacity 9 --capacity 9",
     "--devices 0 --capacity 1",
+    "--devices 12 --capacity 6 --retire 1 --retire 1",
+    "--devices 12 --capacity 4 --capacity 8 --retire 0",
+    "--devices 12 --capacity 6 --gateways 5 --at-once 2 --retire 4",
   )
 
   with_tool(() => {
@@ -234,5 +247,62 @@ test "the whole report of a fleet that's to be rebalanced" with scenarios {
     fleet = "--gateways 2 --devices 5 --rebalance"
     expect run_command("{fleet} --loss 100 --surprises 0 --commands 0 --max-ticks 2")
       == CommandResult { exit_code: 3, stdout }
+  })
+}
+
+test "the whole report of a fleet in which a gateway is to retire, and so has no share"
+    with scenarios {
+  with_tool(() => {
+    stdout = """
+      4 gateways, 7 thermostats (1 old), 100% of messages lost, seed 1
+      Gave up, unfinished, at tick 2.
+
+      Timeline (hellos, accepted and offline are the fleet's peaks in one tick)
+        ticks  hellos  accepted  released  to drain  offline
+          1-1       0         0         0         0        0
+          2-2       0         0         0         0        0
+
+      Drain progress
+        none
+
+      Crashes
+        none
+
+      Reconnection peaks (busy and draining count the hellos refused for each reason)
+        gateway  limit  peak hellos  peak accepted  accepted  busy  draining  holds now
+              0     20            0              0         0     0         0          2
+              1     20            0              0         0     0         0          2
+              2     20            0              0         0     0         0          2
+              3     20            0              0         0     0         0          1
+
+      Connections held (full counts the hellos refused for lack of room)
+        gateway  capacity  peak held  full  share  moved
+              0         4          2     0      2      0
+              1         9          2     0      0      0
+              2         4          2     0      2      0
+              3         9          1     0      4      0
+
+      Time offline, in ticks
+        none
+
+      Commands
+        0 issued, 0 applied, 0 of those passed along between gateways
+
+      Rules, checked in every tick
+        held: planned disconnections stay within the credits granted
+        held: no gateway grants more credits than it has handshakes to spare
+        held: they pause while crash victims are absorbed
+        held: no connection is shed without a release
+        held: no gateway exceeds its handshake limit
+        held: commands apply in order, and once
+        held: no command is lost
+        held: a gateway is empty when it's restarted
+        held: no gateway exceeds its capacity
+
+      """
+    fleet = "--devices 7 --capacity 4 --capacity 9 --retire 1 --retire 1"
+    expect run_command("{fleet} --loss 100 --surprises 0 --commands 0 --max-ticks 2")
+      == CommandResult { exit_code: 3, stdout }
+    expect run_command("--help").stdout.contains("--retire GATEWAY")
   })
 }

@@ -36,7 +36,9 @@ pub data Scenario {
   limits: List<Limit> = [],  // handshakes per tick, 20 unless given; repeat it to vary by gateway
   // the most connections a gateway may hold, any number unless given; repeat it to vary by gateway
   capacities: List<Capacity> = [],
-  rebalance: Bool = false,       // after the restarts, move new thermostats until the fleet is even
+  rebalance: Bool = false,  // after the restarts, move new thermostats until the fleet is even
+  // after its drain, switch this gateway off for good instead of restarting it; repeat it for more
+  retiring: List<Count> = [],
   at_once: Positive = 1,         // how many gateways may be draining or restarting together
   downtime: Positive = 30,       // ticks that a gateway stays down after a restart or a crash
   loss: Percent = 2,             // the percentage of messages that are lost
@@ -46,16 +48,23 @@ pub data Scenario {
   max_ticks: Positive = 20_000,  // give up after this many ticks
   seed: Int = 1,                 // chooses the random events
 }
-  where at_once < gateways, "--at-once has to leave a gateway open",
+  where retiring.all(index => index < gateways), "--retire names a gateway that doesn't exist",
+    retiring.is_empty() or at_once < staying(gateways, retiring).size,
+    "--retire has to leave more than --at-once gateways",
+    retiring.is_empty()
+      or fits_without_largest(capacities, staying(gateways, retiring), devices, at_once),
+    "--retire leaves too little --capacity for the devices without the --at-once largest gateways",
+    at_once < gateways, "--at-once has to leave a gateway open",
     crashes.all(crash => crash.gateway < gateways), "--crash names a gateway that doesn't exist",
     fits_at_start(capacities, gateways, devices), "--capacity is less than a gateway starts with",
-    fits_without_largest(capacities, gateways, devices, at_once),
+    fits_without_largest(capacities, staying(gateways, []), devices, at_once),
     "--capacity leaves too little room for the devices without the --at-once largest gateways"
 
 pub Scenario is cli.Cli {
   old as "--old PERCENT",
   limits as "--limit N",
   capacities as "--capacity N",
+  retiring as "--retire GATEWAY",
   loss as "--loss PERCENT",
   crashes as "--crash GATEWAY@TICK"
 }
@@ -70,11 +79,18 @@ pub fn Scenario.capacity_of(self, index: Size) -> Capacity? {
   if @capacities.is_empty() { none } else { @capacities[index % @capacities.size] }
 }
 
-// Returns each gateway's share of the devices. Without capacities, they all weigh the same.
+// Returns each gateway's share of the devices. Without capacities, those that stay all weigh the
+// same.
 pub fn Scenario.shares(self) -> List<Int> {
-  weights = List.filled_by(@gateways, index => Int(@capacity_of(index) else 1))
+  var weights = List.filled_by(@gateways, index => Int(@capacity_of(index) else 1))
+  for index in @retiring { weights[index] = 0 }
   total = weights.sum()
   weights.map(weight => (@devices * weight).ceil_div(total))
+}
+
+// Returns the gateways that aren't to retire.
+fn staying(gateways: GatewayCount, retiring: [Count]) -> List<Int> {
+  List.filled_by(gateways, index => index).filter(index => not retiring.has(index))
 }
 
 // Returns each gateway's capacity, or an empty list if none was given.
@@ -94,10 +110,12 @@ fn fits_at_start(capacities: [Capacity], gateways: GatewayCount, devices: Device
 
 fn fits_without_largest(
   capacities: [Capacity],
-  gateways: GatewayCount,
+  gateways: [Int],
   devices: DeviceCount,
   at_once: Positive,
 ) -> Bool {
-  ascending = for_each_gateway(capacities, gateways).sorted()
-  capacities.is_empty() or devices <= ascending.first_items(max(gateways - at_once, 0)).sum()
+  if capacities.is_empty() { return true }
+
+  ascending = gateways.map(index => Int(capacities[index % capacities.size])).sorted()
+  devices <= ascending.first_items(max(gateways.size - at_once, 0)).sum()
 }
