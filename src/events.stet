@@ -6,6 +6,7 @@ pub data Events {
   now: Tick,
   crashes: List<Crashed> = [],
   restarts: List<Restarted> = [],
+  retired: List<GatewayId> = [],  // Each is among the restarts too.
   drain_begun: DrainBegun? = none,
   activity: List<Activity> = [],  // One for each gateway that ran.
   delivered: List<Reply> = [],    // The replies that reached their devices.
@@ -19,7 +20,7 @@ pub data Events {
 
 pub data Crashed { gateway: GatewayId, victims: List<DeviceId> }
 
-// A planned restart, with what the gateway still held.
+// A planned restart or retirement, with what the gateway still held.
 pub data Restarted { gateway: GatewayId, devices_left: Int, had_commands: Bool }
 
 pub data DrainBegun { gateway: GatewayId, connections: Int }

@@ -33,7 +33,7 @@ pub data Drain {
   end: DrainEnd? = none,
 }
 
-pub type DrainEnd = restarted(Tick) | crashed(Tick)
+pub type DrainEnd = restarted(Tick) | retired(Tick) | crashed(Tick)
 
 pub data CrashRecord {
   tick: Tick,
@@ -74,6 +74,8 @@ pub fn Metrics.observe(edit self, events: Events) {
   @observe_outages(events)
   @observe_commands(events)
 
+  // Only a drain's first end counts, so this comes first.
+  for gateway in events.retired { @end_drain(gateway, :retired(events.now)) }
   for crash in events.crashes { @end_drain(crash.gateway, :crashed(events.now)) }
   for restart in events.restarts { @end_drain(restart.gateway, :restarted(events.now)) }
   if events.drain_begun is some(begun) {

@@ -84,6 +84,7 @@ fn milestones(metrics: Metrics, first: Tick, last: Tick) -> Text {
   for gateway, drain in metrics.drains {
     all.push((drain.began_at, "drain {Int(gateway)}"))
     if drain.end is some(:restarted(tick)) { all.push((tick, "restart {Int(gateway)}")) }
+    if drain.end is some(:retired(tick)) { all.push((tick, "retire {Int(gateway)}")) }
   }
 
   for crash in metrics.crashes { all.push((crash.tick, "CRASH {Int(crash.gateway)}")) }
@@ -105,6 +106,7 @@ fn cells(numbers: [Int]) -> List<Text> { numbers.map(number => "{number}") }
 fn drain_result(drain: Drain) -> Text {
   match drain.end {
     some(:restarted(tick)) => "restarted at tick {tick}"
+    some(:retired(tick)) => "retired at tick {tick}"
     some(:crashed(tick)) => "crashed at tick {tick}, with {drain.left} left"
     none => "still draining, with {drain.left} left"
   }

@@ -1,5 +1,6 @@
 // Runs the gateways and the thermostats over the network, and plays everything around them: the
-// operator who restarts each gateway in turn, the crashes, and the customers who issue commands.
+// operator who restarts or retires each gateway in turn, the crashes, and the customers who issue
+// commands.
 part world_terms
 
 import random
@@ -18,9 +19,16 @@ import ./thermostat { Thermostat }
 const max_surprise_gap = 400
 
 // The machine that a gateway runs on. While it's down, what's sent to it is lost.
-pub data Host { gateway: Gateway, up_at: Tick = 0 }
+pub data Host { gateway: Gateway, up_at: Tick = 0, retired_at: Tick? = none }
 
-fn Host.is_open(self, now: Tick) -> Bool { @up_at <= now and not @gateway.is_draining }
+pub fn Host.is_retired(self) -> Bool { @retired_at is not none }
+
+fn Host.is_up(self, now: Tick) -> Bool { @up_at <= now and not @is_retired() }
+
+fn Host.is_open(self, now: Tick) -> Bool { @is_up(now) and not @gateway.is_draining }
+
+// Whether it's draining, or is down and will be back.
+fn Host.is_closed_for_now(self, now: Tick) -> Bool { not @is_open(now) and not @is_retired() }
 
 pub type World {
   pub readonly scenario: Scenario,
@@ -166,6 +174,8 @@ pub fn World.step(edit self) -> Events {
   var events = Events { now: @now }
   for gateway in @due_crashes() { events.crashes.push(@crash(gateway)) }
   events.restarts = @restart_drained()
+  events.retired =
+    @hosts.filter_map(host => if host.retired_at == @now { host.gateway.id } else { none })
   events.drain_begun = @begin_next_drain()
   @begin_rebalancing()
   has_commands = @are_commands_due()
@@ -223,9 +233,9 @@ fn World.is_in_upheaval(self) -> Bool {
   not @are_all_back() or @surprises_left > 0 or @scenario.crashes.any(crash => crash.tick > @now)
 }
 
-// Whether every gateway has had its planned restart, and is up.
+// Whether every gateway has retired, or else has had its planned restart and is up.
 fn World.are_all_back(self) -> Bool {
-  @next_to_drain >= @hosts.size and @hosts.all(host => host.is_open(@now))
+  @next_to_drain >= @hosts.size and not @hosts.any(host => host.is_closed_for_now(@now))
 }
 
 fn World.due_crashes(edit self) -> List<GatewayId> {
@@ -282,7 +292,11 @@ fn World.restart_drained(edit self) -> List<Restarted> {
   for restart in restarts {
     invariant every due in restarts { holds_nobody(@hosts, due.gateway) }
 
-    @take_down(restart.gateway)
+    if @is_leaving(Int(restart.gateway)) {
+      @retire(restart.gateway)
+    } else {
+      @take_down(restart.gateway)
+    }
   }
 
   restarts
@@ -294,7 +308,7 @@ fn World.begin_next_drain(edit self) -> DrainBegun? {
     not may_have_victims((old @hosts)[Int(begun.gateway)].gateway, @now)
   }
 
-  if @hosts.count(host => not host.is_open(@now)) >= @scenario.at_once { return none }
+  if @hosts.count(host => host.is_closed_for_now(@now)) >= @scenario.at_once { return none }
   edit host = @hosts.get(@next_to_drain) else return none
   if host.gateway.is_paused(@now) { return none }
 
@@ -328,6 +342,19 @@ fn World.take_down(edit self, gateway: GatewayId) {
   @victims = proof_only(@victims + victims_of(host.gateway, @devices, @now))
   host.gateway.reboot(fork(edit @rng))
   host.up_at = @now + @scenario.downtime
+}
+
+// Whether the gateway is in the drain that it won't come back from.
+fn World.is_leaving(self, index: Int) -> Bool {
+  @hosts[index].gateway.is_draining and @scenario.retiring.has(index)
+}
+
+// It can't say so itself, and its silence would pass for a crash. So the operator tells the others.
+fn World.retire(edit self, gateway: GatewayId) {
+  edit host = @hosts[Int(gateway)]
+  host.gateway.reboot(fork(edit @rng))
+  host.retired_at = @now
+  for edit other in @hosts { other.gateway.retire_peer(gateway) }
 }
 
 // Customers tend to press a button several times, so a device often gets a run of commands.
@@ -364,7 +391,7 @@ fn World.issue(edit self, index: Int, gateway: GatewayId) -> Command {
 // A command goes to its device's gateway, or else to any that's open. If there's none, the
 // customer can't issue it.
 fn World.route(edit self, device: DeviceId) -> GatewayId? {
-  if @online_at[Int(device)] is some(home) and @hosts[Int(home)].up_at <= @now { return home }
+  if @online_at[Int(device)] is some(home) and @hosts[Int(home)].is_up(@now) { return home }
 
   open = @hosts.filter_map(host => if host.is_open(@now) { host.gateway.id } else { none })
 
@@ -380,7 +407,7 @@ fn World.run_gateways(edit self) -> List<Activity> {
   for index in 0..@hosts.size {
     invariant every ran in activity { Int(ran.gateway) < index }
 
-    if @hosts[index].up_at > @now { continue }
+    if not @hosts[index].is_up(@now) { continue }
     activity.push(@run_gateway(index, replace(edit inboxes[index], Inbox {})))
   }
 

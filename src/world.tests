@@ -239,3 +239,43 @@ test "the audit names the same tick as a look for every command in every tick" (
 
   expect outcome.audit.first_broken.get(:none_lost) == lost_at
 }
+
+test "the next drain begins in the tick that a gateway retires, and none of them pauses for it" {
+  var world =
+    World(Scenario { devices: 400, retiring: [0, 2], downtime: 200, loss: 0, surprises: 0 })
+  history = play(edit world)
+  retirements = history.filter(tick => not tick.retired.is_empty())
+  expect retirements.map(tick => (tick.retired.map(id => Int(id)), tick.drain_begun?.gateway))
+    == [([0], some(GatewayId(1))), ([2], some(GatewayId(3)))]
+
+  for tick in retirements {
+    expect history[tick.now - 1..tick.now + 10].all(
+      later => later.activity.all(ran => not ran.is_paused)
+    )
+  }
+}
+
+test "a later crash of a retired gateway has no victims, and no downtime to wait for" {
+  crashes: List<Crash> = [Crash { gateway: 3, tick: 1500 }]
+  var world = World(Scenario {
+    devices: 40,
+    retiring: [3],
+    downtime: each(1, 300),
+    loss: 0,
+    surprises: 0,
+    crashes,
+  })
+
+  history = play(edit world)
+  expect history[1499].crashes == [Crashed { gateway: GatewayId(3), victims: [] }]
+  expect world.now < 1530 and history[1490..].all(tick => tick.activity.size == 3)
+}
+
+test "a crash before its drain doesn't retire a gateway" {
+  crashes: List<Crash> = [Crash { gateway: 2, tick: 2 }]
+  var world = World(Scenario { devices: 400, retiring: [2], surprises: 0, crashes })
+  history = play(edit world)
+  expect history.flat_map(tick => tick.restarts).map(restart => Int(restart.gateway))
+    == [0, 1, 2, 3]
+  expect history.flat_map(tick => tick.retired) == [GatewayId(2)]
+}

@@ -41,6 +41,14 @@ expect_exit 0 --devices 1200 --capacity 400 --old 100 --rebalance --surprises 0 
 expect_exit 0 --capacity 3000 --capacity 9000 --rebalance --loss 10
 expect_exit 0 --rebalance --surprises 0 --loss 0 --crash 0@800 --max-ticks 2000
 
+# Nothing waits for a retired gateway, not even after its crash.
+calm='--surprises 0 --loss 0'
+expect_exit 0 $calm --gateways 3 --devices 30 --old 0 --retire 0 --downtime 1000 --max-ticks 2500
+expect_exit 0 --retire 0 --capacity 6000 --surprises 0 --loss 10
+expect_exit 0 $calm --gateways 6 --retire 0 --retire 2 --at-once 2 --rebalance --crash 0@600 \
+  --max-ticks 4000
+expect_text '0   600        0  nobody was connected'
+
 expect_exit 3 --max-ticks 40
 expect_text 'still draining'
 
