@@ -61,8 +61,8 @@ pub fn Audit.rules(self) -> List<Rule> {
   Rule.all.filter(rule => rule is not :within_capacity or not @capacities.is_empty())
 }
 
-// `disks` has each gateway's inspection at the end of the tick, and `is_stored` says whether any of
-// them holds a command then.
+// `disks` has each gateway's inspection at the end of the tick, and `is_stored` says whether any
+// that hasn't retired holds a command then.
 pub fn Audit.observe(
   edit self,
   events: Events,
@@ -102,14 +102,15 @@ pub fn Audit.observe(
 }
 
 // A backlog can grow for the whole run, so it's too slow to look for all of it in every tick. But
-// a command can only go missing in a tick in which it's issued, or in which it leaves a disk.
+// a command can only go missing in a tick in which it's issued, it leaves a disk, or a gateway
+// retires.
 fn Audit.observe_disks(
   edit self,
   events: Events,
   disks: [Inspection],
   is_stored: fn(Command) -> Bool,
 ) {
-  var is_amiss = not events.issued.all(is_stored)
+  var is_amiss = not events.issued.all(is_stored) or not events.retired.is_empty()
   for index, disk in disks {
     dropped = disk.changes.dropped
     is_accounted_for = disk.size == @disk_sizes[index] + disk.changes.added - dropped.size

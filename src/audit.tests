@@ -148,6 +148,14 @@ test "it sees a command that's issued and never stored, whatever the backlog" {
   expect audit.first_broken.get(:none_lost) == 1
 }
 
+test "it sees a command that a gateway retires with, whatever the backlog" {
+  issued = commands(List.filled_by(5000, i => i + 1))
+  var audit = Audit([], 1)
+  audit.observe(Events { now: 1, issued }, [], _ => true)
+  audit.observe(Events { now: 2, retired: [GatewayId(0)] }, [], command => command.number != 5000)
+  expect audit.first_broken.get(:none_lost) == 2
+}
+
 test "if no inspection shows a loss, it still sees it within n ticks among n thousand commands" {
   (backlog, seen_at) = each((1000, 7), (1001, 8), (5000, 10))
   lost_number = each(1, backlog)

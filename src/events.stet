@@ -6,7 +6,7 @@ pub data Events {
   now: Tick,
   crashes: List<Crashed> = [],
   restarts: List<Restarted> = [],
-  retired: List<GatewayId> = [],  // Each is among the restarts too.
+  retired: List<GatewayId> = [],  // Each is among the crashes or the restarts too.
   drain_begun: DrainBegun? = none,
   activity: List<Activity> = [],  // One for each gateway that ran.
   delivered: List<Reply> = [],    // The replies that reached their devices.

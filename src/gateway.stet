@@ -53,14 +53,14 @@ pub type Gateway {
   }
   claim every pub method except [begin_rebalancing] { @share == old @share }
   // Only a tick or a reboot changes the connections or the credits, or what it knows of others
-  // unless one of them retires.
+  // and of crash victims, unless one of those others retires.
   claim every pub method except [step, reboot] {
     identical(@links, old @links)
       and identical(@wallet, old @wallet)
       and @walk_ins == old @walk_ins
       and @promises == old @promises
-      and identical(@victims, old @victims)
   }
+  claim every pub method except [step, reboot, take_over] { identical(@victims, old @victims) }
   claim every pub method except [step, reboot, retire_peer] { identical(@peers, old @peers) }
   // Only a tick drops a command.
   claim every pub method except [step] {
@@ -163,6 +163,17 @@ pub fn Gateway.begin_drain(edit self) { @is_draining = true }
 pub fn Gateway.begin_rebalancing(edit self, share: Size) { @share = share }
 
 pub fn Gateway.retire_peer(edit self, peer: GatewayId) { @peers.retire(peer) }
+
+// Takes on what a retired gateway's disk has left undone: its victims and its commands.
+pub fn Gateway.take_over(edit self, retired: Gateway) {
+  for device, lost in retired.victims {
+    @victims[device] = max(lost, @victims.get(device) else lost)
+  }
+
+  for device in retired.mailbox.devices() {
+    for command in retired.mailbox.pending(device) { @mailbox.store(command) }
+  }
+}
 
 pub fn Gateway.is_ready_to_restart(self, now: Tick) -> Bool {
   claim if result {

@@ -432,3 +432,18 @@ test "it drains without a retired peer, even after a crash, and spends none of i
   later = gateway.step(20, Inbox { letters: [letter(2, status(19)), letter(2, :grant(20, 1))] })
   expect later.destinations() == [2] and gateway.is_ready_to_restart(20)
 }
+
+test "it takes over a retired gateway's commands and victims, and keeps its own" {
+  var retired = gateway_with(2), gateway = gateway_with(0)
+  retired.submit(command(0, 2))
+  retired.reboot(random.new(2))
+  gateway.submit(command(0, 1))
+  _ = gateway.step(1, Inbox { requests: [hello(1)] })
+  gateway.reboot(random.new(3))
+  gateway.take_over(retired)
+
+  // Device 1 lost session 1 here, so word of that session isn't enough.
+  outbox = gateway.step(5, Inbox { letters: calm(5) + [found(0, 1), found(1, 1)] })
+  expect outbox.letters_to(1)[0] == :handoff([command(0, 1), command(0, 2)])
+  expect outbox.status().is_absorbing and gateway.victims.keys() == [DeviceId(1)]
+}

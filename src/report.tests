@@ -12,6 +12,14 @@ test "a run that's cut short says what was left undone" {
   expect text.contains("Not counted: 10 still offline.\n")
 }
 
+test "a retiring drain that a crash ends reads as retired, and the crash is listed too" {
+  crashes: List<Crash> = [Crash { gateway: 0, tick: 6 }]
+  text =
+    render(simulation.run(Scenario { devices: 40, retiring: [0], loss: 0, crashes, max_ticks: 6 }))
+  expect text.contains("  retired at tick 6\n") and text.contains(" CRASH 0, retire 0\n")
+  expect text.contains("        0     6       10  10 still offline\n")
+}
+
 test "a broken rule is named, with its tick" {
   var audit = Audit([], 1)
   never_issued = Command { device: DeviceId(0), number: 1, degrees: 20 }

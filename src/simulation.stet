@@ -40,6 +40,7 @@ pub fn Outcome.observe(edit self, events: Events) {
   @metrics.observe(events)
 }
 
+// Nothing on a retired gateway's disk will ever be delivered from there.
 fn is_stored(world: World, command: Command) -> Bool {
-  world.hosts.any(host => host.gateway.mailbox.holds(command))
+  world.hosts.any(host => not host.is_retired() and host.gateway.mailbox.holds(command))
 }

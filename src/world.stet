@@ -191,7 +191,7 @@ pub fn World.step(edit self) -> Events {
 // Whether nothing more is to happen, every device has been back, and no command is waiting.
 pub fn World.is_settled(self) -> Bool {
   @stragglers == []
-    and @hosts.all(host => host.gateway.mailbox.is_empty())
+    and @hosts.all(host => host.is_retired() or host.gateway.mailbox.is_empty())
     and (not @scenario.rebalance or @is_rebalanced())
 }
 
@@ -270,7 +270,7 @@ fn World.crash(edit self, gateway: GatewayId) -> Crashed {
     body: :reset,
   }))
 
-  @take_down(gateway)
+  @switch_off(gateway)
   Crashed { gateway, victims }
 }
 
@@ -292,11 +292,7 @@ fn World.restart_drained(edit self) -> List<Restarted> {
   for restart in restarts {
     invariant every due in restarts { holds_nobody(@hosts, due.gateway) }
 
-    if @is_leaving(Int(restart.gateway)) {
-      @retire(restart.gateway)
-    } else {
-      @take_down(restart.gateway)
-    }
+    @switch_off(restart.gateway)
   }
 
   restarts
@@ -331,6 +327,11 @@ fn World.devices_online_at(self, gateway: GatewayId) -> List<DeviceId> {
   })
 }
 
+// This ends any drain that the gateway is in, whether it's planned or a crash.
+fn World.switch_off(edit self, gateway: GatewayId) {
+  if @is_leaving(Int(gateway)) { @retire(gateway) } else { @take_down(gateway) }
+}
+
 fn World.take_down(edit self, gateway: GatewayId) {
   proved require @last_run < @now
   claim if holds_nobody(old @hosts, gateway) { @victims.size == old @victims.size }
@@ -350,11 +351,25 @@ fn World.is_leaving(self, index: Int) -> Bool {
 }
 
 // It can't say so itself, and its silence would pass for a crash. So the operator tells the others.
+// If it crashed, its disk may have commands and victims, which the operator copies to an heir.
 fn World.retire(edit self, gateway: GatewayId) {
+  heir = @find_heir()
   edit host = @hosts[Int(gateway)]
   host.gateway.reboot(fork(edit @rng))
   host.retired_at = @now
+  @hosts[heir].gateway.take_over(copy host.gateway)
   for edit other in @hosts { other.gateway.retire_peer(gateway) }
+}
+
+// It's the next gateway to be drained, so that no drain begins while the victims need the room.
+// After the last, it's the first that stays.
+fn World.find_heir(self) -> Int {
+  for step in 0..@hosts.size {
+    index = (@next_to_drain + step) % @hosts.size
+    if not @hosts[index].is_retired() and not @is_leaving(index) { return index }
+  }
+
+  panic("a scenario leaves gateways that stay")
 }
 
 // Customers tend to press a button several times, so a device often gets a run of commands.

@@ -1,5 +1,5 @@
 import ./audit { Rule }
-import ./scenario { Crash }
+import ./scenario { Count, Crash }
 import ./simulation { Outcome }
 
 // Returns each tick's events, until the world has settled.
@@ -278,4 +278,30 @@ test "a crash before its drain doesn't retire a gateway" {
   expect history.flat_map(tick => tick.restarts).map(restart => Int(restart.gateway))
     == [0, 1, 2, 3]
   expect history.flat_map(tick => tick.retired) == [GatewayId(2)]
+}
+
+test "a crash in its drain retires a gateway, and no drain begins until its victims are back" {
+  crashes: List<Crash> = [Crash { gateway: 0, tick: 20 }]
+  retiring: List<Count> = each([0], [0, 1])
+  var world =
+    World(Scenario { devices: 400, limits: [2], retiring, downtime: 500, surprises: 0, crashes })
+  history = play(edit world)[19..]
+  victims = history[0].crashes[0].victims
+  expect history[0].retired == [GatewayId(0)] and victims.size > 50
+
+  began = history.find_where(tick => tick.drain_begun is not none) else panic("no drain began")
+  expect began < 500
+  expect Set.of(history[..began].flat_map(tick => tick.came_online)).has_all(Set.of(victims))
+  expect world.devices.map(device => device.applied.size) == world.commands_issued
+}
+
+test "the audit doesn't count a command that's only on a retired gateway's disk" {
+  var outcome = Outcome(Scenario { devices: 20, loss: 100, surprises: 0 })
+  for now in 1..=5 {
+    events = outcome.world.step()
+    if now == 5 { outcome.world.hosts[2].retired_at = now }
+    outcome.observe(events)
+  }
+
+  expect outcome.audit.first_broken == Map.of_pairs([(Rule.none_lost, 5)])
 }

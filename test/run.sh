@@ -49,6 +49,10 @@ expect_exit 0 $calm --gateways 6 --retire 0 --retire 2 --at-once 2 --rebalance -
   --max-ticks 4000
 expect_text '0   600        0  nobody was connected'
 
+# A crash ends its drain, with thousands of victims and with commands on its disk.
+expect_exit 0 --retire 0 --crash 0@40 --loss 10
+expect_text 'retired at tick 40'
+
 expect_exit 3 --max-ticks 40
 expect_text 'still draining'
 
