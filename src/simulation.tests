@@ -1,7 +1,7 @@
 import ./gateway { Gateway }
 import ./metrics { Cause }
 import ./protocol { DeviceId, Firmware, GatewayId, Limit }
-import ./scenario { Crash }
+import ./scenario { Count, Crash }
 
 type Small = Int where 0 <= it <= 4
 type Loss = Int where 0 <= it <= 100
@@ -213,7 +213,7 @@ test "drains of old devices don't wait for good on nearly full gateways" {
 
 // Gives the gateways the least capacity that's allowed, and then each its `extra`.
 fn Scenario.with_tight_capacities(self, extra: [Small; 3]) -> Scenario {
-  least = max(@devices.ceil_div(@gateways - @at_once), 1)
+  least = max(@devices.ceil_div(@gateways - Set.of(@retiring).size - @at_once), 1)
   Scenario { ..self, capacities: extra.map(more => least + more * more) }
 }
 
@@ -272,7 +272,13 @@ fn share_of(scenario: Scenario, index: Int) -> Int {
     scenario.capacities.map(c => Int(c))
   }
 
-  total = List.filled_by(scenario.gateways, other => weights[other % weights.size]).sum()
+  if scenario.retiring.has(index) { return 0 }
+
+  total = List
+    .filled_by(scenario.gateways, other => {
+      if scenario.retiring.has(other) { 0 } else { weights[other % weights.size] }
+    })
+    .sum()
   (scenario.devices * weights[index % weights.size] + total - 1) / total
 }
 
@@ -301,7 +307,7 @@ fn play_rebalancing(scenario: Scenario) -> Outcome {
     outcome.observe(events)
 
     world = outcome.world
-    are_all_back = events.activity.size == scenario.gateways
+    are_all_back = events.activity.size == scenario.gateways - Set.of(scenario.retiring).size
       and outcome.metrics.drains.count((_, drain) => drain.end is not none) == scenario.gateways
     if are_all_back { have_all_been_back = true }
     if are_all_back and was_even and scenario.crashes.all(crash => crash.tick < world.now) {
@@ -366,4 +372,93 @@ test "moves pause for a crash, and repair one that comes long after the fleet wa
   expect not releases.any(sample => tick + 5 <= sample.now <= back_at)
   expect releases.any(sample => sample.now > back_at)
   expect outcome.world.hosts.all(host => 97 <= host.gateway.connection_count() <= 101)
+}
+
+// Adds one to three gateways to a sketch's fleet, and retires as many, from anywhere in it.
+data Shrinking { sketch: Sketch, first: u8, others: [u8?; 2], extra: [Small; 3]? }
+
+fn Shrinking.scenario(self, rebalance: Bool, loss: Loss, max_ticks: Int) -> Scenario {
+  small = @sketch.scenario(loss, max_ticks)
+  picks = [@first] + @others.filter_map(pick => pick)
+  gateways = small.gateways + picks.size
+  retiring = picks.map(pick => Count(Int(pick) % gateways))
+  scenario = Scenario { ..small, gateways, retiring, rebalance }
+  if @extra is some(amounts) { scenario.with_tight_capacities(amounts) } else { scenario }
+}
+
+test "a retired gateway does nothing more and no rule is broken, however many messages are lost" (
+  shrinking: Shrinking,
+  rebalance: Bool,
+  loss: Loss,
+) {
+  set_time_limit(120s)
+  scenario = shrinking.scenario(rebalance, loss, max_ticks: 300)
+  var outcome = Outcome(scenario), retired = List<GatewayId>()
+  while outcome.world.now < scenario.max_ticks {
+    events = outcome.world.step()
+    outcome.observe(events)
+    expect events.crashes.all(crash => crash.victims.is_empty() or not retired.has(crash.gateway))
+
+    retired += events.retired
+    for id in retired {
+      expect scenario.retiring.has(Int(id))
+      expect outcome.world.hosts[Int(id)].gateway.connection_count() == 0
+      expect not events.activity.any(activity => activity.gateway == id)
+    }
+  }
+
+  expect outcome.audit.first_broken.is_empty()
+}
+
+test "until a gateway retires, the run goes as it would without the option" (
+  shrinking: Shrinking,
+  rebalance: Bool,
+  loss: LightLoss,
+) {
+  set_time_limit(120s)
+  scenario = shrinking.scenario(rebalance, loss, max_ticks: 300)
+  var world = World(scenario), plain = World(Scenario { ..scenario, retiring: [] })
+  while world.now < scenario.max_ticks {
+    (events, expected) = (world.step(), plain.step())
+    if not events.retired.is_empty() { break }
+    expect events == expected
+  }
+}
+
+test "a shrinking fleet finishes, with up to 10% of messages lost" (
+  shrinking: Shrinking,
+  rebalance: Bool,
+  loss: LightLoss,
+) {
+  set_time_limit(120s)
+  scenario = shrinking.scenario(rebalance, loss, max_ticks: 20_000)
+  outcome = if rebalance { play_rebalancing(scenario) } else { run(scenario) }
+  expect outcome.world.is_settled() and outcome.audit.first_broken.is_empty()
+  expect outcome.world.devices.sum(device => device.applied.size) == outcome.metrics.commands_issued
+  for index in 0..scenario.gateways {
+    is_retired = outcome.metrics.drains[GatewayId(index)].end is some(:retired(_))
+    expect is_retired == scenario.retiring.has(index)
+  }
+}
+
+// With the second, the heir is the first gateway that stays. With the third, it crashes too.
+test "no rule is broken by a crash early or late in a retiring gateway's drain" {
+  set_time_limit(120s)
+  (leaving, crashing): (Count, List<Count>) = each((0, [0]), (3, [3]), (0, [0, 1]))
+  fleet = Scenario {
+    devices: 60,
+    limits: [2],
+    retiring: [leaving],
+    loss: 10,
+    surprises: 0,
+    commands: 2,
+  }
+
+  drain = run(fleet).metrics.drains[GatewayId(leaving)]
+  some(:retired(ended_at)) = drain.end else panic("it retires")
+  tick = drain.began_at + 1 + (ended_at - drain.began_at - 1) * each(0..=8) / 8
+
+  outcome = run(Scenario { ..fleet, crashes: crashing.map(gateway => Crash { gateway, tick }) })
+  expect outcome.world.is_settled() and outcome.audit.first_broken.is_empty()
+  expect outcome.metrics.drains[GatewayId(leaving)].end == :retired(tick)
 }
