@@ -62,6 +62,7 @@ pub type Gateway {
   }
   claim every pub method except [step, reboot, take_over] { identical(@victims, old @victims) }
   claim every pub method except [step, reboot, retire_peer] { identical(@peers, old @peers) }
+  claim every pub method except [retire_peer] { identical(@peers.retired, old @peers.retired) }
   // Only a tick drops a command.
   claim every pub method except [step] {
     every command: Command {
@@ -86,6 +87,7 @@ pub fn Gateway.new(
   claim result.capacity == capacity and result.share is none
   claim result.id == id and result.limit == limit and result.peers.gateway_count == gateway_count
   claim every _, known in result.peers.latest { known is none }
+  claim result.peers.retired.is_empty() and not result.is_draining
   claim every peer: GatewayId, tick: Tick { result.wallet.balance(peer, tick) == 0 }
   claim every _, link in result.links {
     link.session == 0 and link.heard_at == 0 and link.applied == 0
@@ -124,7 +126,7 @@ pub fn Gateway.reboot(edit self, take rng: random.Rng) {
     (old @links).has(device) or @victims.get(device) == lost
   }
 
-  claim @links.is_empty()
+  claim @links.is_empty() and not @is_draining
   claim identical(@mailbox, old @mailbox)
   claim every _, known in @peers.latest { known is none }
   claim every peer: GatewayId, tick: Tick { @wallet.balance(peer, tick) == 0 }
@@ -166,12 +168,30 @@ pub fn Gateway.retire_peer(edit self, peer: GatewayId) { @peers.retire(peer) }
 
 // Takes on what a retired gateway's disk has left undone: its victims and its commands.
 pub fn Gateway.take_over(edit self, retired: Gateway) {
+  claim every device, lost in retired.victims {
+    @victims.get(device) is some(listed) and listed >= lost
+  }
+
+  claim every device, lost in old @victims {
+    @victims.get(device) is some(listed) and listed >= lost
+  }
+
+  claim every command: Command {
+    @mailbox.holds(command) == (retired.mailbox.holds(command) or (old @mailbox).holds(command))
+  }
+
   for device, lost in retired.victims {
     @victims[device] = max(lost, @victims.get(device) else lost)
   }
 
-  for device in retired.mailbox.devices() {
-    for command in retired.mailbox.pending(device) { @mailbox.store(command) }
+  commands = retired.mailbox.devices().flat_map(device => retired.mailbox.pending(device))
+  prove every command: Command { commands.has(command) == retired.mailbox.holds(command) }
+  for done, command in commands {
+    invariant every other: Command {
+      @mailbox.holds(other) == (commands[..done].has(other) or (old @mailbox).holds(other))
+    }
+
+    @mailbox.store(command)
   }
 }
 
@@ -271,6 +291,9 @@ pub fn Gateway.step(edit self, now: Tick, inbox: Inbox) -> Outbox {
   }
 
   claim every peer: GatewayId { is_known_from(inbox.letters, peer, old @peers, @peers) }
+
+  claim @is_draining == old @is_draining
+  claim if (old @victims).is_empty() { @victims.is_empty() }
 
   // A victim leaves the list only on word of a later session than the one that it lost.
   claim every device, lost in old @victims {
@@ -429,6 +452,8 @@ fn Gateway.read_letters(edit self, letters: [Letter]) -> List<Letter> {
   }
 
   claim @peers.gateway_count == old @peers.gateway_count
+  claim identical(@peers.retired, old @peers.retired)
+  claim if (old @victims).is_empty() { @victims.is_empty() }
   claim every answer in result { repeats_record(answer.body, old self) }
   claim every peer: GatewayId { is_known_from(letters, peer, old @peers, @peers) }
   claim every device, lost in old @victims {
@@ -469,6 +494,8 @@ fn Gateway.read_letters(edit self, letters: [Letter]) -> List<Letter> {
 fn Gateway.read_letter(edit self, letter: Letter) -> LetterBody? {
   claim result is none | some(:found(_) | :handoff(_))
   claim @peers.gateway_count == old @peers.gateway_count
+  claim identical(@peers.retired, old @peers.retired)
+  claim if (old @victims).is_empty() { @victims.is_empty() }
   claim if result is some(body) { repeats_record(body, old self) }
   claim every peer: GatewayId { is_known_from([letter], peer, old @peers, @peers) }
   claim every device, lost in old @victims {
@@ -547,6 +574,7 @@ fn Gateway.note(edit self, sighting: Sighting) {
 
 fn Gateway.answer_pings(edit self, now: Tick, requests: [Request]) -> List<Reply> {
   claim are_routine(result) and identical(@wallet, old @wallet)
+  claim if (old @victims).is_empty() { @victims.is_empty() }
   claim every reply in result {
     reply.body is :pong
       or (reply.body is :reset and not (old self).holds(reply.device, reply.session))

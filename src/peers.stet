@@ -42,6 +42,15 @@ pub fn Peers.forgotten(self) -> Peers { Peers(@own_id, @gateway_count, copy @ret
 
 // From now on, it neither waits for `peer` nor writes to it, nor sends devices there.
 pub fn Peers.retire(edit self, peer: GatewayId) {
+  claim @own_id == old @own_id and @gateway_count == old @gateway_count
+  claim every other: GatewayId {
+    @retired.has(other) == (other == peer or (old @retired).has(other))
+  }
+
+  claim every other: GatewayId {
+    heard_from(self, other) == if other == peer { none } else { heard_from(old self, other) }
+  }
+
   @latest.retain((id, _) => id != peer)
   _ = @retired.add(peer)
 }
@@ -53,6 +62,7 @@ pub spec fn heard_from(peers: Peers, peer: GatewayId) -> Status? {
 
 pub fn Peers.hear(edit self, peer: GatewayId, status: Status) {
   claim @own_id == old @own_id and @gateway_count == old @gateway_count
+  claim identical(@retired, old @retired)
   claim every other: GatewayId {
     before = heard_from(old self, other)
     is_news = other == peer

@@ -12,7 +12,7 @@ import ./peers { heard_from }
 import ./protocol {
   Command, DeviceId, Firmware, GatewayId, Letter, Reply, Request, Session, Sighting, Status, Tick,
 }
-import ./scenario { Scenario }
+import ./scenario { Count, Scenario }
 import ./thermostat { Thermostat }
 
 // A surprise crash comes at most this many ticks after the one before.
@@ -57,12 +57,33 @@ pub type World {
   // No gateway has ever held more connections than the scenario allows it.
   claim every index, host in @hosts { keeps_capacity(@scenario, index, host.gateway) }
   claim every method { @scenario == old @scenario }
+  // Only a gateway that was named retires. It's for good, and it never holds a connection again.
+  claim every index, host in @hosts {
+    if host.retired_at is not none {
+      is_to_retire(@scenario, index) and host.gateway.connection_count() == 0
+    }
+  }
+  claim every method {
+    every gateway: GatewayId {
+      if has_retired(old @hosts, gateway) { has_retired(@hosts, gateway) }
+    }
+  }
+  // No gateway stops waiting for a peer that hasn't retired.
+  claim every host in @hosts {
+    every peer in host.gateway.peers.retired { has_retired(@hosts, peer) }
+  }
+  // So that an heir gets only a new crash's victims, a gateway's last drain has none on its list.
+  claim every index, host in @hosts {
+    if host.gateway.is_draining and is_to_retire(@scenario, index) {
+      host.gateway.victims.is_empty()
+    }
+  }
   // Each device has applied the first of the commands that were issued to it: in order, and once.
   claim every index, device in @devices { device.applied.is_prefix_of(@history[index]) }
   // No command is lost.
   claim every command: Command {
     if was_issued(@history, command) {
-      was_applied(@devices, command) or is_stored(@hosts, command)
+      was_applied(@devices, command) or is_deliverable(@hosts, command)
     }
   }
   // Whatever is said of a device is true, on the network and in the gateways' records.
@@ -164,6 +185,9 @@ pub fn World.step(edit self) -> Events {
 
   // No gateway runs twice, so what's claimed of one step of a gateway holds for its whole tick.
   claim has_each_once(result.activity)
+
+  // From the tick that it retires in, a gateway doesn't run, so it sends and answers nothing.
+  claim every activity in result.activity { not has_retired(@hosts, activity.gateway) }
   claim every command in result.issued { was_issued(@history, command) }
 
   @now += 1
@@ -257,11 +281,7 @@ fn World.due_crashes(edit self) -> List<GatewayId> {
 // out from the silence.
 fn World.crash(edit self, gateway: GatewayId) -> Crashed {
   proved require @last_run < @now
-  claim every device in @devices {
-    if (old @hosts)[Int(gateway)].gateway.holds(device.id, device.session) {
-      @victims.has(Victim { gateway, device: device.id, session: device.session, since: @now })
-    }
-  }
+  claim has_victims_of(@victims, (old @hosts)[Int(gateway)].gateway, @devices, @now)
 
   victims = @devices_online_at(gateway)
   @replies.send(victims.map(device => Reply {
@@ -329,41 +349,61 @@ fn World.devices_online_at(self, gateway: GatewayId) -> List<DeviceId> {
 
 // This ends any drain that the gateway is in, whether it's planned or a crash.
 fn World.switch_off(edit self, gateway: GatewayId) {
+  proved require @last_run < @now
+
   if @is_leaving(Int(gateway)) { @retire(gateway) } else { @take_down(gateway) }
 }
 
 fn World.take_down(edit self, gateway: GatewayId) {
   proved require @last_run < @now
+  claim has_victims_of(@victims, (old @hosts)[Int(gateway)].gateway, @devices, @now)
   claim if holds_nobody(old @hosts, gateway) { @victims.size == old @victims.size }
   claim every other: GatewayId {
     if holds_nobody(old @hosts, other) { holds_nobody(@hosts, other) }
   }
 
   edit host = @hosts[Int(gateway)]
-  @victims = proof_only(@victims + victims_of(host.gateway, @devices, @now))
+  @victims = proof_only(@victims + victims_of(host.gateway, gateway, @devices, @now))
   host.gateway.reboot(fork(edit @rng))
   host.up_at = @now + @scenario.downtime
 }
 
 // Whether the gateway is in the drain that it won't come back from.
 fn World.is_leaving(self, index: Int) -> Bool {
-  @hosts[index].gateway.is_draining and @scenario.retiring.has(index)
+  @hosts[index].gateway.is_draining and @scenario.retiring.has(Count(index))
 }
 
-// It can't say so itself, and its silence would pass for a crash. So the operator tells the others.
 // If it crashed, its disk may have commands and victims, which the operator copies to an heir.
 fn World.retire(edit self, gateway: GatewayId) {
+  proved require @last_run < @now
+  proved require 0 <= Int(gateway) < @hosts.size and @is_leaving(Int(gateway))
+  claim has_victims_of(@victims, (old @hosts)[Int(gateway)].gateway, @devices, @now)
+  claim if holds_nobody(old @hosts, gateway) { @victims.size == old @victims.size }
+  claim every other: GatewayId {
+    if holds_nobody(old @hosts, other) { holds_nobody(@hosts, other) }
+  }
+
   heir = @find_heir()
   edit host = @hosts[Int(gateway)]
+  @victims = proof_only(@victims + victims_of(host.gateway, GatewayId(heir), @devices, @now))
   host.gateway.reboot(fork(edit @rng))
   host.retired_at = @now
   @hosts[heir].gateway.take_over(copy host.gateway)
-  for edit other in @hosts { other.gateway.retire_peer(gateway) }
+  @announce_retirement(gateway)
+}
+
+// It can't say so itself, and its silence would pass for a crash. So the operator tells the others.
+fn World.announce_retirement(edit self, gateway: GatewayId) {
+  proved require has_retired(@hosts, gateway)
+
+  for index in 0..@hosts.size { @hosts[index].gateway.retire_peer(gateway) }
 }
 
 // It's the next gateway to be drained, so that no drain begins while the victims need the room.
 // After the last, it's the first that stays.
 fn World.find_heir(self) -> Int {
+  claim 0 <= result < @hosts.size and not @hosts[result].is_retired() and not @is_leaving(result)
+
   for step in 0..@hosts.size {
     index = (@next_to_drain + step) % @hosts.size
     if not @hosts[index].is_retired() and not @is_leaving(index) { return index }
@@ -389,6 +429,7 @@ fn World.issue_commands(edit self) -> List<Command> {
 }
 
 fn World.issue(edit self, index: Int, gateway: GatewayId) -> Command {
+  proved require not has_retired(@hosts, gateway)
   claim was_issued(@history, result)
 
   @commands_issued[index] += 1
@@ -406,6 +447,8 @@ fn World.issue(edit self, index: Int, gateway: GatewayId) -> Command {
 // A command goes to its device's gateway, or else to any that's open. If there's none, the
 // customer can't issue it.
 fn World.route(edit self, device: DeviceId) -> GatewayId? {
+  claim if result is some(gateway) { not has_retired(@hosts, gateway) }
+
   if @online_at[Int(device)] is some(home) and @hosts[Int(home)].is_up(@now) { return home }
 
   open = @hosts.filter_map(host => if host.is_open(@now) { host.gateway.id } else { none })
@@ -416,6 +459,7 @@ fn World.route(edit self, device: DeviceId) -> GatewayId? {
 fn World.run_gateways(edit self) -> List<Activity> {
   claim every activity in result { keeps_pause(@victims, @devices, @now, activity) }
   claim has_each_once(result)
+  claim every activity in result { not has_retired(@hosts, activity.gateway) }
 
   @last_run = proof_only(@now)
   var inboxes = @collect_inboxes(), activity = List<Activity>()
@@ -449,7 +493,7 @@ fn World.collect_inboxes(edit self) -> List<Inbox> {
 }
 
 fn World.run_gateway(edit self, index: Size, take inbox: Inbox) -> Activity {
-  proved require @last_run == @now
+  proved require @last_run == @now and not has_retired(@hosts, GatewayId(index))
   proved require is_true_inbox(@devices, inbox)
   proved require every letter in inbox.letters { is_genuine_letter(@history, letter) }
   proved require every letter in inbox.letters {

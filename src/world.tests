@@ -1,5 +1,5 @@
 import ./audit { Rule }
-import ./scenario { Count, Crash }
+import ./scenario { Crash }
 import ./simulation { Outcome }
 
 // Returns each tick's events, until the world has settled.

@@ -14,6 +14,21 @@ spec fn is_stored(hosts: [Host], command: Command) -> Bool {
   any host in hosts { host.gateway.mailbox.holds(command) }
 }
 
+// Whether it's on a disk that it can still be delivered from.
+spec fn is_deliverable(hosts: [Host], command: Command) -> Bool {
+  any host in hosts {
+    host.retired_at is none and host.gateway.mailbox.holds(command)
+  }
+}
+
+spec fn is_to_retire(scenario: Scenario, index: Int) -> Bool {
+  any named in scenario.retiring { named == index }
+}
+
+spec fn has_retired(hosts: [Host], gateway: GatewayId) -> Bool {
+  hosts.get(Int(gateway)) is some(host) and host.retired_at is not none
+}
+
 // Whether the device has really come as far as the sighting says.
 spec fn is_true_sighting(devices: [Thermostat], sighting: Sighting) -> Bool {
   devices.get(Int(sighting.device)) is some(device)
@@ -71,17 +86,39 @@ spec fn is_genuine_letter(history: [List<Command>], letter: Letter) -> Bool {
   }
 }
 
-// A connection that a gateway held when it went down, in tick `since`.
+// A connection that a gateway held when it went down, in tick `since`. `gateway` has to look for
+// the device. It's the one that went down, or its heir if it retired.
 spec data Victim { gateway: GatewayId, device: DeviceId, session: Session, since: Tick }
 
-spec fn victims_of(gateway: Gateway, devices: [Thermostat], now: Tick) -> [Victim] {
+spec fn victims_of(
+  gateway: Gateway,
+  seeker: GatewayId,
+  devices: [Thermostat],
+  now: Tick,
+) -> [Victim] {
   held = devices.filter(device => gateway.holds(device.id, device.session))
   held.map(device => Victim {
-    gateway: gateway.id,
+    gateway: seeker,
     device: device.id,
     session: device.session,
     since: now,
   })
+}
+
+// Whether every device that the gateway holds is among the victims of this tick.
+spec fn has_victims_of(
+  victims: [Victim],
+  gateway: Gateway,
+  devices: [Thermostat],
+  now: Tick,
+) -> Bool {
+  every device in devices {
+    if gateway.holds(device.id, device.session) {
+      any victim in victims {
+        victim.device == device.id and victim.session == device.session and victim.since == now
+      }
+    }
+  }
 }
 
 // Whether the device has yet to be connected in a later session.
@@ -92,6 +129,7 @@ spec fn is_away(devices: [Thermostat], victim: Victim) -> Bool {
 // Whether its gateway is looking for it, and won't take word of the lost session for its return.
 spec fn is_listed(hosts: [Host], victim: Victim) -> Bool {
   hosts.get(Int(victim.gateway)) is some(host)
+    and host.retired_at is none
     and host.gateway.victims.get(victim.device) is some(lost)
     and lost >= victim.session
 }
