@@ -13,6 +13,7 @@ lost messages. The report shows drain progress, reconnection peaks and time offl
     tmp/main --old 100 --limit 30 --limit 5      # only old devices; every other gateway is small
     tmp/main --gateways 8 --at-once 2 --loss 20  # two drains at a time, on a bad network
     tmp/main --capacity 4400 --rebalance         # cap each gateway, and end level
+    tmp/main --retire 0 --rebalance              # shrink the fleet to three gateways
     tmp/main --help
 
 The same options always give the same report, and `--seed` picks another run. The exit code is 0 if
@@ -43,6 +44,26 @@ With either option, the report has a section "Connections held". It gives each g
 the most that it ever held, the hellos that it refused as full, its share, and how many thermostats
 it moved by rebalancing.
 
+### Retiring gateways
+
+`--retire GATEWAY` drains that gateway in its usual turn, and then switches it off for good instead
+of restarting it. Repeat it to retire more. Naming a gateway twice changes nothing. Until one
+retires, the run goes as it would without the option. From that tick it sends nothing and answers
+nobody, it doesn't count toward `--at-once`, and nothing waits for it. A later crash of it has no
+victims, and doesn't bring it back.
+
+Its drain's result reads "retired at tick N", and the timeline says "retire G". It keeps its row in
+every table. Its share is 0, and the other shares are worked out without it. If a crash ends its
+drain, it retires in that tick, and another gateway takes over its commands and its victims.
+
+The smaller fleet has to be fit for its next rollout. So the run is refused if the gateway doesn't
+exist, if no more than `--at-once` gateways would stay, or if the thermostats wouldn't fit in the
+`--capacity` of those that stay, without the `--at-once` largest of them. An exact fit is allowed.
+
+Thermostats that dial at random still try retired gateways, so retiring most of a fleet is slow.
+With 10% loss, retiring the first 10 of 20 gateways takes about 3,400 ticks, and the first 18 about
+16,000.
+
 ## How it works
 
 - **Credits.** In each tick, an open gateway grants its spare handshakes to the draining ones. It
@@ -59,6 +80,9 @@ it moved by rebalancing.
 - **Crashes.** A gateway releases nobody unless every peer has said, in the last 5 ticks, that it
   has no crash victims. A crashed gateway is silent, and once it's back it reports victims until it
   has seen each of them connected again.
+- **Retirements.** The operator tells every other gateway, so that none takes the silence for a
+  crash. If the gateway did crash, the operator also copies its disk to the next one to be drained,
+  or to the first that stays.
 - **Commands.** They're numbered for each device, which applies only the next number. A gateway with
   commands for a device that's elsewhere asks its peers who has it, and passes them along. It keeps
   its own copies until the device has applied them.
@@ -72,11 +96,13 @@ with src/shedding.stet. NOTES.md has the choices made where the spec is silent.
 These hold for the whole fleet in every scenario, whatever crashes and whichever messages are lost,
 late or out of order:
 - What a thermostat has applied is the first of the commands issued to it, in order and once each.
-- Every other command is still on some gateway's disk.
+- Every other command is still on the disk of a gateway that hasn't retired.
 - From 5 ticks after a crash, no gateway releases anybody until each of the crash's victims has been
   connected again.
 - No gateway ever holds more connections than its capacity.
-- A planned restart cuts nobody off, and no gateway runs twice in a tick.
+- A planned restart or retirement cuts nobody off, and no gateway runs twice in a tick.
+- Only a gateway that `--retire` names can retire. From that tick it holds no connection and doesn't
+  run, for good. No gateway stops waiting for a peer that hasn't retired.
 - It starts with no more than 1,000 gateways and 10,000,000 thermostats.
 
 These hold for one gateway, whatever messages it gets:
@@ -98,7 +124,7 @@ These hold for one gateway, whatever messages it gets:
   counting its connections and its grants of the 8 ticks before. A crash forgets those grants.
 - It releases nobody while it has crash victims on its list, or while a peer's latest status is
   missing, more than 5 ticks old, or reports victims. Nor does its drain begin then, and it isn't
-  ready to restart.
+  ready to restart. A peer that it's been told has retired doesn't count.
 - The status that it sends is true, and a victim leaves its list only on word of a later session.
 - What it tells a peer about a device is what that device said in a ping, or else the state that
   the run began in.
@@ -114,7 +140,7 @@ ticks.
   its peers sent is only audited.
 - That a connection ends only by a crash, a release or a real silence is proved of each end alone.
   For the two together, it's only audited.
-- A gateway's disk is taken to survive a crash.
+- A gateway's disk is taken to survive a crash, and to be copied at once if the crash retires it.
 
 The claims are in src/world.stet, src/gateway.stet and src/thermostat.stet, and their terms in
 src/world_terms.stet and src/gateway_terms.stet.
@@ -127,10 +153,11 @@ too, from the connections that each gateway holds and its record of the most tha
 
 It reports a lost command in the tick that it's lost, however many are waiting. In each tick it
 looks for the new commands, reads each disk's record of what it dropped, and counts what's on the
-disk. If a waiting command was dropped, or a count doesn't match the record, it looks for them all.
-That a mailbox records all that it drops is proved, in src/mailbox.stet. Code that broke that proof,
-and hid the gap with another unrecorded command, would be left to the audit's routine look for them
-all. That comes in every nth tick while n thousand are waiting, and when the run ends.
+disk. If a waiting command was dropped, a count doesn't match the record, or a gateway has just
+retired, it looks for them all. A retired gateway's disk doesn't count. That a mailbox records all
+that it drops is proved, in src/mailbox.stet. Code that broke that proof, and hid the gap with
+another unrecorded command, would be left to the audit's routine look for them all. That comes in
+every nth tick while n thousand are waiting, and when the run ends.
 
 The audit itself is only tested, on made-up events and on real runs that have been tampered with.
 The tests run it on generated fleets with crashes, and with any share of messages lost.
@@ -139,11 +166,13 @@ The tests run it on generated fleets with crashes, and with any share of message
 
 - That drains finish and commands arrive. With up to 40% of messages lost, that's tested on fleets
   of up to 48 thermostats. A larger fleet on so bad a network may never finish.
-- That runs with `--capacity` or `--rebalance` finish, with up to 10% lost, on such fleets and a few
-  of the default size.
+- That runs with `--capacity`, `--rebalance` or `--retire` finish, with up to 10% lost, on such
+  fleets and a few of the default size.
+- That a named gateway retires when its drain ends, that the run is unchanged until then, and that
+  nothing waits for it afterward.
 - That a drain seldom overloads its peers, or finds them full.
-- Which capacities are refused, which gateway a refusal names, and when a draining one takes
-  callers.
+- Which capacities and retirements are refused, which gateway a refusal names, and when a draining
+  one takes callers.
 - The shares, when rebalancing begins, that a gateway knows its old devices from its new ones and
   asks for credits when it has some to move, and that the fleet ends even.
 - Which of the next 60 ticks a refusal names, and that refused thermostats don't return as a crowd.
