@@ -59,7 +59,7 @@
   when everybody is online too. With loss, it needn't wait for its last moves.
 - A run that's only slow isn't stuck, and gives up at `--max-ticks` as any other.
 - A command counts as passed along once it's sent to a peer, even if that message is lost.
-- Without `--rebalance`, the gateway that restarts last ends up nearly empty.
+- Without `--rebalance`, the gateway that's drained last ends up nearly empty.
 - Heavy loss slows a rollout, since devices that time out use up the spare handshakes. The default
   one takes 17,000 ticks at 50%, and gives up at 60%. With `--limit 5`, it gives up at 40%.
 
@@ -86,11 +86,11 @@ With `--rebalance`:
 With `--retire`:
 - Every other gateway learns of a retirement in its tick, even one that's down, and remembers it
   through a crash. So the next drain can begin in that same tick.
-- A gateway retires only once it holds no connections and no commands, unless a crash ends its drain.
+- Unless a crash ends its drain, a gateway retires only with no connections and no commands.
 - After such a crash, the next gateway to be drained takes over its commands and looks for its
   victims, and the pause lasts until they're back. If none is left to drain, the first that stays
   does. That copy doesn't count as passing a command along.
 - A crash before its drain doesn't retire a gateway. It comes back, and waits for its turn.
 - A surprise crash may hit a retired gateway. The run lasts until every crash has come, but has no
   downtime to wait for after that one.
-- If a run could be refused both for `--retire` and for another option, `--retire` is named.
+- A fleet that would be too small even without its retirements is refused for `--retire` too.

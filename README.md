@@ -34,11 +34,11 @@ is allowed, but it's slow: old thermostats dial at random until they find the on
 `--gateways 20 --capacity 632` takes 28,000 ticks, so it needs a higher `--max-ticks`. With 10% more
 room, it takes about 5,000.
 
-`--rebalance` evens out the fleet once every gateway is back from its restart, and again after any
-later crash. A gateway's share is the thermostats times its capacity, divided by the total capacity
-and rounded up. Without `--capacity`, all gateways weigh the same. The fleet is even when no gateway
-has more thermostats online than its share plus 1%, unless all of them are old. Commands go on until
-then, and the run finishes only while the fleet is even.
+`--rebalance` evens out the fleet once every gateway has retired or is back from its restart, and
+again after any later crash. A gateway's share is the thermostats times its capacity, divided by the
+total capacity and rounded up. Without `--capacity`, all gateways weigh the same. The fleet is even
+when no gateway has more thermostats online than its share plus 1%, unless all of them are old.
+Commands go on until then, and the run finishes only while the fleet is even.
 
 With either option, the report has a section "Connections held". It gives each gateway's capacity,
 the most that it ever held, the hellos that it refused as full, its share, and how many thermostats
