@@ -310,7 +310,7 @@ fn play_rebalancing(scenario: Scenario) -> Outcome {
     are_all_back = events.activity.size == scenario.gateways - Set.of(scenario.retiring).size
       and outcome.metrics.drains.count((_, drain) => drain.end is not none) == scenario.gateways
     if are_all_back { have_all_been_back = true }
-    if are_all_back and was_even and scenario.crashes.all(crash => crash.tick < world.now) {
+    if are_all_back and was_even and scenario.crashes.all(crash => crash.tick <= world.now) {
       has_been_even = true
     }
 
