@@ -95,43 +95,45 @@ with src/shedding.stet. NOTES.md has the choices made where the spec is silent.
 
 These hold for the whole fleet in every scenario, whatever crashes and whichever messages are lost,
 late or out of order:
-- What a thermostat has applied is the first of the commands issued to it, in order and once each.
-- Every other command is still on the disk of a gateway that hasn't retired.
+- A thermostat applies its commands in the order they were issued, with none skipped or repeated.
+- A command that hasn't been applied is still on the disk of a gateway that hasn't retired.
 - From 5 ticks after a crash, no gateway releases anybody until each of the crash's victims has been
   connected again.
 - No gateway ever holds more connections than its capacity.
 - A planned restart or retirement cuts nobody off, and no gateway runs twice in a tick.
 - Only a gateway that `--retire` names can retire. From that tick it holds no connection and doesn't
   run, for good. No gateway stops waiting for a peer that hasn't retired.
-- It starts with no more than 1,000 gateways and 10,000,000 thermostats.
+- A fleet starts with no more than 1,000 gateways and 10,000,000 thermostats.
 
 These hold for one gateway, whatever messages it gets:
 - It welcomes no more devices in a tick than its limit, and no connection begins without a welcome.
-  Unless it's draining, it refuses nobody within that limit, except as full. It does that only to a
-  device that it doesn't hold, when those that it held and those that it welcomes reach its
-  capacity.
+- Unless it's draining, it refuses a caller only when it has used up that limit or is full. It's
+  full only when the connections that it held and that tick's welcomes reach its capacity. It never
+  refuses a device as full if it holds that device already.
 - Each refusal names one of the next 60 ticks.
 - It releases devices only while it's draining or rebalancing, and each uses up a credit for that
   tick, which a peer's grant gave it.
 - Outside a drain, it releases only devices that it has on record as new, and only to a peer that
-  last said it was below its share. It's left with at least its own share of connections.
+  last said it was below its share. It's left with at least its own share of connections, half-open
+  ones included.
 - While it's up, it drops a connection only by a release, when the device dials it again, or after
   42 ticks with no ping. It answers every ping on a connection that it holds, and never resets one.
-- Its grants for a tick add up to no more than its spare handshakes. Those are its limit, less a
-  quarter or less the last 8 ticks' average of hellos without a credit, whichever is more. A limit
-  of 1 has no quarter held back.
+- Its grants for a tick add up to no more than its limit, less a reserve. The reserve is a quarter
+  of the limit, or the last 8 ticks' average of callers without a credit if that's more. A limit of
+  1 has no quarter held back.
 - It grants no credit that could take it past its capacity, or past its share while rebalancing,
   counting its connections and its grants of the 8 ticks before. A crash forgets those grants.
 - It releases nobody while it has crash victims on its list, or while a peer's latest status is
   missing, more than 5 ticks old, or reports victims. Nor does its drain begin then, and it isn't
   ready to restart. A peer that it's been told has retired doesn't count.
-- The status that it sends is true, and a victim leaves its list only on word of a later session.
+- The status that it sends its peers is true. A victim leaves its list only on word that it has
+  connected again.
 - What it tells a peer about a device is what that device said in a ping, or else the state that
   the run began in.
 - It's ready to restart only if it holds no connections and no commands.
 
-A thermostat's pings are true. It leaves a connection only when it's told to, or after 36 silent
-ticks.
+A thermostat's pings are true. It leaves a connection only when it's told to, or when its count of
+silent ticks reaches 36. Each answer to a ping, and each command, starts that count again.
 
 ### Where the proofs stop
 - They say what never happens, and not that anything gets done. A fleet that released nobody and
@@ -139,8 +141,14 @@ ticks.
 - Credits are proved against the grants that a gateway receives. That those add up to no more than
   its peers sent is only audited.
 - That a connection ends only by a crash, a release or a real silence is proved of each end alone.
-  For the two together, it's only audited.
-- A gateway's disk is taken to survive a crash, and to be copied at once if the crash retires it.
+  For the two together, it's only audited. It's also only audited that a thermostat's count of
+  silent ticks starts at 0 on a new connection.
+- It isn't proved that a planned restart or retirement waits until the gateway is ready, beyond
+  cutting nobody off. The audit checks that it has no commands left, but not that the pause is over.
+- A gateway is proved to keep to the limit and the share that it's given. That those are the ones
+  that the options ask for is only tested.
+- All nodes are taken to share one exact clock. A gateway's disk, with its commands and its list of
+  connections, is taken to survive a crash, and to be copied at once if the crash retires it.
 
 The claims are in src/world.stet, src/gateway.stet and src/thermostat.stet, and their terms in
 src/world_terms.stet and src/gateway_terms.stet.
@@ -170,6 +178,7 @@ The tests run it on generated fleets with crashes, and with any share of message
   fleets and a few of the default size.
 - That a named gateway retires when its drain ends, that the run is unchanged until then, and that
   nothing waits for it afterward.
+- That no more than `--at-once` gateways are drained or restarted together.
 - That a drain seldom overloads its peers, or finds them full.
 - Which capacities and retirements are refused, which gateway a refusal names, and when a draining
   one takes callers.
