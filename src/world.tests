@@ -305,3 +305,41 @@ test "the audit doesn't count a command that's only on a retired gateway's disk"
 
   expect outcome.audit.first_broken == Map.of_pairs([(Rule.none_lost, 5)])
 }
+
+// At 10% loss, about two devices in a million time out in each tick, and each leaves a half-open
+// connection behind. This does the same to up to `count` devices of a small fleet. It spares a
+// draining gateway's, which would soon all be gone that way, as a large fleet's wouldn't.
+fn World.time_out_devices(edit self, count: Int) {
+  for _ in 0..count {
+    edit device = @devices[@rng.below(@devices.size)]
+    if device.gateway() is some(home) and not @hosts[Int(home)].gateway.is_draining {
+      device.receive(@now, Reply { device: device.id, session: device.session, body: :reset })
+    }
+  }
+}
+
+fn play_with_timeouts(scenario: Scenario, per_tick: Int) {
+  var world = World(scenario)
+  while not world.is_settled() {
+    expect world.now < scenario.max_ticks
+    world.time_out_devices(per_tick)
+    _ = world.step()
+  }
+}
+
+// slow/tight_drain.sh has the fleet of 900,000 that this stands in for.
+test "an exact fit's drains end, though half-open connections keep taking the last room" {
+  scenario = Scenario {
+    gateways: 3,
+    devices: 240,
+    old: 0,
+    limits: [1000, 1000, 6],
+    capacities: [150, 150, 90],
+    loss: 10,
+    surprises: 0,
+    max_ticks: 2000,
+    seed: each(1..=3),
+  }
+
+  play_with_timeouts(scenario, per_tick: 4)
+}

@@ -37,6 +37,10 @@ expect_exit 0 $late_crash --limit 1000 --limit 1 --devices 2000 --crash 0@1500 -
 expect_exit 0 --capacity 4000 --surprises 0 --loss 0 --crash 2@40
 expect_text 'held: no gateway exceeds its capacity'
 
+# An exact fit that needs a slow gateway's room, with a crash of a fast one.
+expect_exit 0 --gateways 3 --devices 30000 --old 0 --loss 10 --surprises 0 --crash 1@15 \
+  --limit 1000 --limit 1000 --limit 6 --capacity 19000 --capacity 19000 --capacity 11000
+
 expect_exit 0 --devices 1200 --capacity 400 --old 100 --rebalance --surprises 0 --loss 0
 expect_exit 0 --capacity 3000 --capacity 9000 --rebalance --loss 10
 expect_exit 0 --rebalance --surprises 0 --loss 0 --crash 0@800 --max-ticks 2000
