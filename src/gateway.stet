@@ -242,6 +242,11 @@ pub fn Gateway.step(edit self, now: Tick, inbox: Inbox) -> Outbox {
     }
   }
 
+  // A drain loses no ground unless it's paused or has nowhere to go, however full its peers are.
+  claim if @is_draining and not may_have_victims(self, now) and has_open_peer(self) {
+    welcomes(result.replies) == 0 and @links.size <= old @links.size
+  }
+
   // Whatever a device is refused for, it's told to come back in 1 to 60 ticks.
   claim every reply in result.replies { keeps_wait_short(reply, now) }
 

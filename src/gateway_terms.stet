@@ -7,6 +7,11 @@ pub spec fn may_have_victims(gateway: Gateway, now: Tick) -> Bool {
   gateway.victims.size > 0 or not peers.all_report_calm(gateway.peers, now)
 }
 
+// Whether some peer last said that it wasn't draining, with room or without.
+spec fn has_open_peer(gateway: Gateway) -> Bool {
+  any _, known in gateway.peers.latest { known is some(status) and not status.is_draining }
+}
+
 spec fn welcomes(replies: [Reply]) -> Int { replies.count(reply => reply.body is :welcome) }
 
 spec fn refused_full(replies: [Reply]) -> Int {

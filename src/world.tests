@@ -343,3 +343,54 @@ test "an exact fit's drains end, though half-open connections keep taking the la
 
   play_with_timeouts(scenario, per_tick: 4)
 }
+
+type UpTo2 = Int where 0 <= it <= 2
+type UpTo4 = Int where 0 <= it <= 4
+type LightLoss = Int where 0 <= it <= 10
+type CrashTick = Int where 1 <= it <= 300
+
+// The makings of a fleet that fits exactly. Its last gateway may be both small and slow.
+data ExactFit {
+  extra_open: UpTo2,
+  has_two_drains: Bool,
+  is_one_retiring: Bool,
+  is_last_small: Bool,
+  are_fast: [Bool; 3],
+  old_quarters: UpTo4,
+  loss: LightLoss,
+  crashes: [(u8, CrashTick)?; 2],
+  seed: Int,
+}
+
+fn ExactFit.scenario(self) -> Scenario {
+  (open, at_once) = (2 + @extra_open, if @has_two_drains { 2 } else { 1 })
+  retiring: List<Count> = if @is_one_retiring { [1] } else { [] }
+  gateways = open + at_once + retiring.size
+  last = if @is_last_small { 50 } else { 60 }
+  Scenario {
+    gateways,
+    at_once,
+    retiring,
+    devices: 60 * (open - 1) + last,
+    capacities: List.filled_by(gateways, index => if index == gateways - 1 { last } else { 60 }),
+    limits: @are_fast.map(is_fast => if is_fast { 1000 } else { 6 }),
+    old: 25 * @old_quarters,
+    loss: @loss,
+    surprises: 0,
+    crashes: @crashes.filter_map(crash => crash.map(((index, tick)) => Crash {
+      gateway: Int(index) % gateways,
+      tick,
+    })),
+    commands: 1,
+    seed: @seed,
+  }
+}
+
+// There are fewer timeouts in a tick than any gateway has handshakes.
+test "any exact fit finishes, whatever crashes and while devices keep timing out" (
+  fit: ExactFit,
+  timeouts: UpTo4,
+) {
+  set_time_limit(120s)
+  play_with_timeouts(fit.scenario(), per_tick: timeouts)
+}
