@@ -21,6 +21,8 @@
 9. No gateway ever holds more connections than its capacity, half-open ones included.
 10. A retired gateway never holds a connection again.
 11. With up to 10% of messages lost, retiring gateways leaves no run stuck.
+12. With up to 10% of messages lost, a tight fit never stalls a drain for good, whatever crashes,
+    unless timeouts alone use up a gateway's handshakes.
 
 ## Other rules
 - Gateways are numbered from 0, and each is drained once, in that order, and then restarted or
@@ -40,7 +42,8 @@
   down starts its downtime again.
 - A surprise crash hits any gateway, 1 to 400 ticks after the start or the surprise before it.
 - Devices with a credit get their handshakes first. Refusing a device doesn't count as a handshake.
-- A draining gateway refuses every caller, unless it knows of no open gateway with room.
+- A draining gateway refuses every caller, unless it knows of no open gateway with room, and either
+  its drain is paused or every peer is draining too. So if its peers are only full, callers wait.
 - A refused new device is told where and when to try next, and queues only behind other new ones.
   If the next 60 ticks are full, it's given one of them at random, and may be refused again.
 - An old device dials any gateway, after its own period of 5 to 12 ticks, which doubles after each

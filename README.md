@@ -73,8 +73,9 @@ With 10% loss, retiring the first 10 of 20 gateways takes about 3,400 ticks, and
   device is sent to the gateway that paid. An old one may land anywhere, so the open gateways pay
   for those in turn, and the one with the fewest credits sets their pace.
 - **Room.** A full gateway refuses callers, and sends them to one with room. If no open gateway has
-  any, a draining one takes them. A gateway grants credits only for room that it hasn't promised
-  already. Old devices don't wait for the credits of one that's full or nearly so.
+  any, a draining one takes them while its drain is paused. Otherwise they wait for half-open
+  connections to time out, so that the drain can end. A gateway grants credits only for room that it
+  hasn't promised already. Old devices don't wait for the credits of one that's full or nearly so.
 - **Moves.** While rebalancing, a gateway below its share grants credits for what it lacks. One
   above its share spends them on new devices, and stays open meanwhile.
 - **Crashes.** A gateway releases nobody unless every peer has said, in the last 5 ticks, that it

@@ -654,6 +654,10 @@ fn Gateway.answer_hellos(edit self, now: Tick, requests: [Request]) -> List<Repl
     }
   }
 
+  claim if @is_draining and not may_have_victims(self, now) and has_open_peer(self) {
+    welcomes(result) == 0 and @links.size <= old @links.size
+  }
+
   claim every reply in result { keeps_wait_short(reply, now) }
   claim every reply in result {
     has_hello(requests, reply.device, reply.session)
@@ -679,8 +683,7 @@ fn Gateway.answer_hellos(edit self, now: Tick, requests: [Request]) -> List<Repl
   callers = admission.queue(requests)
   @walk_ins.record(now, callers.count(caller => not caller.hello.has_credit))
 
-  // A draining gateway opens again as a last resort, rather than leave devices with nowhere to go.
-  is_open = not @is_draining or @peers.open(now).is_empty()
+  is_open = not @is_draining or @is_last_resort(now)
   var destinations = @destinations(now, is_open)
 
   var replies = List<Reply>(), accepted = 0
@@ -714,6 +717,15 @@ fn Gateway.answer_hellos(edit self, now: Tick, requests: [Request]) -> List<Repl
   replies
 }
 
+// Whether a draining gateway should open again, rather than leave devices with nowhere to go.
+//
+// That its peers are full isn't enough. While they're all up, the fleet fits in them, so they lack
+// room only until a half-open connection times out. A large fleet always has some of those, and a
+// drain that took callers meanwhile would never end.
+fn Gateway.is_last_resort(self, now: Tick) -> Bool {
+  @peers.open(now).is_empty() and (@is_paused(now) or @peers.are_all_draining())
+}
+
 // Returns why the device can't be welcomed, after `accepted` others in this tick.
 fn Gateway.refusal(self, device: DeviceId, is_open: Bool, accepted: Int) -> Refusal? {
   if not is_open { return :draining }
@@ -731,7 +743,8 @@ fn Gateway.destinations(self, now: Tick, is_open: Bool) -> List<OpenGateway> {
   if is_open and not @is_full() { open.push(own) }
   if not open.is_empty() { return open }
 
-  // Draining gateways take callers now. If they're full too, the device may as well ask here again.
+  // A draining gateway may take the device, or else will send it on once there's room. If those are
+  // full too, the device may as well ask here again.
   last_resorts = @peers.with_room(now, is_draining: true)
   if last_resorts.is_empty() { [own] } else { last_resorts }
 }

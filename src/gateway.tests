@@ -293,10 +293,26 @@ test "a refusal names an open gateway with room, or else a draining one, or else
   expect outbox.letters_to(1).any(body => body is :status(sent) and sent.is_full == (capacity == 4))
 }
 
-test "a draining gateway takes callers while no open one has room, up to its own capacity" {
+test "a draining gateway has callers wait while its open peers are only full" {
   var gateway = gateway_with(1, capacity: 2)
   gateway.begin_drain()
-  letters: List<Letter> = [letter(1, full(0)), letter(2, full(0))]
+  letters: List<Letter> = [letter(1, full(0)), letter(2, full(0, is_draining: each(false, true)))]
+  outbox = gateway.step(1, Inbox { letters, requests: [hello(5), hello(6)] })
+  expect outbox.refusals() == [:draining, :draining] and outbox.named() == [0]
+}
+
+test "a draining gateway takes callers if its peers all say that they're draining too" {
+  var gateway = gateway_with(0)
+  gateway.begin_drain()
+  letters = [1, 2].map(peer => letter(peer, status(0, is_draining: true)))
+  expect gateway.step(1, Inbox { letters, requests: [hello(5)] }).welcomed() == [5]
+}
+
+test "a paused drain takes callers while no open gateway has room, up to its own capacity" {
+  var gateway = gateway_with(1, capacity: 2)
+  gateway.begin_drain()
+  absorbing = Status { sent_at: 0, limit: 4, is_draining: false, is_absorbing: true, is_full: true }
+  letters: List<Letter> = [letter(1, full(0)), letter(2, each(:status(absorbing), status(-5)))]
   outbox = gateway.step(1, Inbox { letters, requests: [hello(5), hello(6)] })
   expect outbox.welcomed() == [5] and outbox.refusals() == [:full]
 

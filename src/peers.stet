@@ -100,6 +100,10 @@ pub fn Peers.are_calm(self, now: Tick) -> Bool {
   @latest.all((_, known) => if_fresh(known, now) is some(status) and not status.is_absorbing)
 }
 
+pub fn Peers.are_all_draining(self) -> Bool {
+  @latest.all((_, known) => known is some(status) and status.is_draining)
+}
+
 // Returns the peers that are believed to have room, and that are draining or else that aren't.
 pub fn Peers.with_room(self, now: Tick, is_draining: Bool) -> List<OpenGateway> {
   @latest.filter_map((id, known) => {
