@@ -71,6 +71,22 @@ test "a scenario that makes no sense is refused" with scenarios {
   })
 }
 
+test "more capacities or limits than gateways are refused, and as many are allowed" with scenarios {
+  capacities = "--capacity 4400 ".repeat(4) + "--capacity 2400"
+  limits = "--limit 20 ".repeat(4) + "--limit 1"
+  with_tool(() => {
+    (arguments, option): (Text, Str) = each(
+      (capacities, "--capacity"),
+      (limits, "--limit"),
+      ("--gateways 2 --limit 20 --limit 20 --limit 1", "--limit"),
+    )
+
+    result = run_command("{arguments} --max-ticks 1")
+    expect result.exit_code == 2 and result.stdout == "" and result.stderr.contains(option)
+    expect run_command("--gateways 5 {capacities} {limits} --max-ticks 1").exit_code == 3
+  })
+}
+
 test "an exact fit is allowed" with scenarios {
   arguments = each(
     "--devices 12 --capacity 4",
