@@ -129,6 +129,15 @@ pub fn World.new(scenario: Scenario) -> World {
   claim result.hosts.size <= 1000 and result.devices.size <= 10_000_000
   claim result.scenario == scenario
 
+  // No limit or capacity that's given is ignored: the nth goes to the nth gateway.
+  claim every index, limit in scenario.limits {
+    result.hosts.get(index) is some(host) and host.gateway.limit == limit
+  }
+
+  claim every index, capacity in scenario.capacities {
+    result.hosts.get(index) is some(host) and host.gateway.capacity == capacity
+  }
+
   var rng = random.new(scenario.seed)
   next_surprise_at = rng.between(1, max_surprise_gap)
   devices = make_devices(scenario, edit rng)
