@@ -28,9 +28,10 @@ that, by 150 bytes or more each, and nothing limits how many pile up on a bad ne
 ### Capacities and rebalancing
 
 `--capacity N` is the most connections that a gateway may hold, half-open ones included. Repeat it
-to vary it by gateway, as with `--limit`. The run is refused if a gateway would start above its
-capacity, or if the thermostats wouldn't fit without the `--at-once` largest gateways. An exact fit
-is allowed, but it's slow: old thermostats dial at random until they find the one gateway with room.
+to vary it by gateway, as with `--limit`. With either option, fewer values than gateways repeat, and
+more are refused. The run is also refused if a gateway would start above its capacity, or if the
+thermostats wouldn't fit without the `--at-once` largest gateways. An exact fit is allowed, but it's
+slow: old thermostats dial at random until they find the one gateway with room.
 `--gateways 20 --capacity 632` takes 28,000 ticks, so it needs a higher `--max-ticks`. With 10% more
 room, it takes about 5,000.
 

@@ -46,7 +46,8 @@ test "a scenario that makes no sense is refused" with scenarios {
     ("--devices 9 --capacity 2 --capacity 9", "--capacity is less than a gateway starts with"),
     ("--capacity 3999", "--capacity leaves too little room"),
     ("--capacity 5999 --capacity 9000 --at-once 2", "--capacity leaves too little room"),
-    ("--gateways 2 --capacity 20000 --capacity 11999 --capacity 20000", "--capacity leaves too"),
+    ("--gateways 2 --capacity 20000 --capacity 11999", "--capacity leaves too"),
+    ("--gateways 2 --capacity 20000 --capacity 11999 --capacity 20000", "--capacity is given more"),
     ("--capacity 9000 --at-once 9", "--at-once has to leave a gateway open"),
     ("--loss 101", "--loss"),
     ("--at-once 4", "--at-once has to leave a gateway open"),

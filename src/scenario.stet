@@ -48,7 +48,9 @@ pub data Scenario {
   max_ticks: Positive = 20_000,  // give up after this many ticks
   seed: Int = 1,                 // chooses the random events
 }
-  where retiring.all(index => index < gateways), "--retire names a gateway that doesn't exist",
+  where capacities.size <= gateways, "--capacity is given more times than there are gateways",
+    limits.size <= gateways, "--limit is given more times than there are gateways",
+    retiring.all(index => index < gateways), "--retire names a gateway that doesn't exist",
     retiring.is_empty() or at_once < staying(gateways, retiring).size,
     "--retire has to leave more than --at-once gateways",
     retiring.is_empty()

@@ -214,7 +214,7 @@ test "drains of old devices don't wait for good on nearly full gateways" {
 // Gives the gateways the least capacity that's allowed, and then each its `extra`.
 fn Scenario.with_tight_capacities(self, extra: [Small; 3]) -> Scenario {
   least = max(@devices.ceil_div(@gateways - Set.of(@retiring).size - @at_once), 1)
-  Scenario { ..self, capacities: extra.map(more => least + more * more) }
+  Scenario { ..self, capacities: extra.first_items(@gateways).map(more => least + more * more) }
 }
 
 test "no rule is broken in a tight fleet, however many messages are lost" (
