@@ -120,6 +120,17 @@ test "a fleet that's too large is refused, with the option and its range" with s
   })
 }
 
+test "up to 10,000 commands a tick are allowed, and more are refused with the range"
+    with scenarios {
+  with_tool(() => {
+    result = run_command("--commands {each(10_001, 1_000_000_000)} --max-ticks 1")
+    expect result.exit_code == 2 and result.stdout == ""
+    expect result.stderr.contains("--commands must be 0 to 10000 ")
+    expect run_command("--help").stdout.contains("(0 to 10000)")
+    expect run_command("--commands 10000 --max-ticks 1").stdout.contains("  10000 issued")
+  })
+}
+
 test "the whole report of an empty fleet" with scenarios {
   with_tool(() => {
     stdout = """
