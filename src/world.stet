@@ -199,6 +199,9 @@ pub fn World.step(edit self) -> Events {
   claim every activity in result.activity { not has_retired(@hosts, activity.gateway) }
   claim every command in result.issued { was_issued(@history, command) }
 
+  // No scenario makes more commands in a tick than README.md gives the memory for.
+  claim result.issued.size <= 10_000
+
   @now += 1
 
   // This comes first, so that a crash's resets don't arrive in the tick that they were sent.
@@ -424,6 +427,7 @@ fn World.find_heir(self) -> Int {
 // Customers tend to press a button several times, so a device often gets a run of commands.
 fn World.issue_commands(edit self) -> List<Command> {
   claim every command in result { was_issued(@history, command) }
+  claim result.size <= @scenario.commands
 
   if @devices.is_empty() { return [] }
 
