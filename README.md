@@ -22,8 +22,12 @@ The default run takes under a second. A million devices with `--limit 2000` take
 two, and 360 MB.
 
 A fleet has 2 to 1,000 gateways and 0 to 10,000,000 thermostats. 1,000 gateways take about 300 MB,
-and 10,000,000 thermostats about 3.6 GB. Both together take over 4 GB. Waiting commands add to
-that, by 150 bytes or more each, and nothing limits how many pile up on a bad network.
+and 10,000,000 thermostats about 3.6 GB. Both together take over 4 GB.
+
+Commands add to that, and `--commands` allows 0 to 10,000 a tick. Waiting ones take 150 bytes or
+more each, and nothing limits how many pile up on a bad network. Applied ones take memory too, about
+40 bytes each for the rest of the run: `--commands 10000 --loss 0 --surprises 0 --crash 0@5000`
+applies 50 million, and takes 1.8 GB.
 
 ### Capacities and rebalancing
 

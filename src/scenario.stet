@@ -11,6 +11,9 @@ pub type Positive = Int where 1 <= it <= 1_000_000_000
 pub type GatewayCount = Int where 2 <= it <= 1000
 pub type DeviceCount = Int where 0 <= it <= 10_000_000
 
+// This is for one tick. Every command takes memory, even after it's applied.
+pub type CommandCount = Int where 0 <= it <= 10_000
+
 const default_limit = 20
 
 pub data Crash { gateway: Count, tick: Positive }
@@ -44,7 +47,7 @@ pub data Scenario {
   loss: Percent = 2,             // the percentage of messages that are lost
   surprises: Count = 1,          // how many crashes come at random times
   crashes: List<Crash> = [],     // also crash this gateway at this tick
-  commands: Count = 10,          // commands issued per tick
+  commands: CommandCount = 10,   // commands issued per tick
   max_ticks: Positive = 20_000,  // give up after this many ticks
   seed: Int = 1,                 // chooses the random events
 }
