@@ -1,6 +1,6 @@
 import ./events { Events }
-import ./protocol { Command, DeviceId }
-import ./scenario { Crash, Scenario }
+import ./protocol { Command, DeviceId, GatewayId }
+import ./scenario { Count, Crash, Scenario }
 import ./simulation
 
 test "a run that's cut short says what was left undone" {
@@ -18,6 +18,63 @@ test "a retiring drain that a crash ends reads as retired, and the crash is list
     render(simulation.run(Scenario { devices: 40, retiring: [0], loss: 0, crashes, max_ticks: 6 }))
   expect text.contains("  retired at tick 6\n") and text.contains(" CRASH 0, retire 0\n")
   expect text.contains("        0     6       10  10 still offline\n")
+}
+
+// Words what happened in a tick, straight from its events.
+fn in_order(events: Events, gateways: Int) -> List<Text> {
+  ids = List.filled_by(gateways, index => GatewayId(index))
+  var words = List<Text>()
+  for id in ids {
+    if events.crashes.any(crash => crash.gateway == id) { words.push("CRASH {Int(id)}") }
+  }
+
+  for id in ids {
+    if events.retired.has(id) {
+      words.push("retire {Int(id)}")
+    } else if events.restarts.any(restart => restart.gateway == id) {
+      words.push("restart {Int(id)}")
+    }
+  }
+
+  if events.drain_begun is some(begun) { words.push("drain {Int(begun.gateway)}") }
+  words
+}
+
+type OneOf12 = Int where 0 <= it < 12
+type UpTo4 = Int where 1 <= it <= 4
+
+// Crashes come only in every tenth tick, so that they often share one.
+test "a row lists its events by tick, then crashes, ends and beginnings, then by gateway" (
+  at_once: UpTo4,
+  leaving: [OneOf12; 4],
+  crashing: [(OneOf12, UpTo4); 6],
+  seed: Int,
+) {
+  var outcome = Outcome(Scenario {
+    gateways: 12,
+    devices: 12,
+    old: 0,
+    at_once,
+    retiring: leaving.map(index => Count(index)),
+    crashes: crashing.map(((gateway, tens)) => Crash { gateway, tick: 10 * tens }),
+    downtime: 1,
+    commands: 0,
+    seed,
+  })
+
+  var expected = List<List<Text>>()
+  for _ in 0..120 {
+    events = outcome.world.step()
+    outcome.observe(events)
+    expected.push(in_order(events, 12))
+  }
+
+  rows = timeline(outcome.metrics).lines()[2..]
+  expect rows.size == 30
+  for index, row in rows {
+    listed = row.words().list()[6..].filter(word => not word.starts_with("#")).join(" ")
+    expect listed == expected[4 * index..4 * index + 4].flat_map(words => words).join(", ")
+  }
 }
 
 test "a broken rule is named, with its tick" {
