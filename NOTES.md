@@ -61,6 +61,8 @@
   With `--rebalance`, it finishes only in a tick when the fleet is even, and with `--loss 0`, only
   when everybody is online too. With loss, it needn't wait for its last moves.
 - A run that's only slow isn't stuck, and gives up at `--max-ticks` as any other.
+- A row of the timeline lists earlier ticks first. Within a tick, it lists crashes, then restarts
+  and retirements together, then the drain that begins, and each of those by gateway number.
 - A command counts as passed along once it's sent to a peer, even if that message is lost.
 - Without `--rebalance`, the gateway that's drained last ends up nearly empty.
 - Heavy loss slows a rollout, since devices that time out use up the spare handshakes. The default

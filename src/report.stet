@@ -2,7 +2,7 @@
 import unicode { Align }
 import ./audit { Audit, notice_ticks }
 import ./metrics { Cause, Drain, Metrics, Sample }
-import ./protocol { Firmware, Tick }
+import ./protocol { Firmware, GatewayId, Tick }
 import ./simulation { Outcome }
 
 const timeline_rows = 30
@@ -78,17 +78,29 @@ fn bar(value: Int, most: Int) -> Text {
   "#".repeat(length).pad_end(bar_width)
 }
 
+// Within a tick, these happen in the order of their stages.
+table Milestone | stage: Int | word: Str {
+  crash         | 1          | "CRASH"
+  restart       | 2          | "restart"
+  retirement    | 2          | "retire"
+  drain         | 3          | "drain"
+}
+
 // Lists what began or ended from tick `first` to tick `last`.
 fn milestones(metrics: Metrics, first: Tick, last: Tick) -> Text {
-  var all = List<(Tick, Text)>()
+  var all = List<(Tick, Milestone, GatewayId)>()
   for gateway, drain in metrics.drains {
-    all.push((drain.began_at, "drain {Int(gateway)}"))
-    if drain.end is some(:restarted(tick)) { all.push((tick, "restart {Int(gateway)}")) }
-    if drain.end is some(:retired(tick)) { all.push((tick, "retire {Int(gateway)}")) }
+    all.push((drain.began_at, :drain, gateway))
+    if drain.end is some(:restarted(tick)) { all.push((tick, :restart, gateway)) }
+    if drain.end is some(:retired(tick)) { all.push((tick, :retirement, gateway)) }
   }
 
-  for crash in metrics.crashes { all.push((crash.tick, "CRASH {Int(crash.gateway)}")) }
-  all.filter(((tick, _)) => first <= tick <= last).sorted().map(((_, words)) => words).join(", ")
+  for crash in metrics.crashes { all.push((crash.tick, :crash, crash.gateway)) }
+  all
+    .filter(((tick, _, _)) => first <= tick <= last)
+    .sorted_by(((tick, milestone, gateway)) => (tick, milestone.stage, Int(gateway)))
+    .map(((_, milestone, gateway)) => "{milestone.word} {Int(gateway)}")
+    .join(", ")
 }
 
 fn drains(metrics: Metrics) -> Text {
