@@ -29,6 +29,11 @@ more each, and nothing limits how many pile up on a bad network. Applied ones ta
 40 bytes each for the rest of the run: `--commands 10000 --loss 0 --surprises 0 --crash 0@5000`
 applies 50 million, and takes 1.8 GB.
 
+**Crashes can take far more.** A gateway that's back from one asks every peer about each of its
+victims. So that memory grows with the victims that are being looked for at once, times the
+gateways, by about 16 bytes a pair. `--gateways 1000 --devices 400000 --max-ticks 45` takes 400 MB.
+With `--crash G@5` for 100 of its gateways it takes 1 GB, and for all of them 6.7 GB.
+
 ### Capacities and rebalancing
 
 `--capacity N` is the most connections that a gateway may hold, half-open ones included. Repeat it
