@@ -1,10 +1,7 @@
 # Notes
 
 ## Open questions about the spec
-- What if a crash ends the drain of a gateway that's to retire? Its disk may then have commands and
-  victims, which rules 3 and 6 don't let it take with it. For now it retires in that tick, and the
-  operator copies its disk to another gateway. If a disk can't be read once its gateway is off, the
-  gateway would have to come back and finish its drain instead, and so retire later.
+None.
 
 ## Rules that must always hold
 1. A gateway never disconnects more devices on purpose than its peers gave it credits for. Apart
@@ -92,6 +89,8 @@ With `--retire`:
 - Every other gateway learns of a retirement in its tick, even one that's down, and remembers it
   through a crash. So the next drain can begin in that same tick.
 - Unless a crash ends its drain, a gateway retires only with no connections and no commands.
+- If a crash ends its drain, it retires in that tick, and its disk is copied to another gateway.
+  That crash resets its connections like any other, and it sends nothing afterward.
 - After such a crash, the next gateway to be drained takes over its commands and looks for its
   victims, and the pause lasts until they're back. If none is left to drain, the first that stays
   does. That copy doesn't count as passing a command along.

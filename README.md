@@ -58,13 +58,16 @@ it moved by rebalancing.
 
 `--retire GATEWAY` drains that gateway in its usual turn, and then switches it off for good instead
 of restarting it. Repeat it to retire more. Naming a gateway twice changes nothing. Until one
-retires, the run goes as it would without the option. From that tick it sends nothing and answers
+retires, the run goes as it would without the option. Once it has, it sends nothing and answers
 nobody, it doesn't count toward `--at-once`, and nothing waits for it. A later crash of it has no
 victims, and doesn't bring it back.
 
 Its drain's result reads "retired at tick N", and the timeline says "retire G". It keeps its row in
-every table. Its share is 0, and the other shares are worked out without it. If a crash ends its
-drain, it retires in that tick, and another gateway takes over its commands and its victims.
+every table. Its share is 0, and the other shares are worked out without it.
+
+If a crash ends its drain, it retires in that tick, and its disk is copied to another gateway, which
+takes over its commands and its victims. That crash resets its connections like any other, and it
+sends nothing afterward.
 
 The smaller fleet has to be fit for its next rollout. So the run is refused if the gateway doesn't
 exist, if no more than `--at-once` gateways would stay, or if the thermostats wouldn't fit in the

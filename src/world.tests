@@ -295,6 +295,19 @@ test "a crash in its drain retires a gateway, and no drain begins until its vict
   expect world.devices.map(device => device.applied.size) == world.commands_issued
 }
 
+test "a crash that retires a gateway resets its connections, and it runs no more" {
+  crashes: List<Crash> = [Crash { gateway: 0, tick: 6 }]
+  var world = World(Scenario { devices: 40, retiring: [0], loss: 0, surprises: 0, crashes })
+  history = play(edit world)[5..]
+  victims = history[0].crashes[0].victims
+  expect history[0].retired == [GatewayId(0)] and victims.size == 10
+
+  replies = history[1..4].flat_map(tick => tick.delivered)
+  reset = replies.filter(reply => reply.body is :reset).map(reply => reply.device)
+  expect reset.size == 10 and Set.of(reset) == Set.of(victims)
+  expect history.all(tick => tick.activity.all(ran => ran.gateway != GatewayId(0)))
+}
+
 test "the audit doesn't count a command that's only on a retired gateway's disk" {
   var outcome = Outcome(Scenario { devices: 20, loss: 100, surprises: 0 })
   for now in 1..=5 {
