@@ -546,6 +546,7 @@ fn Gateway.deliver_commands(self) -> List<Reply> {
     reply.body is :commands(_) and delivers_from(reply, @mailbox)
   }
 
+  claim welcomes(result) == 0 and refused_full(result) == 0
   claim every peer: GatewayId { releases(result, peer) == 0 }
 
   @mailbox.devices().filter_map(device => {
@@ -791,7 +792,8 @@ fn Gateway.grant_credits(edit self, now: Tick) -> List<Letter> {
 
 // These are the only planned disconnections.
 fn Gateway.release_batch(edit self, now: Tick) -> List<Reply> {
-  claim welcomes(result) == 0
+  claim welcomes(result) == 0 and refused_full(result) == 0
+  claim @links.size <= old @links.size
   claim if may_have_victims(old self, now) { result.is_empty() }
   claim every peer: GatewayId, tick: Tick {
     spent = if tick == now { releases(result, peer) } else { 0 }
