@@ -44,6 +44,10 @@ slow: old thermostats dial at random until they find the one gateway with room.
 `--gateways 20 --capacity 632` takes 28,000 ticks, so it needs a higher `--max-ticks`. With 10% more
 room, it takes about 5,000.
 
+With up to 10% loss, a tight fit doesn't stall a drain for good, unless timeouts alone use up a
+gateway's handshakes. At 10%, about two thermostats in a million time out in each tick, and they may
+all need the one gateway with room. So a large fleet needs limits well above that.
+
 `--rebalance` evens out the fleet once every gateway has retired or is back from its restart, and
 again after any later crash. A gateway's share is the thermostats times its capacity, divided by the
 total capacity and rounded up. Without `--capacity`, all gateways weigh the same. The fleet is even
@@ -117,13 +121,17 @@ late or out of order:
 - A planned restart or retirement cuts nobody off, and no gateway runs twice in a tick.
 - Only a gateway that `--retire` names can retire. From that tick it holds no connection and doesn't
   run, for good. No gateway stops waiting for a peer that hasn't retired.
-- A fleet starts with no more than 1,000 gateways and 10,000,000 thermostats.
+- A fleet starts with no more than 1,000 gateways and 10,000,000 thermostats, and no tick issues
+  more than 10,000 commands.
+- No `--limit` or `--capacity` value is ignored: the nth gateway starts with the nth.
 
 These hold for one gateway, whatever messages it gets:
 - It welcomes no more devices in a tick than its limit, and no connection begins without a welcome.
 - Unless it's draining, it refuses a caller only when it has used up that limit or is full. It's
   full only when the connections that it held and that tick's welcomes reach its capacity. It never
   refuses a device as full if it holds that device already.
+- While it's draining, it welcomes nobody and gains no connection, however full its peers are,
+  unless its drain is paused or they have all said that they're draining too.
 - Each refusal names one of the next 60 ticks.
 - It releases devices only while it's draining or rebalancing, and each uses up a credit for that
   tick, which a peer's grant gave it.
@@ -159,8 +167,8 @@ silent ticks reaches 36. Each answer to a ping, and each command, starts that co
   silent ticks starts at 0 on a new connection.
 - It isn't proved that a planned restart or retirement waits until the gateway is ready, beyond
   cutting nobody off. The audit checks that it has no commands left, but not that the pause is over.
-- A gateway is proved to keep to the limit and the share that it's given. That those are the ones
-  that the options ask for is only tested.
+- A gateway is proved to keep to the limit and the share that it's given. That its share is the right
+  one is only tested, and so is its limit if that's the default or a repeat.
 - All nodes are taken to share one exact clock. A gateway's disk, with its commands and its list of
   connections, is taken to survive a crash, and to be copied at once if the crash retires it.
 
@@ -190,15 +198,18 @@ The tests run it on generated fleets with crashes, and with any share of message
   of up to 48 thermostats. A larger fleet on so bad a network may never finish.
 - That runs with `--capacity`, `--rebalance` or `--retire` finish, with up to 10% lost, on such
   fleets and a few of the default size.
+- That a tight fit's drains end while thermostats keep timing out. That's tested on fleets of up to
+  240, made to time out as often as two million would. slow/tight_drain.sh runs a real one of
+  900,000, by hand.
 - That a named gateway retires when its drain ends, that the run is unchanged until then, and that
   nothing waits for it afterward.
 - That no more than `--at-once` gateways are drained or restarted together.
 - That a drain seldom overloads its peers, or finds them full.
-- Which capacities and retirements are refused, which gateway a refusal names, and when a draining
-  one takes callers.
+- Which capacities and retirements are refused, which gateway a refusal names, and that a draining
+  one does take callers as a last resort.
 - The shares, when rebalancing begins, that a gateway knows its old devices from its new ones and
   asks for credits when it has some to move, and that the fleet ends even.
 - Which of the next 60 ticks a refusal names, and that refused thermostats don't return as a crowd.
 - When a thermostat pings, and when and where it dials.
 - Which commands get issued. The proofs follow a command only from then on.
-- The report's figures, and the exit code.
+- The report's figures, the order of the timeline's events, and the exit code.
