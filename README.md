@@ -167,8 +167,8 @@ silent ticks reaches 36. Each answer to a ping, and each command, starts that co
   silent ticks starts at 0 on a new connection.
 - It isn't proved that a planned restart or retirement waits until the gateway is ready, beyond
   cutting nobody off. The audit checks that it has no commands left, but not that the pause is over.
-- A gateway is proved to keep to the limit and the share that it's given. That its share is the right
-  one is only tested, and so is its limit if that's the default or a repeat.
+- A gateway is proved to keep to the limit and the share that it's given. That it's given the right
+  share is only tested, and the same goes for a limit that's the default or a repeat.
 - All nodes are taken to share one exact clock. A gateway's disk, with its commands and its list of
   connections, is taken to survive a crash, and to be copied at once if the crash retires it.
 
