@@ -34,6 +34,13 @@ victims. So that memory grows with the victims that are being looked for at once
 gateways, by about 16 bytes a pair. `--gateways 1000 --devices 400000 --max-ticks 45` takes 400 MB.
 With `--crash G@5` for 100 of its gateways it takes 1 GB, and for all of them 6.7 GB.
 
+Gateways are numbered from 0, and each is drained once, in that order, and then restarted or
+retired. Without `--rebalance`, the one that's drained last ends up nearly empty. Gateways have 5
+ticks to notice a crash, and the report counts the releases that fell in that gap.
+
+Heavy loss slows a rollout, since devices that time out use up the spare handshakes. The default
+one takes 17,000 ticks at 50%, and gives up at 60%. With `--limit 5`, it gives up at 40%.
+
 ### Capacities and rebalancing
 
 `--capacity N` is the most connections that a gateway may hold, half-open ones included. Repeat it
