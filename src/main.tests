@@ -1,5 +1,5 @@
 // These tests run the real main on a simulated machine.
-import server/scenarios { CommandResult, run_command }
+import server/scenarios { run_command }
 import ./events { Events }
 import ./protocol { Command, DeviceId }
 
@@ -131,448 +131,29 @@ test "up to 10,000 commands a tick are allowed, and more are refused with the ra
   })
 }
 
-test "the whole report of an empty fleet" with scenarios {
+// Each file has a command line, all that it prints, and its exit code. In a report, one line stands
+// for the usual verdicts.
+const transcripts = embed "../test/transcripts/"
+
+const usual_verdicts = """
+    held: planned disconnections stay within the credits granted
+    held: no gateway grants more credits than it has handshakes to spare
+    held: they pause while crash victims are absorbed
+    held: no connection is shed without a release
+    held: no gateway exceeds its handshake limit
+    held: commands apply in order, and once
+    held: no command is lost
+    held: a gateway is empty when it's restarted
+  """
+
+test "each transcript is what the tool prints" with scenarios {
+  set_time_limit(120s)
+  (_, saved) = transcripts[each(0..transcripts.size)]
+  expected = saved.utf8_lossy().replace("  <usual verdicts>", usual_verdicts)
+  command_line = expected.lines()[0]
   with_tool(() => {
-    stdout = """
-      2 gateways, 0 thermostats (0 old), 100% of messages lost, seed 1
-      Gave up, unfinished, at tick 2.
-
-      Timeline (hellos, accepted and offline are the fleet's peaks in one tick)
-        ticks  hellos  accepted  released  to drain  offline
-          1-1       0         0         0         0        0
-          2-2       0         0         0         0        0
-
-      Drain progress
-        none
-
-      Crashes
-        none
-
-      Reconnection peaks (busy and draining count the hellos refused for each reason)
-        gateway  limit  peak hellos  peak accepted  accepted  busy  draining  holds now
-              0     20            0              0         0     0         0          0
-              1     20            0              0         0     0         0          0
-
-      Time offline, in ticks
-        none
-
-      Commands
-        0 issued, 0 applied, 0 of those passed along between gateways
-
-      Rules, checked in every tick
-        held: planned disconnections stay within the credits granted
-        held: no gateway grants more credits than it has handshakes to spare
-        held: they pause while crash victims are absorbed
-        held: no connection is shed without a release
-        held: no gateway exceeds its handshake limit
-        held: commands apply in order, and once
-        held: no command is lost
-        held: a gateway is empty when it's restarted
-
-      """
-    expect run_command("--gateways 2 --devices 0 --loss 100 --surprises 0 --max-ticks 2")
-      == CommandResult { exit_code: 3, stdout }
-  })
-}
-
-test "the whole report of a fleet with capacities" with scenarios {
-  with_tool(() => {
-    stdout = """
-      3 gateways, 7 thermostats (1 old), 100% of messages lost, seed 1
-      Gave up, unfinished, at tick 2.
-
-      Timeline (hellos, accepted and offline are the fleet's peaks in one tick)
-        ticks  hellos  accepted  released  to drain  offline
-          1-1       0         0         0         0        0
-          2-2       0         0         0         0        0
-
-      Drain progress
-        none
-
-      Crashes
-        none
-
-      Reconnection peaks (busy and draining count the hellos refused for each reason)
-        gateway  limit  peak hellos  peak accepted  accepted  busy  draining  holds now
-              0     20            0              0         0     0         0          3
-              1     20            0              0         0     0         0          2
-              2     20            0              0         0     0         0          2
-
-      Connections held (full counts the hellos refused for lack of room)
-        gateway  capacity  peak held  full  share  moved
-              0         4          3     0      2      0
-              1         9          2     0      4      0
-              2         4          2     0      2      0
-
-      Time offline, in ticks
-        none
-
-      Commands
-        0 issued, 0 applied, 0 of those passed along between gateways
-
-      Rules, checked in every tick
-        held: planned disconnections stay within the credits granted
-        held: no gateway grants more credits than it has handshakes to spare
-        held: they pause while crash victims are absorbed
-        held: no connection is shed without a release
-        held: no gateway exceeds its handshake limit
-        held: commands apply in order, and once
-        held: no command is lost
-        held: a gateway is empty when it's restarted
-        held: no gateway exceeds its capacity
-
-      """
-    fleet = "--gateways 3 --devices 7 --capacity 4 --capacity 9"
-    expect run_command("{fleet} --loss 100 --surprises 0 --commands 0 --max-ticks 2")
-      == CommandResult { exit_code: 3, stdout }
-  })
-}
-
-test "the whole report of a fleet that's to be rebalanced" with scenarios {
-  with_tool(() => {
-    stdout = """
-      2 gateways, 5 thermostats (1 old), 100% of messages lost, seed 1
-      Gave up, unfinished, at tick 2.
-
-      Timeline (hellos, accepted and offline are the fleet's peaks in one tick)
-        ticks  hellos  accepted  released  to drain  offline
-          1-1       0         0         0         0        0
-          2-2       0         0         0         0        0
-
-      Drain progress
-        none
-
-      Crashes
-        none
-
-      Reconnection peaks (busy and draining count the hellos refused for each reason)
-        gateway  limit  peak hellos  peak accepted  accepted  busy  draining  holds now
-              0     20            0              0         0     0         0          3
-              1     20            0              0         0     0         0          2
-
-      Connections held (full counts the hellos refused for lack of room)
-        gateway  capacity  peak held  full  share  moved
-              0         -          3     0      3      0
-              1         -          2     0      3      0
-
-      Time offline, in ticks
-        none
-
-      Commands
-        0 issued, 0 applied, 0 of those passed along between gateways
-
-      Rules, checked in every tick
-        held: planned disconnections stay within the credits granted
-        held: no gateway grants more credits than it has handshakes to spare
-        held: they pause while crash victims are absorbed
-        held: no connection is shed without a release
-        held: no gateway exceeds its handshake limit
-        held: commands apply in order, and once
-        held: no command is lost
-        held: a gateway is empty when it's restarted
-
-      """
-    fleet = "--gateways 2 --devices 5 --rebalance"
-    expect run_command("{fleet} --loss 100 --surprises 0 --commands 0 --max-ticks 2")
-      == CommandResult { exit_code: 3, stdout }
-  })
-}
-
-test "the whole report of a fleet in which a gateway is to retire, and so has no share"
-    with scenarios {
-  with_tool(() => {
-    stdout = """
-      4 gateways, 7 thermostats (1 old), 100% of messages lost, seed 1
-      Gave up, unfinished, at tick 2.
-
-      Timeline (hellos, accepted and offline are the fleet's peaks in one tick)
-        ticks  hellos  accepted  released  to drain  offline
-          1-1       0         0         0         0        0
-          2-2       0         0         0         0        0
-
-      Drain progress
-        none
-
-      Crashes
-        none
-
-      Reconnection peaks (busy and draining count the hellos refused for each reason)
-        gateway  limit  peak hellos  peak accepted  accepted  busy  draining  holds now
-              0     20            0              0         0     0         0          2
-              1     20            0              0         0     0         0          2
-              2     20            0              0         0     0         0          2
-              3     20            0              0         0     0         0          1
-
-      Connections held (full counts the hellos refused for lack of room)
-        gateway  capacity  peak held  full  share  moved
-              0         4          2     0      2      0
-              1         9          2     0      0      0
-              2         4          2     0      2      0
-              3         9          1     0      4      0
-
-      Time offline, in ticks
-        none
-
-      Commands
-        0 issued, 0 applied, 0 of those passed along between gateways
-
-      Rules, checked in every tick
-        held: planned disconnections stay within the credits granted
-        held: no gateway grants more credits than it has handshakes to spare
-        held: they pause while crash victims are absorbed
-        held: no connection is shed without a release
-        held: no gateway exceeds its handshake limit
-        held: commands apply in order, and once
-        held: no command is lost
-        held: a gateway is empty when it's restarted
-        held: no gateway exceeds its capacity
-
-      """
-    fleet = "--devices 7 --capacity 4 --capacity 9 --retire 1 --retire 1"
-    expect run_command("{fleet} --loss 100 --surprises 0 --commands 0 --max-ticks 2")
-      == CommandResult { exit_code: 3, stdout }
-    expect run_command("--help").stdout.contains("--retire GATEWAY")
-  })
-}
-
-test "the whole report of a fleet whose last gateway retires" with scenarios {
-  with_tool(() => {
-    stdout = """
-      3 gateways, 0 thermostats (0 old), 0% of messages lost, seed 1
-      Finished at tick 9.
-
-      Timeline (hellos, accepted and offline are the fleet's peaks in one tick)
-        ticks  hellos  accepted  released  to drain  offline
-          1-1       0         0         0         0        0
-          2-2       0         0         0         0        0
-          3-3       0         0         0         0        0
-          4-4       0         0         0         0        0                   drain 0
-          5-5       0         0         0         0        0                   restart 0
-          6-6       0         0         0         0        0                   drain 1
-          7-7       0         0         0         0        0                   restart 1
-          8-8       0         0         0         0        0                   drain 2
-          9-9       0         0         0         0        0                   retire 2
-
-      Drain progress
-        gateway  began  held  released  ticks paused  result
-              0      4     0         0             0  restarted at tick 5
-              1      6     0         0             0  restarted at tick 7
-              2      8     0         0             0  retired at tick 9
-
-      Crashes
-        none
-
-      Reconnection peaks (busy and draining count the hellos refused for each reason)
-        gateway  limit  peak hellos  peak accepted  accepted  busy  draining  holds now
-              0     20            0              0         0     0         0          0
-              1     20            0              0         0     0         0          0
-              2     20            0              0         0     0         0          0
-
-      Time offline, in ticks
-        none
-
-      Commands
-        0 issued, 0 applied, 0 of those passed along between gateways
-
-      Rules, checked in every tick
-        held: planned disconnections stay within the credits granted
-        held: no gateway grants more credits than it has handshakes to spare
-        held: they pause while crash victims are absorbed
-        held: no connection is shed without a release
-        held: no gateway exceeds its handshake limit
-        held: commands apply in order, and once
-        held: no command is lost
-        held: a gateway is empty when it's restarted
-
-      """
-    expect run_command("--gateways 3 --devices 0 --retire 2 --surprises 0 --loss 0 --downtime 1")
-      == CommandResult { exit_code: 0, stdout }
-  })
-}
-
-test "the whole report of a fleet whose next drain begins as a gateway retires" with scenarios {
-  with_tool(() => {
-    stdout = """
-      3 gateways, 0 thermostats (0 old), 0% of messages lost, seed 1
-      Finished at tick 9.
-
-      Timeline (hellos, accepted and offline are the fleet's peaks in one tick)
-        ticks  hellos  accepted  released  to drain  offline
-          1-1       0         0         0         0        0
-          2-2       0         0         0         0        0
-          3-3       0         0         0         0        0
-          4-4       0         0         0         0        0                   drain 0
-          5-5       0         0         0         0        0                   retire 0, drain 1
-          6-6       0         0         0         0        0                   restart 1
-          7-7       0         0         0         0        0                   drain 2
-          8-8       0         0         0         0        0                   restart 2
-          9-9       0         0         0         0        0
-
-      Drain progress
-        gateway  began  held  released  ticks paused  result
-              0      4     0         0             0  retired at tick 5
-              1      5     0         0             0  restarted at tick 6
-              2      7     0         0             0  restarted at tick 8
-
-      Crashes
-        none
-
-      Reconnection peaks (busy and draining count the hellos refused for each reason)
-        gateway  limit  peak hellos  peak accepted  accepted  busy  draining  holds now
-              0     20            0              0         0     0         0          0
-              1     20            0              0         0     0         0          0
-              2     20            0              0         0     0         0          0
-
-      Time offline, in ticks
-        none
-
-      Commands
-        0 issued, 0 applied, 0 of those passed along between gateways
-
-      Rules, checked in every tick
-        held: planned disconnections stay within the credits granted
-        held: no gateway grants more credits than it has handshakes to spare
-        held: they pause while crash victims are absorbed
-        held: no connection is shed without a release
-        held: no gateway exceeds its handshake limit
-        held: commands apply in order, and once
-        held: no command is lost
-        held: a gateway is empty when it's restarted
-
-      """
-    fleet = "--gateways 3 --devices 0 --retire 0"
-    expect run_command("{fleet} --surprises 0 --loss 0 --downtime 1")
-      == CommandResult { exit_code: 0, stdout }
-  })
-}
-
-test "the whole report of two crashes in one tick, which the timeline lists by number"
-    with scenarios {
-  with_tool(() => {
-    stdout = """
-      11 gateways, 0 thermostats (0 old), 0% of messages lost, seed 1
-      Gave up, unfinished, at tick 2.
-
-      Timeline (hellos, accepted and offline are the fleet's peaks in one tick)
-        ticks  hellos  accepted  released  to drain  offline
-          1-1       0         0         0         0        0                   CRASH 2, CRASH 10
-          2-2       0         0         0         0        0
-
-      Drain progress
-        none
-
-      Crashes
-        gateway  tick  victims  result
-             10     1        0  nobody was connected
-              2     1        0  nobody was connected
-
-      Reconnection peaks (busy and draining count the hellos refused for each reason)
-        gateway  limit  peak hellos  peak accepted  accepted  busy  draining  holds now
-              0     20            0              0         0     0         0          0
-              1     20            0              0         0     0         0          0
-              2     20            0              0         0     0         0          0
-              3     20            0              0         0     0         0          0
-              4     20            0              0         0     0         0          0
-              5     20            0              0         0     0         0          0
-              6     20            0              0         0     0         0          0
-              7     20            0              0         0     0         0          0
-              8     20            0              0         0     0         0          0
-              9     20            0              0         0     0         0          0
-             10     20            0              0         0     0         0          0
-
-      Time offline, in ticks
-        none
-
-      Commands
-        0 issued, 0 applied, 0 of those passed along between gateways
-
-      Rules, checked in every tick
-        held: planned disconnections stay within the credits granted
-        held: no gateway grants more credits than it has handshakes to spare
-        held: they pause while crash victims are absorbed
-        held: no connection is shed without a release
-        held: no gateway exceeds its handshake limit
-        held: commands apply in order, and once
-        held: no command is lost
-        held: a gateway is empty when it's restarted
-
-      """
-    fleet = "--gateways 11 --devices 0"
-    expect run_command("{fleet} --surprises 0 --loss 0 --crash 10@1 --crash 2@1 --max-ticks 2")
-      == CommandResult { exit_code: 3, stdout }
-  })
-}
-
-test "the whole report of a tick with a retirement, a restart and a new drain" with scenarios {
-  with_tool(() => {
-    stdout = """
-      4 gateways, 4 thermostats (0 old), 0% of messages lost, seed 4
-      Finished at tick 24.
-
-      Timeline (hellos, accepted and offline are the fleet's peaks in one tick)
-        ticks  hellos  accepted  released  to drain  offline
-          1-1       0         0         0         0        0
-          2-2       0         0         0         0        0
-          3-3       0         0         0         0        0
-          4-4       0         0         0         1        0                   drain 0
-          5-5       0         0         0         2        0                   drain 1
-          6-6       0         0         0         2        0
-          7-7       0         0         0         2        0
-          8-8       0         0         0         2        0
-          9-9       0         0         2         0        2  ########
-        10-10       0         0         0         1        2  ########         retire 0, restart 1, drain 2
-        11-11       0         0         0         2        2  ########         drain 3
-        12-12       0         0         0         2        2  ########
-        13-13       0         0         0         2        2  ########
-        14-14       1         0         0         2        2  ########
-        15-15       1         0         0         2        2  ########
-        16-16       0         0         2         0        4  ################
-        17-17       1         1         0         0        4  ################ restart 2, restart 3
-        18-18       0         0         0         0        4  ################
-        19-19       0         0         0         0        4  ################
-        20-20       1         1         0         0        3  ############
-        21-21       1         1         0         0        3  ############
-        22-22       1         1         0         0        1  ####
-        23-23       0         0         0         0        1  ####
-        24-24       0         0         0         0        0
-
-      Drain progress
-        gateway  began  held  released  ticks paused  result
-              0      4     1         1             0  retired at tick 10
-              1      5     1         1             0  restarted at tick 10
-              2     10     1         1             0  restarted at tick 17
-              3     11     1         1             0  restarted at tick 17
-
-      Crashes
-        none
-
-      Reconnection peaks (busy and draining count the hellos refused for each reason)
-        gateway  limit  peak hellos  peak accepted  accepted  busy  draining  holds now
-              0     20            0              0         0     0         0          0
-              1     20            1              1         4     0         0          4
-              2     20            1              0         0     0         1          0
-              3     20            1              0         0     0         1          0
-
-      Time offline, in ticks
-        outages  median  p99  longest  total  cause
-              4       8   13       13     38  planned, new devices
-
-      Commands
-        0 issued, 0 applied, 0 of those passed along between gateways
-
-      Rules, checked in every tick
-        held: planned disconnections stay within the credits granted
-        held: no gateway grants more credits than it has handshakes to spare
-        held: they pause while crash victims are absorbed
-        held: no connection is shed without a release
-        held: no gateway exceeds its handshake limit
-        held: commands apply in order, and once
-        held: no command is lost
-        held: a gateway is empty when it's restarted
-
-      """
-    fleet = "--gateways 4 --devices 4 --old 0 --at-once 2 --retire 0"
-    expect run_command("{fleet} --surprises 0 --loss 0 --commands 0 --downtime 1 --seed 4")
-      == CommandResult { exit_code: 0, stdout }
+    result = run_command(command_line.trim_prefix("$ herd").trim())
+    expect "{command_line}\n{result.stdout}exit code {result.exit_code}\n" == expected
+    expect result.stderr == ""
   })
 }

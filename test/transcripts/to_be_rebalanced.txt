@@ -1,0 +1,34 @@
+$ herd --gateways 2 --devices 5 --rebalance --loss 100 --surprises 0 --commands 0 --max-ticks 2
+2 gateways, 5 thermostats (1 old), 100% of messages lost, seed 1
+Gave up, unfinished, at tick 2.
+
+Timeline (hellos, accepted and offline are the fleet's peaks in one tick)
+  ticks  hellos  accepted  released  to drain  offline
+    1-1       0         0         0         0        0
+    2-2       0         0         0         0        0
+
+Drain progress
+  none
+
+Crashes
+  none
+
+Reconnection peaks (busy and draining count the hellos refused for each reason)
+  gateway  limit  peak hellos  peak accepted  accepted  busy  draining  holds now
+        0     20            0              0         0     0         0          3
+        1     20            0              0         0     0         0          2
+
+Connections held (full counts the hellos refused for lack of room)
+  gateway  capacity  peak held  full  share  moved
+        0         -          3     0      3      0
+        1         -          2     0      3      0
+
+Time offline, in ticks
+  none
+
+Commands
+  0 issued, 0 applied, 0 of those passed along between gateways
+
+Rules, checked in every tick
+  <usual verdicts>
+exit code 3
