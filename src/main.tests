@@ -36,10 +36,22 @@ test "a rollout that can't finish exits with 3" with scenarios {
   })
 }
 
-test "a scenario that makes no sense is refused" with scenarios {
-  (arguments, complaint) = each(
-    ("--gateways 1", "--gateways"),
+// As many as a fleet of five gateways allows.
+const five_capacities = "--capacity 4400 ".repeat(4) + "--capacity 2400"
+const five_limits = "--limit 20 ".repeat(4) + "--limit 1"
+
+test "a scenario that makes no sense, or is too large, is refused" with scenarios {
+  (arguments, complaint): (Str, Str) = each(
+    ("--gateways 1", "--gateways must be 2 to 1000 "),
+    ("--gateways 1001", "--gateways must be 2 to 1000 "),
+    ("--gateways 100000", "--gateways must be 2 to 1000 "),
+    ("--devices 10000001", "--devices must be 0 to 10000000 "),
+    ("--devices 1000000000", "--devices must be 0 to 10000000 "),
+    ("--commands 10001", "--commands must be 0 to 10000 "),
+    ("--commands 1000000000", "--commands must be 0 to 10000 "),
     ("--limit 0", "--limit"),
+    (five_limits, "--limit is given more"),
+    ("--gateways 2 --limit 20 --limit 20 --limit 1", "--limit is given more"),
     ("--capacity 0", "--capacity"),
     ("--capacity 1000000001", "--capacity"),
     ("--capacity 2999 --capacity 20000", "--capacity is less than a gateway starts with"),
@@ -48,6 +60,7 @@ test "a scenario that makes no sense is refused" with scenarios {
     ("--capacity 5999 --capacity 9000 --at-once 2", "--capacity leaves too little room"),
     ("--gateways 2 --capacity 20000 --capacity 11999", "--capacity leaves too"),
     ("--gateways 2 --capacity 20000 --capacity 11999 --capacity 20000", "--capacity is given more"),
+    (five_capacities, "--capacity is given more"),
     ("--capacity 9000 --at-once 9", "--at-once has to leave a gateway open"),
     ("--loss 101", "--loss"),
     ("--at-once 4", "--at-once has to leave a gateway open"),
@@ -72,24 +85,8 @@ test "a scenario that makes no sense is refused" with scenarios {
   })
 }
 
-test "more capacities or limits than gateways are refused, and as many are allowed" with scenarios {
-  capacities = "--capacity 4400 ".repeat(4) + "--capacity 2400"
-  limits = "--limit 20 ".repeat(4) + "--limit 1"
-  with_tool(() => {
-    (arguments, option): (Text, Str) = each(
-      (capacities, "--capacity"),
-      (limits, "--limit"),
-      ("--gateways 2 --limit 20 --limit 20 --limit 1", "--limit"),
-    )
-
-    result = run_command("{arguments} --max-ticks 1")
-    expect result.exit_code == 2 and result.stdout == "" and result.stderr.contains(option)
-    expect run_command("--gateways 5 {capacities} {limits} --max-ticks 1").exit_code == 3
-  })
-}
-
-test "an exact fit is allowed" with scenarios {
-  arguments = each(
+test "an exact fit is allowed, and so is a capacity and a limit for each gateway" with scenarios {
+  arguments: Text = each(
     "--devices 12 --capacity 4",
     "--devices 12 --capacity 6 --capacity 9 --at-once 2",
     "--devices 9 --capacity 3 --capacity 2 --capacity 9 --capacity 9",
@@ -97,6 +94,7 @@ test "an exact fit is allowed" with scenarios {
     "--devices 12 --capacity 6 --retire 1 --retire 1",
     "--devices 12 --capacity 4 --capacity 8 --retire 0",
     "--devices 12 --capacity 6 --gateways 5 --at-once 2 --retire 4",
+    "--gateways 5 {five_capacities} {five_limits}",
   )
 
   with_tool(() => {
@@ -104,29 +102,8 @@ test "an exact fit is allowed" with scenarios {
   })
 }
 
-test "a fleet that's too large is refused, with the option and its range" with scenarios {
-  (arguments, option, range) = each(
-    ("--gateways 1001", "--gateways", "2 to 1000"),
-    ("--gateways 100000", "--gateways", "2 to 1000"),
-    ("--devices 10000001", "--devices", "0 to 10000000"),
-    ("--devices 1000000000", "--devices", "0 to 10000000"),
-  )
-
+test "10,000 commands a tick are allowed" with scenarios {
   with_tool(() => {
-    result = run_command("{arguments} --max-ticks 1")
-    expect result.exit_code == 2 and result.stdout == ""
-    expect result.stderr.contains(option) and result.stderr.contains(range)
-    expect run_command("--help").stdout.contains("({range})")
-  })
-}
-
-test "up to 10,000 commands a tick are allowed, and more are refused with the range"
-    with scenarios {
-  with_tool(() => {
-    result = run_command("--commands {each(10_001, 1_000_000_000)} --max-ticks 1")
-    expect result.exit_code == 2 and result.stdout == ""
-    expect result.stderr.contains("--commands must be 0 to 10000 ")
-    expect run_command("--help").stdout.contains("(0 to 10000)")
     expect run_command("--commands 10000 --max-ticks 1").stdout.contains("  10000 issued")
   })
 }
