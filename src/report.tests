@@ -1,4 +1,5 @@
 import ./events { Events }
+import ./fleets { OneTo4 }
 import ./protocol { Command, DeviceId, GatewayId }
 import ./scenario { Count, Crash, Scenario }
 import ./simulation
@@ -41,13 +42,12 @@ fn in_order(events: Events, gateways: Int) -> List<Text> {
 }
 
 type OneOf12 = Int where 0 <= it < 12
-type UpTo4 = Int where 1 <= it <= 4
 
 // Crashes come only in every tenth tick, so that they often share one.
 test "a row lists its events by tick, then crashes, ends and beginnings, then by gateway" (
-  at_once: UpTo4,
+  at_once: OneTo4,
   leaving: [OneOf12; 4],
-  crashing: [(OneOf12, UpTo4); 6],
+  crashing: [(OneOf12, OneTo4); 6],
   seed: Int,
 ) {
   var outcome = Outcome(Scenario {

@@ -1,45 +1,8 @@
+import ./fleets { LightLoss, Loss, Sketch, Small, expect_clean_finish, tightened }
 import ./gateway { Gateway }
 import ./metrics { Cause }
 import ./protocol { DeviceId, Firmware, GatewayId, Limit }
 import ./scenario { Count, Crash }
-
-type Small = Int where 0 <= it <= 4
-type Loss = Int where 0 <= it <= 100
-type EarlyTick = Int where 1 <= it <= 120
-
-// The makings of a small fleet, in which crashes, drains and commands are bound to overlap.
-data Sketch {
-  extra_gateways: Small,
-  extra_at_once: Small,
-  device_dozens: Small,
-  old_quarters: Small,
-  limits: [Small; 2],
-  downtime_tens: Small,
-  crashes: [(Small, EarlyTick)?; 4],
-  commands: Small,
-  seed: Int,
-}
-
-fn Sketch.scenario(self, loss: Loss, max_ticks: Int) -> Scenario {
-  gateways = 2 + @extra_gateways
-  Scenario {
-    gateways,
-    devices: 12 * @device_dozens,
-    old: 25 * @old_quarters,
-    limits: @limits.map(limit => 1 + limit),
-    at_once: 1 + @extra_at_once % (gateways - 1),
-    downtime: 1 + 10 * @downtime_tens,
-    loss,
-    surprises: 0,
-    crashes: @crashes.filter_map(crash => crash.map(((index, tick)) => Crash {
-      gateway: index % gateways,
-      tick,
-    })),
-    commands: @commands,
-    max_ticks,
-    seed: @seed,
-  }
-}
 
 test "no rule is broken, however many messages are lost" (sketch: Sketch, loss: Loss) {
   set_time_limit(120s)
@@ -49,7 +12,7 @@ test "no rule is broken, however many messages are lost" (sketch: Sketch, loss: 
 test "the rollout finishes, with up to 40% of messages lost" (sketch: Sketch, loss_tens: Small) {
   set_time_limit(120s)
   outcome = run(sketch.scenario(10 * loss_tens, max_ticks: 20_000))
-  expect outcome.world.is_settled() and outcome.audit.first_broken.is_empty()
+  expect_clean_finish(outcome)
 }
 
 test "no rule is broken by a crash at any moment of a drain" {
@@ -65,13 +28,13 @@ test "no rule is broken by a crash at any moment of a drain" {
     commands: 2,
   })
 
-  expect outcome.world.is_settled() and outcome.audit.first_broken.is_empty()
+  expect_clean_finish(outcome)
 }
 
 test "the fleet recovers when every gateway crashes at once" {
   crashes = List.filled_by(4, gateway => Crash { gateway, tick: 15 })
   outcome = run(Scenario { devices: 400, limits: [5], crashes })
-  expect outcome.world.is_settled() and outcome.audit.first_broken.is_empty()
+  expect_clean_finish(outcome)
 }
 
 fn Outcome.outages(self, cause: Cause) -> Int {
@@ -190,8 +153,8 @@ test "a large crash's victims are back soon after there's room, and not as one c
 test "with credits only for real room, few hellos find a gateway full" {
   set_time_limit(120s)
   outcome = run(Scenario { capacities: [4400], old: 0, surprises: 0, loss: 0, seed: each(1..=8) })
-  expect outcome.world.is_settled() and outcome.world.now <= 1200
-  expect outcome.audit.first_broken.is_empty()
+  expect_clean_finish(outcome)
+  expect outcome.world.now <= 1200
   expect outcome.metrics.loads.sum(load => load.refused_full) <= 50
 }
 
@@ -208,13 +171,7 @@ test "drains of old devices don't wait for good on nearly full gateways" {
     commands: 0,
   })
 
-  expect outcome.world.is_settled() and outcome.audit.first_broken.is_empty()
-}
-
-// Gives the gateways the least capacity that's allowed, and then each its `extra`.
-fn Scenario.with_tight_capacities(self, extra: [Small; 3]) -> Scenario {
-  least = max(@devices.ceil_div(@gateways - Set.of(@retiring).size - @at_once), 1)
-  Scenario { ..self, capacities: extra.first_items(@gateways).map(more => least + more * more) }
+  expect_clean_finish(outcome)
 }
 
 test "no rule is broken in a tight fleet, however many messages are lost" (
@@ -223,11 +180,9 @@ test "no rule is broken in a tight fleet, however many messages are lost" (
   loss: Loss,
 ) {
   set_time_limit(120s)
-  scenario = sketch.scenario(loss, max_ticks: 300).with_tight_capacities(extra)
+  scenario = tightened(sketch.scenario(loss, max_ticks: 300), extra)
   expect run(scenario).audit.first_broken.is_empty()
 }
-
-type LightLoss = Int where 0 <= it <= 10
 
 test "a tight fleet finishes, with up to 10% of messages lost" (
   sketch: Sketch,
@@ -235,15 +190,15 @@ test "a tight fleet finishes, with up to 10% of messages lost" (
   loss: LightLoss,
 ) {
   set_time_limit(120s)
-  outcome = run(sketch.scenario(loss, max_ticks: 20_000).with_tight_capacities(extra))
-  expect outcome.world.is_settled() and outcome.audit.first_broken.is_empty()
+  outcome = run(tightened(sketch.scenario(loss, max_ticks: 20_000), extra))
+  expect_clean_finish(outcome)
 }
 
 test "the default fleet ends level, in good time and with few needless moves" {
   set_time_limit(120s)
   outcome = run(Scenario { rebalance: true, surprises: 0, loss: 0, seed: each(1..=8) })
-  expect outcome.world.is_settled() and outcome.world.now <= 1200
-  expect outcome.audit.first_broken.is_empty()
+  expect_clean_finish(outcome)
+  expect outcome.world.now <= 1200
   expect outcome.metrics.loads.sum(load => load.moved) <= 3900
 
   held = outcome.world.hosts.map(host => host.gateway.connection_count())
@@ -252,7 +207,7 @@ test "the default fleet ends level, in good time and with few needless moves" {
 
 fn Sketch.rebalanced(self, extra: [Small; 3]?, loss: Loss, max_ticks: Int) -> Scenario {
   scenario = Scenario { ..@scenario(loss, max_ticks), rebalance: true }
-  if extra is some(amounts) { scenario.with_tight_capacities(amounts) } else { scenario }
+  if extra is some(amounts) { tightened(scenario, amounts) } else { scenario }
 }
 
 test "no rule is broken while rebalancing, however many messages are lost" (
@@ -264,7 +219,7 @@ test "no rule is broken while rebalancing, however many messages are lost" (
   expect run(sketch.rebalanced(extra, loss, max_ticks: 600)).audit.first_broken.is_empty()
 }
 
-// The ticket's words for a share and for an even fleet, worked out apart from the world's own code.
+// A share and an even fleet as README.md defines them, worked out apart from the world's own code.
 fn share_of(scenario: Scenario, index: Int) -> Int {
   weights: List<Int> = if scenario.capacities.is_empty() {
     [1]
@@ -383,7 +338,7 @@ fn Shrinking.scenario(self, rebalance: Bool, loss: Loss, max_ticks: Int) -> Scen
   gateways = small.gateways + picks.size
   retiring = picks.map(pick => Count(Int(pick) % gateways))
   scenario = Scenario { ..small, gateways, retiring, rebalance }
-  if @extra is some(amounts) { scenario.with_tight_capacities(amounts) } else { scenario }
+  if @extra is some(amounts) { tightened(scenario, amounts) } else { scenario }
 }
 
 test "a retired gateway does nothing more and no rule is broken, however many messages are lost" (
@@ -433,7 +388,7 @@ test "a shrinking fleet finishes, with up to 10% of messages lost" (
   set_time_limit(120s)
   scenario = shrinking.scenario(rebalance, loss, max_ticks: 20_000)
   outcome = if rebalance { play_rebalancing(scenario) } else { run(scenario) }
-  expect outcome.world.is_settled() and outcome.audit.first_broken.is_empty()
+  expect_clean_finish(outcome)
   expect outcome.world.devices.sum(device => device.applied.size) == outcome.metrics.commands_issued
   for index in 0..scenario.gateways {
     is_retired = outcome.metrics.drains[GatewayId(index)].end is some(:retired(_))
@@ -459,6 +414,6 @@ test "no rule is broken by a crash early or late in a retiring gateway's drain" 
   tick = drain.began_at + 1 + (ended_at - drain.began_at - 1) * each(0..=8) / 8
 
   outcome = run(Scenario { ..fleet, crashes: crashing.map(gateway => Crash { gateway, tick }) })
-  expect outcome.world.is_settled() and outcome.audit.first_broken.is_empty()
+  expect_clean_finish(outcome)
   expect outcome.metrics.drains[GatewayId(leaving)].end == :retired(tick)
 }

@@ -1,4 +1,5 @@
 import ./audit { Rule }
+import ./fleets { DrawnCrash, HeavyLoss, LightLoss, OneTo4, Small, crashes_among }
 import ./scenario { Crash }
 import ./simulation { Outcome }
 
@@ -115,13 +116,13 @@ test "while no gateway is open, devices that are still connected get their share
 }
 
 type FewGateways = Int where 2 <= it <= 4
-type EarlyTick = Int where 1 <= it <= 16
+type OneTo16 = Int where 1 <= it <= 16
 
 // Gateway 0 drains while all the others crash. There are so many commands that chance won't leave
 // a device out.
 test "each tick's commands are for the devices that can be given one, and for all of those" (
   gateways: FewGateways,
-  crash_ticks: [EarlyTick; 3],
+  crash_ticks: [OneTo16; 3],
   seed: Int,
 ) {
   set_time_limit(120s)
@@ -190,15 +191,13 @@ test "the audit sees a real gateway that has lost its capacity fill past it" {
   expect outcome.audit.first_broken.get(:within_capacity) == 1
 }
 
-type HeavyLoss = Int where 50 <= it <= 100
-type UpTo50 = Int where 1 <= it <= 50
-type FewTicks = Int where 1 <= it <= 4
+type OneTo50 = Int where 1 <= it <= 50
 
 // From tick `at`, one waiting command is off some of the disks that had it, for a few ticks.
-data Tampering { at: UpTo50, ticks: FewTicks, pick: u16, spared: [Bool; 2], is_swap: Bool }
+data Tampering { at: OneTo50, ticks: OneTo4, pick: u16, spared: [Bool; 2], is_swap: Bool }
 
 test "the audit names the same tick as a look for every command in every tick" (
-  devices: UpTo50,
+  devices: OneTo50,
   loss: HeavyLoss,
   tampering: Tampering,
   seed: Int,
@@ -357,21 +356,18 @@ test "an exact fit's drains end, though half-open connections keep taking the la
   play_with_timeouts(scenario, per_tick: 4)
 }
 
-type UpTo2 = Int where 0 <= it <= 2
-type UpTo4 = Int where 0 <= it <= 4
-type LightLoss = Int where 0 <= it <= 10
-type CrashTick = Int where 1 <= it <= 300
+type ZeroTo2 = Int where 0 <= it <= 2
 
 // The makings of a fleet that fits exactly. Its last gateway may be both small and slow.
 data ExactFit {
-  extra_open: UpTo2,
+  extra_open: ZeroTo2,
   has_two_drains: Bool,
   is_one_retiring: Bool,
   is_last_small: Bool,
   are_fast: [Bool; 3],
-  old_quarters: UpTo4,
+  old_quarters: Small,
   loss: LightLoss,
-  crashes: [(u8, CrashTick)?; 2],
+  crashes: [DrawnCrash?; 2],
   seed: Int,
 }
 
@@ -390,10 +386,7 @@ fn ExactFit.scenario(self) -> Scenario {
     old: 25 * @old_quarters,
     loss: @loss,
     surprises: 0,
-    crashes: @crashes.filter_map(crash => crash.map(((index, tick)) => Crash {
-      gateway: Int(index) % gateways,
-      tick,
-    })),
+    crashes: crashes_among(gateways, @crashes, latest: 300),
     commands: 1,
     seed: @seed,
   }
@@ -402,7 +395,7 @@ fn ExactFit.scenario(self) -> Scenario {
 // There are fewer timeouts in a tick than any gateway has handshakes.
 test "any exact fit finishes, whatever crashes and while devices keep timing out" (
   fit: ExactFit,
-  timeouts: UpTo4,
+  timeouts: Small,
 ) {
   set_time_limit(120s)
   play_with_timeouts(fit.scenario(), per_tick: timeouts)
