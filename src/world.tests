@@ -1,7 +1,5 @@
-import ./audit { Rule }
-import ./fleets { DrawnCrash, HeavyLoss, LightLoss, OneTo4, Small, crashes_among }
+import ./fleets { DrawnCrash, LightLoss, Small, crashes_among }
 import ./scenario { Crash }
-import ./simulation { Outcome }
 
 // Returns each tick's events, until the world has settled.
 fn play(edit world: World) -> List<Events> {
@@ -140,105 +138,6 @@ test "each tick's commands are for the devices that can be given one, and for al
   }
 }
 
-// Takes one command off a gateway's disk, by false word that its device has applied it.
-fn World.drop_command(edit self, index: Size, command: Command) {
-  edit gateway = @hosts[index].gateway
-  others = gateway.mailbox.pending(command.device).filter(other => other != command)
-  sighting = Sighting { device: command.device, session: 0, applied: command.number }
-  letter = Letter { from: gateway.id, to: gateway.id, body: :found([sighting]) }
-  _ = gateway.step(@now, Inbox { letters: [letter] })
-  for other in others { gateway.submit(other) }
-}
-
-test "among thousands of commands, the audit sees one that's off its disk for a single tick" {
-  set_time_limit(120s)
-  lost_at = each(900..910)
-  var outcome = Outcome(Scenario { devices: 20, loss: 100, max_ticks: 1000 })
-  while outcome.world.now < 1000 {
-    events = outcome.world.step()
-    if events.now != lost_at {
-      outcome.observe(events)
-      continue
-    }
-
-    // No message arrives, so no command has been passed along to a second disk.
-    command = outcome.world.hosts[2].gateway.mailbox.pending(DeviceId(7))[50]
-    outcome.world.drop_command(2, command)
-    outcome.observe(events)
-    outcome.world.hosts[2].gateway.submit(command)
-  }
-
-  expect outcome.audit.first_broken == Map.of_pairs([(Rule.none_lost, lost_at)])
-}
-
-// Takes one command off a gateway's disk behind its back, by putting another gateway in its place.
-fn World.swap_disk(edit self, index: Size, command: Command) {
-  before = @hosts[index].gateway
-  var after = Gateway(before.id, before.limit, @hosts.size, [], random.new(1))
-  for kept in before.mailbox.devices().flat_map(device => before.mailbox.pending(device)) {
-    if kept != command { after.submit(kept) }
-  }
-
-  @hosts[index].gateway = after
-}
-
-test "the audit sees a real gateway that has lost its capacity fill past it" {
-  var outcome = Outcome(Scenario { gateways: 3, devices: 60, capacities: [30], surprises: 0 })
-  held = List.filled_by(31, i => (DeviceId(i), Firmware.new_firmware))
-  outcome.world.hosts[1].gateway = Gateway(GatewayId(1), 20, 3, held, random.new(1))
-  events = outcome.world.step()
-  outcome.observe(events)
-  expect outcome.audit.first_broken.get(:within_capacity) == 1
-}
-
-type OneTo50 = Int where 1 <= it <= 50
-
-// From tick `at`, one waiting command is off some of the disks that had it, for a few ticks.
-data Tampering { at: OneTo50, ticks: OneTo4, pick: u16, spared: [Bool; 2], is_swap: Bool }
-
-test "the audit names the same tick as a look for every command in every tick" (
-  devices: OneTo50,
-  loss: HeavyLoss,
-  tampering: Tampering,
-  seed: Int,
-) {
-  set_time_limit(120s)
-  var outcome = Outcome(Scenario { gateways: 2, devices, loss, commands: 100, seed })
-  var waiting = Set<Command>(), taken = List<(Size, Command)>(), lost_at: Tick? = none
-  for now in 1..=55 {
-    events = outcome.world.step()
-    waiting.extend(events.issued)
-    waiting.remove_all(Set.of(events.applied))
-
-    edit world = outcome.world
-    if now == tampering.at and not waiting.is_empty() {
-      command = waiting.key_at(Int(tampering.pick) % waiting.size)
-      for index in 0..2 {
-        if tampering.spared[index] or not world.hosts[index].gateway.mailbox.holds(command) {
-          continue
-        }
-
-        if tampering.is_swap {
-          world.swap_disk(index, command)
-        } else {
-          world.drop_command(index, command)
-        }
-
-        taken.push((index, command))
-      }
-    } else if now == tampering.at + tampering.ticks {
-      for (index, command) in taken { world.hosts[index].gateway.submit(command) }
-    }
-
-    is_lost =
-      waiting.any(command => not world.hosts.any(host => host.gateway.mailbox.holds(command)))
-    if is_lost and lost_at is none { lost_at = now }
-    outcome.observe(events)
-  }
-
-  expect outcome.audit.first_broken.get(:none_lost) == lost_at
-}
-
 test "the next drain begins in the tick that a gateway retires, and none of them pauses for it" {
   var world =
     World(Scenario { devices: 400, retiring: [0, 2], downtime: 200, loss: 0, surprises: 0 })
@@ -305,17 +204,6 @@ test "a crash that retires a gateway resets its connections, and it runs no more
   reset = replies.filter(reply => reply.body is :reset).map(reply => reply.device)
   expect reset.size == 10 and Set.of(reset) == Set.of(victims)
   expect history.all(tick => tick.activity.all(ran => ran.gateway != GatewayId(0)))
-}
-
-test "the audit doesn't count a command that's only on a retired gateway's disk" {
-  var outcome = Outcome(Scenario { devices: 20, loss: 100, surprises: 0 })
-  for now in 1..=5 {
-    events = outcome.world.step()
-    if now == 5 { outcome.world.hosts[2].retired_at = now }
-    outcome.observe(events)
-  }
-
-  expect outcome.audit.first_broken == Map.of_pairs([(Rule.none_lost, 5)])
 }
 
 // At 10% loss, about two devices in a million time out in each tick, and each leaves a half-open
@@ -399,4 +287,9 @@ test "any exact fit finishes, whatever crashes and while devices keep timing out
 ) {
   set_time_limit(120s)
   play_with_timeouts(fit.scenario(), per_tick: timeouts)
+}
+
+// Only this module may change a host, so the tests in tampering.tests do it through this.
+pub fn tamper(edit world: World, index: Size, change: fn(edit Host)) {
+  change(edit world.hosts[index])
 }
