@@ -150,50 +150,6 @@ test "a large crash's victims are back soon after there's room, and not as one c
   expect hellos[crash.tick + 10..].all(count => count < first_rush)
 }
 
-test "with credits only for real room, few hellos find a gateway full" {
-  set_time_limit(120s)
-  outcome = run(Scenario { capacities: [4400], old: 0, surprises: 0, loss: 0, seed: each(1..=8) })
-  expect_clean_finish(outcome)
-  expect outcome.world.now <= 1200
-  expect outcome.metrics.loads.sum(load => load.refused_full) <= 50
-}
-
-// Each gateway's last credits come every 9 ticks, and so always go to the same one of three drains.
-test "drains of old devices don't wait for good on nearly full gateways" {
-  outcome = run(Scenario {
-    gateways: 6,
-    at_once: 3,
-    devices: 6,
-    old: 100,
-    capacities: [2, 2, 2, 3, each(2, 3, 51), 2],
-    loss: 0,
-    surprises: 0,
-    commands: 0,
-  })
-
-  expect_clean_finish(outcome)
-}
-
-test "no rule is broken in a tight fleet, however many messages are lost" (
-  sketch: Sketch,
-  extra: [Small; 3],
-  loss: Loss,
-) {
-  set_time_limit(120s)
-  scenario = tightened(sketch.scenario(loss, max_ticks: 300), extra)
-  expect run(scenario).audit.first_broken.is_empty()
-}
-
-test "a tight fleet finishes, with up to 10% of messages lost" (
-  sketch: Sketch,
-  extra: [Small; 3],
-  loss: LightLoss,
-) {
-  set_time_limit(120s)
-  outcome = run(tightened(sketch.scenario(loss, max_ticks: 20_000), extra))
-  expect_clean_finish(outcome)
-}
-
 test "the default fleet ends level, in good time and with few needless moves" {
   set_time_limit(120s)
   outcome = run(Scenario { rebalance: true, surprises: 0, loss: 0, seed: each(1..=8) })

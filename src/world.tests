@@ -1,4 +1,3 @@
-import ./fleets { DrawnCrash, LightLoss, Small, crashes_among }
 import ./scenario { Crash }
 
 // Returns each tick's events, until the world has settled.
@@ -206,90 +205,19 @@ test "a crash that retires a gateway resets its connections, and it runs no more
   expect history.all(tick => tick.activity.all(ran => ran.gateway != GatewayId(0)))
 }
 
+// Only this module may change a world, so other files' tests do it through these two.
+pub fn tamper(edit world: World, index: Size, change: fn(edit Host)) {
+  change(edit world.hosts[index])
+}
+
 // At 10% loss, about two devices in a million time out in each tick, and each leaves a half-open
 // connection behind. This does the same to up to `count` devices of a small fleet. It spares a
 // draining gateway's, which would soon all be gone that way, as a large fleet's wouldn't.
-fn World.time_out_devices(edit self, count: Int) {
+pub fn time_out_devices(edit world: World, count: Int) {
   for _ in 0..count {
-    edit device = @devices[@rng.below(@devices.size)]
-    if device.gateway() is some(home) and not @hosts[Int(home)].gateway.is_draining {
-      device.receive(@now, Reply { device: device.id, session: device.session, body: :reset })
+    edit device = world.devices[world.rng.below(world.devices.size)]
+    if device.gateway() is some(home) and not world.hosts[Int(home)].gateway.is_draining {
+      device.receive(world.now, Reply { device: device.id, session: device.session, body: :reset })
     }
   }
-}
-
-fn play_with_timeouts(scenario: Scenario, per_tick: Int) {
-  var world = World(scenario)
-  while not world.is_settled() {
-    expect world.now < scenario.max_ticks
-    world.time_out_devices(per_tick)
-    _ = world.step()
-  }
-}
-
-// slow/tight_drain.sh has the fleet of 900,000 that this stands in for.
-test "an exact fit's drains end, though half-open connections keep taking the last room" {
-  scenario = Scenario {
-    gateways: 3,
-    devices: 240,
-    old: 0,
-    limits: [1000, 1000, 6],
-    capacities: [150, 150, 90],
-    loss: 10,
-    surprises: 0,
-    max_ticks: 2000,
-    seed: each(1..=3),
-  }
-
-  play_with_timeouts(scenario, per_tick: 4)
-}
-
-type ZeroTo2 = Int where 0 <= it <= 2
-
-// The makings of a fleet that fits exactly. Its last gateway may be both small and slow.
-data ExactFit {
-  extra_open: ZeroTo2,
-  has_two_drains: Bool,
-  is_one_retiring: Bool,
-  is_last_small: Bool,
-  are_fast: [Bool; 3],
-  old_quarters: Small,
-  loss: LightLoss,
-  crashes: [DrawnCrash?; 2],
-  seed: Int,
-}
-
-fn ExactFit.scenario(self) -> Scenario {
-  (open, at_once) = (2 + @extra_open, if @has_two_drains { 2 } else { 1 })
-  retiring: List<Count> = if @is_one_retiring { [1] } else { [] }
-  gateways = open + at_once + retiring.size
-  last = if @is_last_small { 50 } else { 60 }
-  Scenario {
-    gateways,
-    at_once,
-    retiring,
-    devices: 60 * (open - 1) + last,
-    capacities: List.filled_by(gateways, index => if index == gateways - 1 { last } else { 60 }),
-    limits: @are_fast.map(is_fast => if is_fast { 1000 } else { 6 }),
-    old: 25 * @old_quarters,
-    loss: @loss,
-    surprises: 0,
-    crashes: crashes_among(gateways, @crashes, latest: 300),
-    commands: 1,
-    seed: @seed,
-  }
-}
-
-// There are fewer timeouts in a tick than any gateway has handshakes.
-test "any exact fit finishes, whatever crashes and while devices keep timing out" (
-  fit: ExactFit,
-  timeouts: Small,
-) {
-  set_time_limit(120s)
-  play_with_timeouts(fit.scenario(), per_tick: timeouts)
-}
-
-// Only this module may change a host, so the tests in tampering.tests do it through this.
-pub fn tamper(edit world: World, index: Size, change: fn(edit Host)) {
-  change(edit world.hosts[index])
 }
