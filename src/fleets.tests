@@ -1,4 +1,5 @@
 // What the tests of whole fleets share: the ranges that they draw from, and the fleets themselves.
+import ./metrics { Cause }
 import ./protocol { Capacity, Tick }
 import ./scenario { Crash, Scenario }
 import ./simulation { Outcome }
@@ -63,4 +64,12 @@ pub fn tightened(fleet: Scenario, extra: [Small; 3]) -> Scenario {
 pub fn expect_clean_finish(outcome: Outcome) {
   expect outcome.world.is_settled()
   expect outcome.audit.first_broken.is_empty()
+}
+
+pub fn count_outages(outcome: Outcome, cause: Cause) -> Int {
+  outcome.metrics.time_offline
+    .map(((each_cause, _), times) => {
+      if each_cause == cause { times.summary()?.count else 0 } else { 0 }
+    })
+    .sum()
 }
