@@ -1,8 +1,8 @@
-import ./fleets { LightLoss, Loss, Sketch, Small, count_outages, expect_clean_finish, tightened }
+// Whole runs of plain fleets. Tight fits, rebalancing and retirement have files of their own.
+import ./fleets { Loss, Sketch, Small, count_outages, expect_clean_finish }
 import ./metrics { Cause }
 import ./protocol { DeviceId, Firmware, GatewayId, Limit }
-import ./rebalancing { play_rebalancing }
-import ./scenario { Count, Crash }
+import ./scenario { Crash }
 
 test "no rule is broken, however many messages are lost" (sketch: Sketch, loss: Loss) {
   set_time_limit(120s)
@@ -140,93 +140,4 @@ test "a large crash's victims are back soon after there's room, and not as one c
   hellos = outcome.metrics.timeline.map(sample => sample.hellos)
   first_rush = hellos[crash.tick..crash.tick + 10].max() else panic("a rush has ticks")
   expect hellos[crash.tick + 10..].all(count => count < first_rush)
-}
-
-// Adds one to three gateways to a sketch's fleet, and retires as many, from anywhere in it.
-data Shrinking { sketch: Sketch, first: u8, others: [u8?; 2], extra: [Small; 3]? }
-
-fn Shrinking.scenario(self, rebalance: Bool, loss: Loss, max_ticks: Int) -> Scenario {
-  small = @sketch.scenario(loss, max_ticks)
-  picks = [@first] + @others.filter_map(pick => pick)
-  gateways = small.gateways + picks.size
-  retiring = picks.map(pick => Count(Int(pick) % gateways))
-  scenario = Scenario { ..small, gateways, retiring, rebalance }
-  if @extra is some(amounts) { tightened(scenario, amounts) } else { scenario }
-}
-
-test "a retired gateway does nothing more and no rule is broken, however many messages are lost" (
-  shrinking: Shrinking,
-  rebalance: Bool,
-  loss: Loss,
-) {
-  set_time_limit(120s)
-  scenario = shrinking.scenario(rebalance, loss, max_ticks: 300)
-  var outcome = Outcome(scenario), retired = List<GatewayId>()
-  while outcome.world.now < scenario.max_ticks {
-    events = outcome.world.step()
-    outcome.observe(events)
-    expect events.crashes.all(crash => crash.victims.is_empty() or not retired.has(crash.gateway))
-
-    retired += events.retired
-    for id in retired {
-      expect scenario.retiring.has(Int(id))
-      expect outcome.world.hosts[Int(id)].gateway.connection_count() == 0
-      expect not events.activity.any(activity => activity.gateway == id)
-    }
-  }
-
-  expect outcome.audit.first_broken.is_empty()
-}
-
-test "until a gateway retires, the run goes as it would without the option" (
-  shrinking: Shrinking,
-  rebalance: Bool,
-  loss: LightLoss,
-) {
-  set_time_limit(120s)
-  scenario = shrinking.scenario(rebalance, loss, max_ticks: 300)
-  var world = World(scenario), plain = World(Scenario { ..scenario, retiring: [] })
-  while world.now < scenario.max_ticks {
-    (events, expected) = (world.step(), plain.step())
-    if not events.retired.is_empty() { break }
-    expect events == expected
-  }
-}
-
-test "a shrinking fleet finishes, with up to 10% of messages lost" (
-  shrinking: Shrinking,
-  rebalance: Bool,
-  loss: LightLoss,
-) {
-  set_time_limit(120s)
-  scenario = shrinking.scenario(rebalance, loss, max_ticks: 20_000)
-  outcome = if rebalance { play_rebalancing(scenario) } else { run(scenario) }
-  expect_clean_finish(outcome)
-  expect outcome.world.devices.sum(device => device.applied.size) == outcome.metrics.commands_issued
-  for index in 0..scenario.gateways {
-    is_retired = outcome.metrics.drains[GatewayId(index)].end is some(:retired(_))
-    expect is_retired == scenario.retiring.has(index)
-  }
-}
-
-// With the second, the heir is the first gateway that stays. With the third, it crashes too.
-test "no rule is broken by a crash early or late in a retiring gateway's drain" {
-  set_time_limit(120s)
-  (leaving, crashing): (Count, List<Count>) = each((0, [0]), (3, [3]), (0, [0, 1]))
-  fleet = Scenario {
-    devices: 60,
-    limits: [2],
-    retiring: [leaving],
-    loss: 10,
-    surprises: 0,
-    commands: 2,
-  }
-
-  drain = run(fleet).metrics.drains[GatewayId(leaving)]
-  some(:retired(ended_at)) = drain.end else panic("it retires")
-  tick = drain.began_at + 1 + (ended_at - drain.began_at - 1) * each(0..=8) / 8
-
-  outcome = run(Scenario { ..fleet, crashes: crashing.map(gateway => Crash { gateway, tick }) })
-  expect_clean_finish(outcome)
-  expect outcome.metrics.drains[GatewayId(leaving)].end == :retired(tick)
 }

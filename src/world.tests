@@ -1,7 +1,8 @@
+// How the world starts, crashes gateways, drains them and issues commands.
 import ./scenario { Crash }
 
 // Returns each tick's events, until the world has settled.
-fn play(edit world: World) -> List<Events> {
+pub fn play(edit world: World) -> List<Events> {
   var history = List<Events>()
   while not world.is_settled() {
     expect world.now < 5000
@@ -135,74 +136,6 @@ test "each tick's commands are for the devices that can be given one, and for al
       expect has_command == (is_connected or is_any_open)
     }
   }
-}
-
-test "the next drain begins in the tick that a gateway retires, and none of them pauses for it" {
-  var world =
-    World(Scenario { devices: 400, retiring: [0, 2], downtime: 200, loss: 0, surprises: 0 })
-  history = play(edit world)
-  retirements = history.filter(tick => not tick.retired.is_empty())
-  expect retirements.map(tick => (tick.retired.map(id => Int(id)), tick.drain_begun?.gateway))
-    == [([0], some(GatewayId(1))), ([2], some(GatewayId(3)))]
-
-  for tick in retirements {
-    expect history[tick.now - 1..tick.now + 10].all(
-      later => later.activity.all(ran => not ran.is_paused)
-    )
-  }
-}
-
-test "a later crash of a retired gateway has no victims, and no downtime to wait for" {
-  crashes: List<Crash> = [Crash { gateway: 3, tick: 1500 }]
-  var world = World(Scenario {
-    devices: 40,
-    retiring: [3],
-    downtime: each(1, 300),
-    loss: 0,
-    surprises: 0,
-    crashes,
-  })
-
-  history = play(edit world)
-  expect history[1499].crashes == [Crashed { gateway: GatewayId(3), victims: [] }]
-  expect world.now < 1530 and history[1490..].all(tick => tick.activity.size == 3)
-}
-
-test "a crash before its drain doesn't retire a gateway" {
-  crashes: List<Crash> = [Crash { gateway: 2, tick: 2 }]
-  var world = World(Scenario { devices: 400, retiring: [2], surprises: 0, crashes })
-  history = play(edit world)
-  expect history.flat_map(tick => tick.restarts).map(restart => Int(restart.gateway))
-    == [0, 1, 2, 3]
-  expect history.flat_map(tick => tick.retired) == [GatewayId(2)]
-}
-
-test "a crash in its drain retires a gateway, and no drain begins until its victims are back" {
-  crashes: List<Crash> = [Crash { gateway: 0, tick: 20 }]
-  retiring: List<Count> = each([0], [0, 1])
-  var world =
-    World(Scenario { devices: 400, limits: [2], retiring, downtime: 500, surprises: 0, crashes })
-  history = play(edit world)[19..]
-  victims = history[0].crashes[0].victims
-  expect history[0].retired == [GatewayId(0)] and victims.size > 50
-
-  began = history.find_where(tick => tick.drain_begun is not none) else panic("no drain began")
-  expect began < 500
-  expect Set.of(history[..began].flat_map(tick => tick.came_online)).has_all(Set.of(victims))
-  expect world.devices.map(device => device.applied.size) == world.commands_issued
-}
-
-test "a crash that retires a gateway resets its connections, and it runs no more" {
-  crashes: List<Crash> = [Crash { gateway: 0, tick: 6 }]
-  var world = World(Scenario { devices: 40, retiring: [0], loss: 0, surprises: 0, crashes })
-  history = play(edit world)[5..]
-  victims = history[0].crashes[0].victims
-  expect history[0].retired == [GatewayId(0)] and victims.size == 10
-
-  replies = history[1..4].flat_map(tick => tick.delivered)
-  reset = replies.filter(reply => reply.body is :reset).map(reply => reply.device)
-  expect reset.size == 10 and Set.of(reset) == Set.of(victims)
-  expect history.all(tick => tick.activity.all(ran => ran.gateway != GatewayId(0)))
 }
 
 // Only this module may change a world, so other files' tests do it through these two.
