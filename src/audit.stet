@@ -28,9 +28,11 @@ pub table Rule    | description: Str {
 
 data Account { grantor: GatewayId, holder: GatewayId, tick: Tick }
 
+// What the scenario allows one gateway.
+pub data Bounds { limit: Limit, capacity: Capacity? = none }
+
 pub type Audit {
-  limits: List<Limit>,         // For each gateway.
-  capacities: List<Capacity>,  // The same, or empty if the run has none.
+  bounds: List<Bounds>,  // For each gateway.
   credits: Map<Account, Int> = Map(),
   promised: Map<(GatewayId, Tick), Int> = Map(),  // All that a gateway has granted for a tick.
   walk_ins: Map<GatewayId, Deque<Int>> = Map(),  // In each of its last ticks since it started.
@@ -43,22 +45,14 @@ pub type Audit {
   pub readonly released_before_notice: Int = 0,
 }
 
-pub fn Audit.new(
-  limits: [Limit],
-  device_count: Size,
-  take capacities: List<Capacity> = [],
-) -> Audit {
-  Audit {
-    limits,
-    capacities,
-    contacts: Contacts(device_count),
-    disk_sizes: List.filled(limits.size, 0),
-  }
+pub fn Audit.new(bounds: [Bounds], device_count: Size) -> Audit {
+  Audit { bounds, contacts: Contacts(device_count), disk_sizes: List.filled(bounds.size, 0) }
 }
 
 // Returns the rules that it checks.
 pub fn Audit.rules(self) -> List<Rule> {
-  Rule.all.filter(rule => rule is not :within_capacity or not @capacities.is_empty())
+  has_capacities = @bounds.any(bounds => bounds.capacity is not none)
+  Rule.all.filter(rule => rule is not :within_capacity or has_capacities)
 }
 
 // `disks` has each gateway's inspection at the end of the tick, and `is_stored` says whether any
@@ -82,8 +76,9 @@ pub fn Audit.observe(
 
   for activity in events.activity {
     welcomes = activity.outbox.replies.count(reply => reply.body is :welcome)
-    @check(:within_limit, now, welcomes <= @limits[Int(activity.gateway)])
-    if @capacities.get(Int(activity.gateway)) is some(capacity) {
+    bounds = @bounds[Int(activity.gateway)]
+    @check(:within_limit, now, welcomes <= bounds.limit)
+    if bounds.capacity is some(capacity) {
       @check(:within_capacity, now, max(activity.connections, activity.peak_held) <= capacity)
     }
 
@@ -145,7 +140,7 @@ fn Audit.observe_grants(edit self, now: Tick, activity: Activity) {
   )
   if recent.size > walk_in_ticks { recent.pop_front() }
 
-  limit = @limits[Int(activity.gateway)]
+  limit = @bounds[Int(activity.gateway)].limit
   walk_ins = recent.map(count => count).sum() / walk_in_ticks
   for letter in activity.outbox.letters {
     :grant(tick, count) = letter.body else continue

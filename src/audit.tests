@@ -6,8 +6,10 @@ import ./protocol { Hello, Letter, Reply, ReplyBody, Request, Suggestion }
 import ./scenario { Scenario }
 import ./world { World }
 
+fn with_limits(limits: [Limit]) -> List<Bounds> { limits.map(limit => Bounds { limit }) }
+
 fn broken(history: [Events], is_stored: Bool = true) -> List<Rule> {
-  var audit = Audit([2, 8, 2], 100)
+  var audit = Audit(with_limits([2, 8, 2]), 100)
   for events in history { audit.observe(events, [], _ => is_stored) }
   audit.first_broken.keys()
 }
@@ -104,7 +106,7 @@ test "it sees a gateway above its own capacity, at the end of a tick or in the m
     peak_held: if is_mid_tick { held } else { 0 },
   }
 
-  var audit = Audit([1, 1], 9, [9, 5])
+  var audit = Audit([Bounds { limit: 1, capacity: 9 }, Bounds { limit: 1, capacity: 5 }], 9)
   audit.observe(Events { now: 7, activity: [activity] }, [], _ => true)
   expect audit.first_broken.get(:within_capacity) == if held > 5 { some(7) } else { none }
 }
@@ -122,7 +124,7 @@ test "it sees a command lost for one tick, whatever the backlog, with or without
   issued = commands(List.filled_by(backlog, i => i + 1))
   lost = issued[each(0, backlog - 1)]
   changes = each(Changes { dropped: [lost] }, Changes {})
-  var audit = Audit([1], 1)
+  var audit = Audit(with_limits([1]), 1)
   for now in 1..=20 {
     disk = if now == lost_at {
       Inspection {
@@ -179,7 +181,7 @@ test "it sees the restart of a gateway that isn't empty" {
 // then, an audit that was told of no messages would excuse any outage as a silence.
 fn broken_by(tamper: fn(edit Activity)) -> List<Rule> {
   var world = World(Scenario { devices: 400, limits: [4], loss: 0, surprises: 0 })
-  var audit = Audit([4, 4, 4, 4], 400)
+  var audit = Audit(with_limits([4, 4, 4, 4]), 400)
   while world.now < 200 {
     var events = world.step()
     if events.now >= 60 {

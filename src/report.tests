@@ -1,3 +1,4 @@
+import ./audit { Bounds }
 import ./events { Events }
 import ./fleets { OneTo4 }
 import ./protocol { Command, DeviceId, GatewayId }
@@ -85,7 +86,8 @@ test "a broken rule is named, with its tick" {
   expect rules(audit).count("held: ") == 7
 }
 
-expect rules(Audit([1], 1, [1])).ends_with("restarted\n  held: no gateway exceeds its capacity\n")
+expect rules(Audit([Bounds { limit: 1, capacity: 1 }], 1))
+  .ends_with("restarted\n  held: no gateway exceeds its capacity\n")
 
 expect bar(0, 0).is_blank()
 expect bar(1, 1000).trim_end() == "#"

@@ -62,7 +62,7 @@ pub data Scenario {
     at_once < gateways, "--at-once has to leave a gateway open",
     crashes.all(crash => crash.gateway < gateways), "--crash names a gateway that doesn't exist",
     fits_at_start(capacities, gateways, devices), "--capacity is less than a gateway starts with",
-    fits_without_largest(capacities, staying(gateways, []), devices, at_once),
+    fits_without_largest(capacities, all_of(gateways), devices, at_once),
     "--capacity leaves too little room for the devices without the --at-once largest gateways"
 
 pub Scenario is cli.Cli {
@@ -74,14 +74,16 @@ pub Scenario is cli.Cli {
   crashes as "--crash GATEWAY@TICK"
 }
 
-// The limits repeat if there are more gateways than limits.
 pub fn Scenario.limit_of(self, index: Size) -> Limit {
-  if @limits.is_empty() { default_limit } else { @limits[index % @limits.size] }
+  value_for(@limits, index) else default_limit
 }
 
-// The capacities repeat in the same way.
-pub fn Scenario.capacity_of(self, index: Size) -> Capacity? {
-  if @capacities.is_empty() { none } else { @capacities[index % @capacities.size] }
+pub fn Scenario.capacity_of(self, index: Size) -> Capacity? { value_for(@capacities, index) }
+
+// Returns a gateway's value of an option, unless none was given. The values repeat if there are
+// more gateways than values.
+fn value_for<T: Copy>(values: [T], index: Size) -> T? {
+  if values.is_empty() { none } else { values[index % values.size] }
 }
 
 // Returns each gateway's share of the devices. Without capacities, those that stay all weigh the
@@ -93,20 +95,17 @@ pub fn Scenario.shares(self) -> List<Int> {
   weights.map(weight => (@devices * weight).ceil_div(total))
 }
 
+fn all_of(gateways: GatewayCount) -> List<Int> { List.filled_by(gateways, index => index) }
+
 // Returns the gateways that aren't to retire.
 fn staying(gateways: GatewayCount, retiring: [Count]) -> List<Int> {
-  List.filled_by(gateways, index => index).filter(index => not retiring.has(index))
-}
-
-// Returns each gateway's capacity, or an empty list if none was given.
-fn for_each_gateway(capacities: [Capacity], gateways: GatewayCount) -> List<Int> {
-  if capacities.is_empty() { return [] }
-  List.filled_by(gateways, index => capacities[index % capacities.size])
+  all_of(gateways).filter(index => not retiring.has(index))
 }
 
 // Devices are dealt out in turn, so the first gateways start with any that are left over.
 fn fits_at_start(capacities: [Capacity], gateways: GatewayCount, devices: DeviceCount) -> Bool {
-  for index, capacity in for_each_gateway(capacities, gateways) {
+  for index in 0..gateways {
+    capacity = value_for(capacities, index) else continue
     if (devices - index).ceil_div(gateways) > capacity { return false }
   }
 
@@ -119,8 +118,11 @@ fn fits_without_largest(
   devices: DeviceCount,
   at_once: Positive,
 ) -> Bool {
-  if capacities.is_empty() { return true }
+  var rooms = List<Int>()
+  for index in gateways {
+    capacity = value_for(capacities, index) else return true  // It has room for everybody.
+    rooms.push(capacity)
+  }
 
-  ascending = gateways.map(index => Int(capacities[index % capacities.size])).sorted()
-  devices <= ascending.first_items(max(gateways.size - at_once, 0)).sum()
+  devices <= rooms.sorted().first_items(max(gateways.size - at_once, 0)).sum()
 }

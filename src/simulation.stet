@@ -1,5 +1,5 @@
 // Plays a scenario to its end, auditing and measuring it.
-import ./audit { Audit }
+import ./audit { Audit, Bounds }
 import ./events { Events }
 import ./metrics { Metrics }
 import ./protocol { Command }
@@ -25,12 +25,13 @@ pub fn run(scenario: Scenario) -> Outcome {
 // Returns how things stand before the first tick.
 pub fn Outcome.new(scenario: Scenario) -> Outcome {
   world = World(scenario)
-  limits = List.filled_by(scenario.gateways, index => scenario.limit_of(index))
-  capacities = List
-    .filled_by(scenario.gateways, index => scenario.capacity_of(index))
-    .filter_map(given => given)
+  bounds = List.filled_by(scenario.gateways, index => Bounds {
+    limit: scenario.limit_of(index),
+    capacity: scenario.capacity_of(index),
+  })
+
   metrics = Metrics(scenario.gateways, world.devices.map(device => device.firmware))
-  Outcome { world, audit: Audit(limits, scenario.devices, capacities), metrics }
+  Outcome { world, audit: Audit(bounds, scenario.devices), metrics }
 }
 
 // Audits and measures the tick that the world has just played.
