@@ -114,7 +114,7 @@ With 10% loss, retiring the first 10 of 20 gateways takes about 3,400 ticks, and
 
 The nodes' rules are in src/gateway.stet and src/thermostat.stet, and their messages in
 src/protocol.stet. src/world.stet runs them over src/network.stet, and src/audit.stet checks them,
-with src/shedding.stet. NOTES.md has the choices made where the spec is silent.
+with src/contacts.stet. NOTES.md has the choices made where the spec is silent.
 
 ## What's proved
 
@@ -197,7 +197,7 @@ another unrecorded command, would be left to the audit's routine look for them a
 every nth tick while n thousand are waiting, and when the run ends.
 
 The audit itself is only tested, on made-up events and on real runs that have been tampered with.
-The tests run it on generated fleets with crashes, and with any share of messages lost.
+The tests run it on generated fleets with crashes, and with any percentage of messages lost.
 
 ## What's only tested
 

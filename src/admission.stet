@@ -10,8 +10,8 @@ const max_wait = 60
 
 pub data Caller { device: DeviceId, session: Session, hello: Hello }
 
-// A gateway that's taking connections.
-pub data OpenGateway { id: GatewayId, limit: Limit }
+// A gateway that a device may be sent to.
+pub data Destination { id: GatewayId, limit: Limit }
 
 // Returns the devices that ask for a handshake, with those that hold a credit in front.
 pub fn queue(requests: [Request]) -> List<Caller> {
@@ -37,7 +37,7 @@ pub fn queue(requests: [Request]) -> List<Caller> {
   with_credit + walk_ins
 }
 
-// Spreads the devices that a gateway turns away over the open gateways and the coming ticks, so
+// Spreads the devices that a gateway turns away over their destinations and the coming ticks, so
 // that they don't come back as one crowd.
 pub type Waitlist {
   rng: random.Rng,
@@ -50,23 +50,24 @@ pub fn Waitlist.new(take rng: random.Rng) -> Waitlist { Waitlist { rng } }
 pub fn Waitlist.suggest(
   edit self,
   now: Tick,
-  open: [OpenGateway],
+  destinations: [Destination],
   firmware: Firmware,
 ) -> Suggestion {
-  require not open.is_empty()
+  require not destinations.is_empty()
 
   // An old device won't come when it's told, so it takes no place ahead of those that will.
-  dial_at = if firmware is :old_firmware { now + 1 } else { @book(now, open) }
-  chosen = @rng.weighted(open.map(gateway => F64(gateway.limit))) else panic("limits are positive")
-  Suggestion { gateway: open[chosen].id, dial_at }
+  dial_at = if firmware is :old_firmware { now + 1 } else { @book(now, destinations) }
+  chosen =
+    @rng.weighted(destinations.map(gateway => F64(gateway.limit))) else panic("limits are positive")
+  Suggestion { gateway: destinations[chosen].id, dial_at }
 }
 
 // Takes the next free place, and returns its tick. If there's none within `max_wait`, the device
 // gets no place, and tries its luck in any of those ticks.
-fn Waitlist.book(edit self, now: Tick, open: [OpenGateway]) -> Tick {
-  // Every open gateway may be turning devices away too, so each books only its share of a tick.
-  share = open.sum(gateway => gateway.limit) / open.size
-  has_room = @last_tick > now and @booked < share
+fn Waitlist.book(edit self, now: Tick, destinations: [Destination]) -> Tick {
+  // Every destination may be turning devices away too, so each books only the average limit.
+  places = destinations.sum(gateway => gateway.limit) / destinations.size
+  has_room = @last_tick > now and @booked < places
   tick = if has_room { @last_tick } else { max(@last_tick, now) + 1 }
   if tick - now > max_wait { return now + @rng.between(1, max_wait) }
 

@@ -1,6 +1,6 @@
 const small_and_large = [
-  OpenGateway { id: GatewayId(0), limit: 2 },
-  OpenGateway { id: GatewayId(1), limit: 18 },
+  Destination { id: GatewayId(0), limit: 2 },
+  Destination { id: GatewayId(1), limit: 18 },
 ]
 
 test "a crowd is spread over the coming ticks, and over the gateways by their limits" {

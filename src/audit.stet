@@ -2,7 +2,7 @@
 import ./events { Activity, Events }
 import ./mailbox { Inspection }
 import ./protocol { Capacity, Command, DeviceId, GatewayId, Limit, Tick }
-import ./shedding { Contacts }
+import ./contacts { Contacts }
 
 // The ticks that gateways are allowed for noticing a crash, counting the one that it happens in.
 pub const notice_ticks = 5
@@ -18,7 +18,7 @@ pub table Rule    | description: Str {
   within_credits  | "planned disconnections stay within the credits granted"
   within_spare    | "no gateway grants more credits than it has handshakes to spare"
   paused          | "they pause while crash victims are absorbed"
-  none_shed       | "no connection is shed without a release"
+  only_by_release | "no connection is shed without a release"
   within_limit    | "no gateway exceeds its handshake limit"
   in_order_once   | "commands apply in order, and once"
   none_lost       | "no command is lost"
@@ -40,7 +40,7 @@ pub type Audit {
   contacts: Contacts,
   pending: Map<DeviceId, Deque<Command>> = Map(),
   disk_sizes: List<Int>,  // For each gateway, at its last inspection.
-  stored_checked_at: Tick = 0,
+  all_checked_at: Tick = 0,
   pub readonly first_broken: Map<Rule, Tick> = Map(),
   pub readonly released_before_notice: Int = 0,
 }
@@ -55,13 +55,13 @@ pub fn Audit.rules(self) -> List<Rule> {
   Rule.all.filter(rule => rule is not :within_capacity or has_capacities)
 }
 
-// `disks` has each gateway's inspection at the end of the tick, and `is_stored` says whether any
-// that hasn't retired holds a command then.
+// `disks` has each gateway's inspection at the end of the tick, and `is_deliverable` says whether
+// any that hasn't retired holds a command then.
 pub fn Audit.observe(
   edit self,
   events: Events,
   disks: [Inspection],
-  is_stored: fn(Command) -> Bool,
+  is_deliverable: fn(Command) -> Bool,
 ) {
   now = events.now
   for crash in events.crashes {
@@ -87,13 +87,13 @@ pub fn Audit.observe(
     @observe_pause(now, activity)
   }
 
-  @check(:none_shed, now, @contacts.find_shed(events).is_empty())
+  @check(:only_by_release, now, @contacts.find_breaches(events).is_empty())
   @credits.retain((account, _) => account.tick > now)
   @promised.retain((key, _) => key.1 > now)
   for device in events.came_online { _ = @victims.swap_remove(device) }
 
   @observe_commands(events)
-  @observe_disks(events, disks, is_stored)
+  @observe_disks(events, disks, is_deliverable)
 }
 
 // A backlog can grow for the whole run, so it's too slow to look for all of it in every tick. But
@@ -103,9 +103,9 @@ fn Audit.observe_disks(
   edit self,
   events: Events,
   disks: [Inspection],
-  is_stored: fn(Command) -> Bool,
+  is_deliverable: fn(Command) -> Bool,
 ) {
-  var is_amiss = not events.issued.all(is_stored) or not events.retired.is_empty()
+  var is_amiss = not events.issued.all(is_deliverable) or not events.retired.is_empty()
   for index, disk in disks {
     dropped = disk.changes.dropped
     is_accounted_for = disk.size == @disk_sizes[index] + disk.changes.added - dropped.size
@@ -114,8 +114,8 @@ fn Audit.observe_disks(
   }
 
   backlog = @pending.map((_, commands) => commands.size).sum()
-  is_due = backlog <= (events.now - @stored_checked_at) * lookups_per_tick
-  if is_amiss or is_due { @check_stored(events.now, is_stored) }
+  is_due = backlog <= (events.now - @all_checked_at) * lookups_per_tick
+  if is_amiss or is_due { @check_deliverable(events.now, is_deliverable) }
 }
 
 // A device's commands are numbered as they're issued, so this needn't search its backlog.
@@ -124,9 +124,9 @@ fn Audit.is_waiting(self, command: Command) -> Bool {
 }
 
 // Looks for every command that hasn't been applied.
-pub fn Audit.check_stored(edit self, now: Tick, is_stored: fn(Command) -> Bool) {
-  @check(:none_lost, now, @pending.all((_, commands) => commands.all(is_stored)))
-  @stored_checked_at = now
+pub fn Audit.check_deliverable(edit self, now: Tick, is_deliverable: fn(Command) -> Bool) {
+  @check(:none_lost, now, @pending.all((_, commands) => commands.all(is_deliverable)))
+  @all_checked_at = now
 }
 
 fn Audit.check(edit self, rule: Rule, now: Tick, holds: Bool) {

@@ -8,9 +8,9 @@ import ./world { World }
 
 fn with_limits(limits: [Limit]) -> List<Bounds> { limits.map(limit => Bounds { limit }) }
 
-fn broken(history: [Events], is_stored: Bool = true) -> List<Rule> {
+fn broken(history: [Events], is_deliverable: Bool = true) -> List<Rule> {
   var audit = Audit(with_limits([2, 8, 2]), 100)
-  for events in history { audit.observe(events, [], _ => is_stored) }
+  for events in history { audit.observe(events, [], _ => is_deliverable) }
   audit.first_broken.keys()
 }
 
@@ -89,7 +89,7 @@ test "it sees a release while a crash victim is offline" {
 test "it sees a device go offline with no release" {
   went_offline: List<DeviceId> = [DeviceId(0)]
   expect broken([granting(4, 1), Events { ..releasing(4, 1), went_offline }]) == []
-  expect broken([granting(4, 1), Events { now: 4, went_offline }]) == [:none_shed]
+  expect broken([granting(4, 1), Events { now: 4, went_offline }]) == [:only_by_release]
 }
 
 test "it sees a handshake over the limit" {
@@ -113,10 +113,10 @@ test "it sees a gateway above its own capacity, at the end of a tick or in the m
 
 test "it sees a command that's repeated, out of order or lost" {
   issued = commands([1, 2])
-  expect broken([Events { now: 1, issued, applied: issued }], is_stored: false) == []
+  expect broken([Events { now: 1, issued, applied: issued }], is_deliverable: false) == []
   expect broken([Events { now: 1, issued, applied: commands([1, 2, 2]) }]) == [:in_order_once]
   expect broken([Events { now: 1, issued, applied: commands([2, 1]) }]) == [:in_order_once]
-  expect broken([Events { now: 1, issued }], is_stored: false) == [:none_lost]
+  expect broken([Events { now: 1, issued }], is_deliverable: false) == [:none_lost]
 }
 
 test "it sees a command lost for one tick, whatever the backlog, with or without a record of it" {
@@ -198,7 +198,7 @@ test "in a real rollout, it sees devices dropped in silence, and grants made twi
   expect broken_by((edit _activity) => {}) == []
   expect broken_by(
     (edit activity) => activity.outbox.replies.retain(reply => reply.body is not :released(_))
-  ) == [:none_shed]
+  ) == [:only_by_release]
   expect broken_by((edit activity) => activity.outbox.letters += copy activity.outbox.letters)
     == [:within_spare]
 }

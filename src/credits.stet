@@ -33,8 +33,12 @@ pub fn spare_handshakes(limit: Limit, walk_ins: Size) -> Size {
   max(limit - max(headroom, walk_ins), 0)
 }
 
+// A device that was promised a place `move_ticks` ago has had its turn by the time of this tick's
+// grants, since hellos are answered first. So only the ticks between then and now need a slot.
+const promise_slots = move_ticks - 1
+
 // The credits that a gateway has granted so lately that their devices may still be on their way.
-pub type Promises { pub readonly per_tick: [Size; move_ticks - 1] = [0; move_ticks - 1] }
+pub type Promises { pub readonly per_tick: [Size; promise_slots] = [0; promise_slots] }
 
 pub fn Promises.new() -> Promises { Promises {} }
 
@@ -50,19 +54,19 @@ pub fn is_nearly_full(room: Int, limit: Limit) -> Bool { room < move_ticks * lim
 
 // Splits `spare` credits evenly. What's left over goes to different gateways in each tick, so that
 // even a single credit reaches them all in turn.
-pub fn share_out(spare: Size, drainers: [GatewayId], now: Tick) -> List<(GatewayId, Size)> {
-  claim result.sum(share => share.1) == if drainers.is_empty() { 0 } else { spare }
+pub fn split_evenly(spare: Size, takers: [GatewayId], now: Tick) -> List<(GatewayId, Size)> {
+  claim result.sum(portion => portion.1) == if takers.is_empty() { 0 } else { spare }
 
-  var shares = List<(GatewayId, Size)>(), left = spare
-  for served in 0..drainers.size {
-    invariant shares.sum(share => share.1) + left == spare
+  var portions = List<(GatewayId, Size)>(), left = spare
+  for served in 0..takers.size {
+    invariant portions.sum(portion => portion.1) + left == spare
 
-    count = left.ceil_div(drainers.size - served)
-    shares.push((drainers[(now + served).floor_mod(drainers.size)], count))
+    count = left.ceil_div(takers.size - served)
+    portions.push((takers[(now + served).floor_mod(takers.size)], count))
     left -= count
   }
 
-  shares
+  portions
 }
 
 // A device to disconnect, and the gateway whose credit paid for it.
@@ -90,7 +94,7 @@ pub fn Wallet.expire(edit self, now: Tick) {
   @credits.retain((key, _) => key.1 > now)
 }
 
-// Pays for as many devices as this tick's credits from `open` gateways allow, old ones first.
+// Pays for as many devices as this tick's credits from `payers` allow, old ones first.
 //
 // An old device is as likely to land on one gateway as on another, whoever paid for it. So the
 // gateways pay for them strictly in turn, and the one with the fewest credits sets their pace. New
@@ -98,7 +102,7 @@ pub fn Wallet.expire(edit self, now: Tick) {
 pub fn Wallet.pay_for_batch(
   edit self,
   now: Tick,
-  open: [GatewayId],
+  payers: [GatewayId],
   old_devices: [DeviceId],
   new_devices: [DeviceId],
   nearly_full: Set<GatewayId> = Set(),
@@ -109,20 +113,21 @@ pub fn Wallet.pay_for_batch(
   }
 
   claim if old_devices.is_empty() {
-    result.size <= new_devices.size
-      and every payment in result { open.has(payment.payer) and new_devices.has(payment.device) }
+    result.size <= new_devices.size and every payment in result {
+      payers.has(payment.payer) and new_devices.has(payment.device)
+    }
   }
 
-  if open.is_empty() { return [] }
+  if payers.is_empty() { return [] }
 
   var batch = List<Payment>()
   for device in old_devices {
-    payer = @spend_in_turn(now, open, nearly_full) else break
+    payer = @spend_in_turn(now, payers, nearly_full) else break
     batch.push(Payment { device, payer })
   }
 
   for device in new_devices {
-    payer = open.max_by(grantor => @balance(grantor, now)) else panic("a gateway is open")
+    payer = payers.max_by(grantor => @balance(grantor, now)) else panic("there is a payer")
     if not @spend(payer, now) { break }
     batch.push(Payment { device, payer })
   }
@@ -141,7 +146,7 @@ pub spec fn paid_by(batch: [Payment], grantor: GatewayId) -> Int {
 fn Wallet.spend_in_turn(
   edit self,
   now: Tick,
-  open: [GatewayId],
+  payers: [GatewayId],
   nearly_full: Set<GatewayId>,
 ) -> GatewayId? {
   claim every grantor: GatewayId, tick: Tick {
@@ -149,8 +154,8 @@ fn Wallet.spend_in_turn(
     spent + @balance(grantor, tick) == (old self).balance(grantor, tick)
   }
 
-  for _ in open {
-    payer = open[@turns_taken % open.size]
+  for _ in payers {
+    payer = payers[@turns_taken % payers.size]
     has_paid = @spend(payer, now)
     if not has_paid and not nearly_full.has(payer) { return none }
     @turns_taken += 1

@@ -11,8 +11,8 @@ expect spare_handshakes(40, 500) == 0
 expect spare_handshakes(5, 0) == 3
 expect spare_handshakes(1, 0) == 1
 
-expect share_out(5, [small, large], 0) == [(small, 3), (large, 2)]
-expect share_out(1, [small, large], 1) == [(large, 1), (small, 0)]
+expect split_evenly(5, [small, large], 0) == [(small, 3), (large, 2)]
+expect split_evenly(1, [small, large], 1) == [(large, 1), (small, 0)]
 
 test "a burst of walk-ins is remembered for a while" {
   var walk_ins = WalkIns()

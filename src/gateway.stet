@@ -2,7 +2,7 @@
 part gateway_terms
 
 import random
-import ./admission { OpenGateway, Waitlist }
+import ./admission { Destination, Waitlist }
 import ./credits { Promises, WalkIns, Wallet }
 import ./mailbox { Inspection, Mailbox }
 import ./network { max_delay }
@@ -684,20 +684,21 @@ fn Gateway.answer_hellos(edit self, now: Tick, requests: [Request]) -> List<Repl
   callers = admission.queue(requests)
   @walk_ins.record(now, callers.count(caller => not caller.hello.has_credit))
 
-  is_open = not @is_draining or @is_last_resort(now)
-  var destinations = @destinations(now, is_open)
+  takes_callers = not @is_draining or @is_last_resort(now)
+  var destinations = @destinations(now, takes_callers)
 
   var replies = List<Reply>(), accepted = 0
   for position, caller in callers {
     invariant accepted == welcomes(replies) and @links.size <= (old @links).size + accepted
-    invariant accepted == if is_open { min(position - refused_full(replies), @limit) } else { 0 }
+    invariant accepted
+      == if takes_callers { min(position - refused_full(replies), @limit) } else { 0 }
 
     // Links are only added here, so a gateway that was full for one caller is still full.
     invariant every reply in replies {
       if reply.body is :refused(:full, _) { has_no_room_for(old self, reply.device, accepted) }
     }
 
-    body: ReplyBody = if @refusal(caller.device, is_open, accepted) is some(reason) {
+    body: ReplyBody = if @refusal(caller.device, takes_callers, accepted) is some(reason) {
       :refused(reason, @waitlist.suggest(now, destinations, caller.hello.firmware))
     } else {
       @links[caller.device] = Link {
@@ -707,7 +708,7 @@ fn Gateway.answer_hellos(edit self, now: Tick, requests: [Request]) -> List<Repl
       }
 
       @peak_held = max(@peak_held, @links.size)
-      if @is_full() { destinations = @destinations(now, is_open) }
+      if @is_full() { destinations = @destinations(now, takes_callers) }
       accepted += 1
       :welcome
     }
@@ -718,18 +719,19 @@ fn Gateway.answer_hellos(edit self, now: Tick, requests: [Request]) -> List<Repl
   replies
 }
 
-// Whether a draining gateway should open again, rather than leave devices with nowhere to go.
+// Whether a draining gateway should take callers again, rather than leave devices with nowhere to
+// go.
 //
 // That its peers are full isn't enough. While they're all up, the fleet fits in them, so they lack
 // room only until a half-open connection times out. A large fleet always has some of those, and a
 // drain that took callers meanwhile would never end.
 fn Gateway.is_last_resort(self, now: Tick) -> Bool {
-  @peers.open(now).is_empty() and (@is_paused(now) or @peers.are_all_draining())
+  @peers.open_with_room(now).is_empty() and (@is_paused(now) or @peers.are_all_draining())
 }
 
 // Returns why the device can't be welcomed, after `accepted` others in this tick.
-fn Gateway.refusal(self, device: DeviceId, is_open: Bool, accepted: Int) -> Refusal? {
-  if not is_open { return :draining }
+fn Gateway.refusal(self, device: DeviceId, takes_callers: Bool, accepted: Int) -> Refusal? {
+  if not takes_callers { return :draining }
 
   // A connection that replaces the device's own takes no more room.
   if @is_full() and not @links.has(device) { return :full }
@@ -738,11 +740,11 @@ fn Gateway.refusal(self, device: DeviceId, is_open: Bool, accepted: Int) -> Refu
 }
 
 // Returns the gateways that a refusal may name.
-fn Gateway.destinations(self, now: Tick, is_open: Bool) -> List<OpenGateway> {
-  own = OpenGateway { id: @id, limit: @limit }
-  var open = @peers.open(now)
-  if is_open and not @is_full() { open.push(own) }
-  if not open.is_empty() { return open }
+fn Gateway.destinations(self, now: Tick, takes_callers: Bool) -> List<Destination> {
+  own = Destination { id: @id, limit: @limit }
+  var with_room = @peers.open_with_room(now)
+  if takes_callers and not @is_full() { with_room.push(own) }
+  if not with_room.is_empty() { return with_room }
 
   // A draining gateway may take the device, or else will send it on once there's room. If those are
   // full too, the device may as well ask here again.
@@ -757,7 +759,7 @@ fn Gateway.grant_credits(edit self, now: Tick) -> List<Letter> {
   claim every letter in result { letter.from == @id and letter.body is :grant(_, _) }
   claim every tick: Tick {
     offered(result, tick)
-      == if tick == now + 3 and not @peers.shedding(now).is_empty() {
+      == if tick == now + 3 and not @peers.wanting_credits(now).is_empty() {
         grantable(old self)
       } else {
         0
@@ -772,18 +774,18 @@ fn Gateway.grant_credits(edit self, now: Tick) -> List<Letter> {
   }
 
   if @share is some(share) { spare = min(spare, @promises.left_of(share - @links.size)) }
-  shares = credits.share_out(spare, @peers.shedding(now), now)
-  @promises.record(now, shares.sum(share => share.1))
+  portions = credits.split_evenly(spare, @peers.wanting_credits(now), now)
+  @promises.record(now, portions.sum(portion => portion.1))
 
   var grants = List<Letter>()
-  for done, (drainer, count) in shares {
+  for done, (taker, count) in portions {
     invariant every tick: Tick {
       offered(grants, tick)
-        == if tick == now + 3 { shares[..done].sum(share => share.1) } else { 0 }
+        == if tick == now + 3 { portions[..done].sum(portion => portion.1) } else { 0 }
     }
 
     if count > 0 {
-      grants.push(Letter { from: @id, to: drainer, body: :grant(now + max_delay, count) })
+      grants.push(Letter { from: @id, to: taker, body: :grant(now + max_delay, count) })
     }
   }
 
@@ -812,11 +814,11 @@ fn Gateway.release_batch(edit self, now: Tick) -> List<Reply> {
   if @is_paused(now) { return [] }
 
   batch = if @is_draining {
-    open = @peers.open(now).map(peer => peer.id)
+    payers = @peers.open_with_room(now).map(peer => peer.id)
     nearly_full = Set.of(@peers.reporting(now, status => status.is_nearly_full))
     @wallet.pay_for_batch(
       now,
-      open,
+      payers,
       @devices_with(:old_firmware),
       @devices_with(:new_firmware),
       nearly_full,

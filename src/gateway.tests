@@ -135,7 +135,7 @@ test "it vouches only for devices that it has heard from since their welcome" {
   expect outbox.letters_to(1)[0] == found(0, 0).body
 }
 
-test "it shares its spare handshakes among draining peers, and grants none while it's swamped" {
+test "it splits its spare handshakes among draining peers, and grants none while it's swamped" {
   var gateway = gateway_with(0, limit: 8)
   letters = [1, 2].map(peer => letter(peer, status(0, is_draining: true)))
   outbox = gateway.step(1, Inbox { letters })

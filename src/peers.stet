@@ -1,5 +1,5 @@
 // What a gateway knows of the other gateways.
-import ./admission { OpenGateway }
+import ./admission { Destination }
 import ./network { max_delay }
 import ./protocol { GatewayId, Letter, LetterBody, Status, Tick }
 
@@ -105,15 +105,17 @@ pub fn Peers.are_all_draining(self) -> Bool {
 }
 
 // Returns the peers that are believed to have room, and that are draining or else that aren't.
-pub fn Peers.with_room(self, now: Tick, is_draining: Bool) -> List<OpenGateway> {
+pub fn Peers.with_room(self, now: Tick, is_draining: Bool) -> List<Destination> {
   @latest.filter_map((id, known) => {
     status = try if_fresh(known, now)
     if status.is_full or status.is_draining != is_draining { return none }
-    OpenGateway { id, limit: status.limit }
+    Destination { id, limit: status.limit }
   })
 }
 
-pub fn Peers.open(self, now: Tick) -> List<OpenGateway> { @with_room(now, is_draining: false) }
+pub fn Peers.open_with_room(self, now: Tick) -> List<Destination> {
+  @with_room(now, is_draining: false)
+}
 
 // Returns the peers that have lately sent a status, and whose latest one passes the test.
 pub fn Peers.reporting(self, now: Tick, passes: fn(Status) -> Bool) -> List<GatewayId> {
@@ -126,7 +128,7 @@ pub fn Peers.reporting(self, now: Tick, passes: fn(Status) -> Bool) -> List<Gate
 }
 
 // Returns the peers that want credits.
-pub fn Peers.shedding(self, now: Tick) -> List<GatewayId> {
+pub fn Peers.wanting_credits(self, now: Tick) -> List<GatewayId> {
   @reporting(now, status => status.is_draining or status.has_surplus)
 }
 

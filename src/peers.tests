@@ -8,8 +8,8 @@ test "it's calm only while every peer has been heard from lately" {
   expect not peers.are_calm(11)
 
   peers.hear(GatewayId(2), status(12))
-  expect peers.are_calm(15) and peers.open(15).size == 2
-  expect not peers.are_calm(16) and peers.open(16).map(peer => peer.id) == [GatewayId(2)]
+  expect peers.are_calm(15) and peers.open_with_room(15).size == 2
+  expect not peers.are_calm(16) and peers.open_with_room(16).map(peer => peer.id) == [GatewayId(2)]
   expect not peers.forgotten().are_calm(15)
 }
 
@@ -28,6 +28,6 @@ test "a retired peer isn't waited for or written to, whatever still arrives from
   expect not peers.are_calm(12)
 
   peers.hear(GatewayId(2), status(11))
-  expect peers.are_calm(12) and peers.open(12).map(peer => peer.id) == [GatewayId(2)]
+  expect peers.are_calm(12) and peers.open_with_room(12).map(peer => peer.id) == [GatewayId(2)]
   expect peers.broadcast(:seek([])).map(letter => letter.to) == [GatewayId(2)]
 }

@@ -10,7 +10,7 @@ pub data Outcome { world: World, audit: Audit, metrics: Metrics }
 
 pub fn run(scenario: Scenario) -> Outcome {
   // However the run ends, the audit looks for lost commands after its last tick.
-  claim after World.step(_) returned _ { Audit.check_stored called }
+  claim after World.step(_) returned _ { Audit.check_deliverable called }
 
   var outcome = Outcome(scenario)
   while not outcome.world.is_settled() and outcome.world.now < scenario.max_ticks {
@@ -18,7 +18,10 @@ pub fn run(scenario: Scenario) -> Outcome {
     outcome.observe(events)
   }
 
-  outcome.audit.check_stored(outcome.world.now, command => is_stored(outcome.world, command))
+  outcome.audit.check_deliverable(
+    outcome.world.now,
+    command => is_deliverable(outcome.world, command),
+  )
   outcome
 }
 
@@ -37,11 +40,11 @@ pub fn Outcome.new(scenario: Scenario) -> Outcome {
 // Audits and measures the tick that the world has just played.
 pub fn Outcome.observe(edit self, events: Events) {
   disks = @world.inspect_disks()
-  @audit.observe(events, disks, command => is_stored(@world, command))
+  @audit.observe(events, disks, command => is_deliverable(@world, command))
   @metrics.observe(events)
 }
 
 // Nothing on a retired gateway's disk will ever be delivered from there.
-fn is_stored(world: World, command: Command) -> Bool {
+fn is_deliverable(world: World, command: Command) -> Bool {
   world.hosts.any(host => not host.is_retired() and host.gateway.mailbox.holds(command))
 }

@@ -25,6 +25,7 @@ pub fn Host.is_retired(self) -> Bool { @retired_at is not none }
 
 fn Host.is_up(self, now: Tick) -> Bool { @up_at <= now and not @is_retired() }
 
+// Open means this everywhere: up and not draining, whether or not it has room.
 fn Host.is_open(self, now: Tick) -> Bool { @is_up(now) and not @gateway.is_draining }
 
 // Whether it's draining, or is down and will be back.

@@ -104,7 +104,7 @@ test "every gateway starts with every kind of device" (gateways: FleetSize, seed
   }
 }
 
-test "while no gateway is open, devices that are still connected get their share of commands" {
+test "while no gateway is open, devices that are still connected keep getting commands" {
   crashes: List<Crash> = [Crash { gateway: 1, tick: 10 }]
   var world = World(Scenario { gateways: 2, devices: 2000, surprises: 0, crashes, commands: 100 })
   issued = List.filled_by(30, _ => world.step().issued.size)

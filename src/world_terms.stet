@@ -10,6 +10,7 @@ spec fn was_applied(devices: [Thermostat], command: Command) -> Bool {
   devices.get(Int(command.device)) is some(device) and command.number <= device.applied.size
 }
 
+// Whether it's on any disk, even a retired gateway's.
 spec fn is_stored(hosts: [Host], command: Command) -> Bool {
   any host in hosts { host.gateway.mailbox.holds(command) }
 }

@@ -24,11 +24,11 @@ pub fn Contacts.new(device_count: Size) -> Contacts {
 
 // Returns the devices that went offline in this tick with no crash, release or silence to explain
 // it, and those whose ping was ignored, since that would make a silence of the gateway's own doing.
-pub fn Contacts.find_shed(edit self, events: Events) -> List<DeviceId> {
-  var excused = Set.of(events.crashes.flat_map(crash => crash.victims)), shed = List<DeviceId>()
+pub fn Contacts.find_breaches(edit self, events: Events) -> List<DeviceId> {
+  var excused = Set.of(events.crashes.flat_map(crash => crash.victims)), ignored = List<DeviceId>()
   for activity in events.activity {
     excused.extend(@observe_replies(events.now, activity))
-    shed += @observe_requests(events.now, activity)
+    ignored += @observe_requests(events.now, activity)
   }
 
   for reply in events.delivered {
@@ -36,7 +36,7 @@ pub fn Contacts.find_shed(edit self, events: Events) -> List<DeviceId> {
     if reply.session == contact.session { contact.device_heard_at = events.now }
   }
 
-  shed + events.went_offline.filter(device => {
+  ignored + events.went_offline.filter(device => {
     not excused.has(device) and not @by_device[Int(device)].has_gone_silent(events.now)
   })
 }
