@@ -33,7 +33,9 @@ pub type Gateway {
   links: Map<DeviceId, Link> = Map(),
   // The most links that it has ever had, even in the middle of a tick.
   pub readonly peak_held: Int,
-  pub readonly victims: Map<DeviceId, Session> = Map(),  // Dropped by a crash here, not seen since.
+  // The devices that it's looking for, with the session that each lost. They were dropped by a
+  // crash here, or at a retired gateway whose heir this is.
+  pub readonly victims: Map<DeviceId, Session> = Map(),
   pub readonly mailbox: Mailbox = Mailbox(),
   pub readonly is_draining: Bool = false,
   pub readonly share: Size? = none,  // Of the fleet's devices, once it's rebalancing.
@@ -132,9 +134,7 @@ pub fn Gateway.reboot(edit self, take rng: random.Rng) {
   claim every peer: GatewayId, tick: Tick { @wallet.balance(peer, tick) == 0 }
 
   var victims = copy @victims
-  for device, link in @links {
-    victims[device] = max(link.session, @victims.get(device) else link.session)
-  }
+  for device, link in @links { list_victim(edit victims, device, link.session) }
 
   self = Gateway {
     id: @id,
@@ -180,9 +180,7 @@ pub fn Gateway.take_over(edit self, retired: Gateway) {
     @mailbox.holds(command) == (retired.mailbox.holds(command) or (old @mailbox).holds(command))
   }
 
-  for device, lost in retired.victims {
-    @victims[device] = max(lost, @victims.get(device) else lost)
-  }
+  for device, lost in retired.victims { list_victim(edit @victims, device, lost) }
 
   commands = retired.mailbox.devices().flat_map(device => retired.mailbox.pending(device))
   prove every command: Command { commands.has(command) == retired.mailbox.holds(command) }
@@ -195,7 +193,13 @@ pub fn Gateway.take_over(edit self, retired: Gateway) {
   }
 }
 
-pub fn Gateway.is_ready_to_restart(self, now: Tick) -> Bool {
+// A device that's listed already is looked for by the latest session that it lost.
+fn list_victim(edit victims: Map<DeviceId, Session>, device: DeviceId, lost: Session) {
+  victims[device] = max(lost, victims.get(device) else lost)
+}
+
+// Whether its drain is over, so that it can be restarted or retired.
+pub fn Gateway.is_ready_to_shut_down(self, now: Tick) -> Bool {
   claim if result {
     every device: DeviceId, session: Session { not @holds(device, session) }
   }

@@ -151,9 +151,9 @@ test "a draining gateway releases one device for each credit, and is ready once 
   grants: List<Letter> = [letter(1, :grant(2, 2)), letter(2, :grant(2, 1)), letter(2, :grant(3, 9))]
   expect gateway.step(1, Inbox { letters: calm(1) + grants }).destinations() == []
   expect gateway.step(2, Inbox {}).destinations().sorted() == [1, 1, 2]
-  expect gateway.connection_count() == 2 and not gateway.is_ready_to_restart(2)
+  expect gateway.connection_count() == 2 and not gateway.is_ready_to_shut_down(2)
   expect gateway.step(3, Inbox {}).destinations() == [2, 2]
-  expect gateway.is_ready_to_restart(3)
+  expect gateway.is_ready_to_shut_down(3)
 }
 
 test "an empty gateway puts off its restart while a peer is absorbing or silent" {
@@ -161,10 +161,10 @@ test "an empty gateway puts off its restart while a peer is absorbing or silent"
   gateway.begin_drain()
   troubled = letter(2, each(status(9, is_absorbing: true), status(4)))
   _ = gateway.step(10, Inbox { letters: [letter(1, status(9)), troubled] })
-  expect not gateway.is_ready_to_restart(10)
+  expect not gateway.is_ready_to_shut_down(10)
 
   _ = gateway.step(11, Inbox { letters: calm(11) })
-  expect gateway.is_ready_to_restart(11)
+  expect gateway.is_ready_to_shut_down(11)
 }
 
 test "credits go unspent while a peer is absorbing or silent" {
@@ -209,10 +209,10 @@ test "commands follow a device that left, and the restart waits until they're ap
 
   outbox = gateway.step(6, Inbox { letters: calm(6) + [found(7, 1, applied: 1)] })
   expect outbox.letters_to(1)[0] == :handoff([command(7, 2)])
-  expect not gateway.is_ready_to_restart(6)
+  expect not gateway.is_ready_to_shut_down(6)
 
   _ = gateway.step(7, Inbox { letters: [found(7, 1, applied: 2)] })
-  expect gateway.is_ready_to_restart(7)
+  expect gateway.is_ready_to_shut_down(7)
 }
 
 test "commands survive a crash" {
@@ -446,7 +446,7 @@ test "it drains without a retired peer, even after a crash, and spends none of i
   expect outbox.destinations() == [2] and outbox.letters_to(1) == []
 
   later = gateway.step(20, Inbox { letters: [letter(2, status(19)), letter(2, :grant(20, 1))] })
-  expect later.destinations() == [2] and gateway.is_ready_to_restart(20)
+  expect later.destinations() == [2] and gateway.is_ready_to_shut_down(20)
 }
 
 test "it takes over a retired gateway's commands and victims, and keeps its own" {

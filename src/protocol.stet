@@ -70,8 +70,8 @@ pub type LetterBody =
   | found(List<Sighting>)
   | handoff(List<Command>)  // Undelivered commands, for devices that the peer has found.
 
-// `is_absorbing` says that the sender crashed, and hasn't yet found all the devices that it
-// dropped.
+// `is_absorbing` says that the sender is still looking for a crash's victims, whether they're its
+// own or it took them over from a gateway that retired.
 pub data Status {
   sent_at: Tick,
   limit: Limit,

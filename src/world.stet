@@ -314,7 +314,7 @@ fn World.restart_drained(edit self) -> List<Restarted> {
   claim @victims.size == old @victims.size
 
   restarts = @hosts.filter_map(host => {
-    if not host.gateway.is_ready_to_restart(@now) { return none }
+    if not host.gateway.is_ready_to_shut_down(@now) { return none }
     Restarted {
       gateway: host.gateway.id,
       devices_left: @devices_online_at(host.gateway.id).size,
