@@ -64,14 +64,12 @@ pub fn Audit.observe(
   is_deliverable: fn(Command) -> Bool,
 ) {
   now = events.now
-  for crash in events.crashes {
-    for device in crash.victims { @victims[device] = now }
-    _ = @walk_ins.swap_remove(crash.gateway)
-  }
-
-  for restart in events.restarts {
-    @check(:restarted_empty, now, restart.devices_left == 0 and not restart.had_commands)
-    _ = @walk_ins.swap_remove(restart.gateway)
+  for shutdown in events.shutdowns {
+    _ = @walk_ins.swap_remove(shutdown.gateway)
+    match shutdown.reason {
+      :crashed(victims) => for device in victims { @victims[device] = now }
+      :drained(left, had_commands) => @check(:restarted_empty, now, left == 0 and not had_commands)
+    }
   }
 
   for activity in events.activity {
@@ -105,7 +103,7 @@ fn Audit.observe_disks(
   disks: [Inspection],
   is_deliverable: fn(Command) -> Bool,
 ) {
-  var is_amiss = not events.issued.all(is_deliverable) or not events.retired.is_empty()
+  var is_amiss = not events.issued.all(is_deliverable) or events.has_retirement()
   for index, disk in disks {
     dropped = disk.changes.dropped
     is_accounted_for = disk.size == @disk_sizes[index] + disk.changes.added - dropped.size

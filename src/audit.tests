@@ -1,5 +1,5 @@
 // The nodes never break a rule, so these make up events that do, to show that the audit would see.
-import ./events { Crashed, Restarted }
+import ./events { Shutdown, crash_of }
 import ./gateway { Outbox }
 import ./mailbox { Changes }
 import ./protocol { Hello, Letter, Reply, ReplyBody, Request, Suggestion }
@@ -74,12 +74,12 @@ test "it sees a grant of the handshakes that walk-ins have been taking" {
   quiet = List.filled_by(6, i => dialing(2 + i, 0))
   expect broken([dialing(1, 40)] + quiet + [granting(11, 4, now: 8)]) == [:within_spare]
   expect broken([dialing(1, 40)] + quiet + [dialing(8, 0), granting(12, 6, now: 9)]) == []
-  crash = Events { now: 2, crashes: [Crashed { gateway: GatewayId(1), victims: [] }] }
+  crash = Events { now: 2, shutdowns: [crash_of(GatewayId(1))] }
   expect broken([dialing(1, 40), crash, granting(6, 6, now: 3)]) == []
 }
 
 test "it sees a release while a crash victim is offline" {
-  crash = Events { now: 2, crashes: [Crashed { gateway: GatewayId(1), victims: [DeviceId(9)] }] }
+  crash = Events { now: 2, shutdowns: [crash_of(GatewayId(1), [DeviceId(9)])] }
   back = Events { now: 6, came_online: [DeviceId(9)] }
   expect broken([granting(6, 1), crash, releasing(6, 1)]) == []
   expect broken([granting(7, 1), crash, releasing(7, 1)]) == [:paused]
@@ -154,7 +154,8 @@ test "it sees a command that a gateway retires with, whatever the backlog" {
   issued = commands(List.filled_by(5000, i => i + 1))
   var audit = Audit([], 1)
   audit.observe(Events { now: 1, issued }, [], _ => true)
-  audit.observe(Events { now: 2, retired: [GatewayId(0)] }, [], command => command.number != 5000)
+  retirement = Shutdown { ..crash_of(GatewayId(0)), is_retirement: true }
+  audit.observe(Events { now: 2, shutdowns: [retirement] }, [], command => command.number != 5000)
   expect audit.first_broken.get(:none_lost) == 2
 }
 
@@ -173,8 +174,8 @@ test "if no inspection shows a loss, it still sees it within n ticks among n tho
 
 test "it sees the restart of a gateway that isn't empty" {
   (devices_left, had_commands) = each((1, false), (0, true))
-  restart = Restarted { gateway: GatewayId(0), devices_left, had_commands }
-  expect broken([Events { now: 1, restarts: [restart] }]) == [:restarted_empty]
+  restart = Shutdown { gateway: GatewayId(0), reason: :drained(devices_left, had_commands) }
+  expect broken([Events { now: 1, shutdowns: [restart] }]) == [:restarted_empty]
 }
 
 // Audits a real rollout, but from tick 60 on, `tamper` changes what each gateway is seen to do. By

@@ -25,7 +25,7 @@ pub fn Contacts.new(device_count: Size) -> Contacts {
 // Returns the devices that went offline in this tick with no crash, release or silence to explain
 // it, and those whose ping was ignored, since that would make a silence of the gateway's own doing.
 pub fn Contacts.find_breaches(edit self, events: Events) -> List<DeviceId> {
-  var excused = Set.of(events.crashes.flat_map(crash => crash.victims)), ignored = List<DeviceId>()
+  var excused = Set.of(events.victims()), ignored = List<DeviceId>()
   for activity in events.activity {
     excused.extend(@observe_replies(events.now, activity))
     ignored += @observe_requests(events.now, activity)

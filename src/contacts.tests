@@ -1,4 +1,4 @@
-import ./events { Crashed }
+import ./events { crash_of }
 import ./gateway { Outbox }
 import ./protocol { GatewayId, Hello, Reply, ReplyBody, Request, RequestBody, Suggestion }
 
@@ -33,7 +33,7 @@ fn Events.with_outage(self) -> Events { Events { ..self, went_offline: [device] 
 fn outage(now: Tick) -> Events { Events { now }.with_outage() }
 
 test "a crash or a release explains an outage, but only in its own tick" {
-  crash = Events { now: 5, crashes: [Crashed { gateway: GatewayId(0), victims: [device] }] }
+  crash = Events { now: 5, shutdowns: [crash_of(GatewayId(0), [device])] }
   cause = each(crash, exchange(5, 0, [], [release]))
   expect breached_at([cause.with_outage()]) == []
   expect breached_at([cause, outage(6)]) == [6]

@@ -4,9 +4,7 @@ import ./protocol { Command, DeviceId, GatewayId, Reply, Request, Tick }
 
 pub data Events {
   now: Tick,
-  crashes: List<Crashed> = [],
-  restarts: List<Restarted> = [],
-  retired: List<GatewayId> = [],  // Each is among the crashes or the restarts too.
+  shutdowns: List<Shutdown> = [],  // At most one for each gateway.
   drain_begun: DrainBegun? = none,
   activity: List<Activity> = [],  // One for each gateway that ran.
   delivered: List<Reply> = [],    // The replies that reached their devices.
@@ -18,10 +16,24 @@ pub data Events {
   came_online: List<DeviceId> = [],
 }
 
-pub data Crashed { gateway: GatewayId, victims: List<DeviceId> }
+// A gateway went down. It's back after the downtime, unless it retires now or already had.
+pub data Shutdown { gateway: GatewayId, reason: Reason, is_retirement: Bool = false }
 
-// A planned restart or retirement, with what the gateway still held.
-pub data Restarted { gateway: GatewayId, devices_left: Int, had_commands: Bool }
+pub type Reason =
+  | crashed(victims: List<DeviceId>)
+  | drained(devices_left: Int, had_commands: Bool)  // As planned, with what it still held.
+
+// Returns the victims of all this tick's crashes.
+pub fn Events.victims(self) -> List<DeviceId> {
+  var all = List<DeviceId>()
+  for shutdown in @shutdowns {
+    if shutdown.reason is :crashed(victims) { all.extend(victims) }
+  }
+
+  all
+}
+
+pub fn Events.has_retirement(self) -> Bool { @shutdowns.any(shutdown => shutdown.is_retirement) }
 
 pub data DrainBegun { gateway: GatewayId, connections: Int }
 

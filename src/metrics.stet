@@ -1,5 +1,5 @@
 // Measures a run: the load on each gateway, time offline, the drains, the crashes and the commands.
-import ./events { Activity, Events }
+import ./events { Activity, Events, Shutdown }
 import ./histogram { Histogram }
 import ./protocol { Command, DeviceId, Firmware, GatewayId, Tick }
 
@@ -74,10 +74,7 @@ pub fn Metrics.observe(edit self, events: Events) {
   @observe_outages(events)
   @observe_commands(events)
 
-  // Only a drain's first end counts, so this comes first.
-  for gateway in events.retired { @end_drain(gateway, :retired(events.now)) }
-  for crash in events.crashes { @end_drain(crash.gateway, :crashed(events.now)) }
-  for restart in events.restarts { @end_drain(restart.gateway, :restarted(events.now)) }
+  for shutdown in events.shutdowns { @end_drain(events.now, shutdown) }
   if events.drain_begun is some(begun) {
     @drains[begun.gateway] = Drain {
       began_at: events.now,
@@ -91,8 +88,16 @@ pub fn Metrics.observe(edit self, events: Events) {
   @timeline.push(sample)
 }
 
-fn Metrics.end_drain(edit self, gateway: GatewayId, end: DrainEnd) {
-  if edit @drains.get(gateway) is some(drain) and drain.end is none { drain.end = end }
+// A crash outside the gateway's drain ends nothing.
+fn Metrics.end_drain(edit self, now: Tick, shutdown: Shutdown) {
+  edit drain = @drains.get(shutdown.gateway) else return
+  if drain.end is not none { return }
+
+  drain.end = match shutdown.reason {
+    _ if shutdown.is_retirement => :retired(now)
+    :crashed(_) => :crashed(now)
+    :drained(_, _) => :restarted(now)
+  }
 }
 
 fn Metrics.observe_gateway(edit self, activity: Activity, edit sample: Sample) {
@@ -138,17 +143,17 @@ fn Metrics.observe_outages(edit self, events: Events) {
     }
   }
 
-  for crash in events.crashes {
-    for device in crash.victims {
+  for shutdown in events.shutdowns {
+    :crashed(victims) = shutdown.reason else continue
+    for device in victims {
       explained[device] = Outage { since: now, cause: :crash, crash_index: @crashes.size }
     }
 
-    victims = crash.victims.size
     @crashes.push(CrashRecord {
       tick: now,
-      gateway: crash.gateway,
-      victims,
-      still_offline: victims,
+      gateway: shutdown.gateway,
+      victims: victims.size,
+      still_offline: victims.size,
       last_back_at: now,
     })
   }

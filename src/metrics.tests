@@ -1,10 +1,11 @@
-import ./events { Crashed, DrainBegun, Restarted }
+import ./events { DrainBegun, crash_of }
 import ./gateway { Outbox }
 import ./protocol { Letter, Reply, ReplyBody, Suggestion }
 
 const first = GatewayId(0)
 const second = GatewayId(1)
 const suggestion = Suggestion { gateway: second, dial_at: 0 }
+const restart = Shutdown { gateway: first, reason: :drained(0, false) }
 
 fn measure(history: [Events]) -> Metrics {
   var metrics = Metrics(2, [:new_firmware, :old_firmware, :old_firmware])
@@ -26,7 +27,7 @@ test "time offline is put down to its cause" {
     Events {
       now: 10,
       activity: replying([:released(suggestion)]),
-      crashes: [Crashed { gateway: second, victims: devices([1]) }],
+      shutdowns: [crash_of(second, devices([1]))],
       went_offline: devices([0, 1, 2]),
     },
     Events { now: 17, came_online: devices([0]) },
@@ -67,12 +68,9 @@ test "a drain is followed until its restart, and no further" {
   metrics = measure([
     Events { now: 1, drain_begun: begun, activity: replying([], connections: 1, is_paused: true) },
     Events { now: 2, activity: replying([:released(suggestion)]) },
-    Events {
-      now: 3,
-      restarts: [Restarted { gateway: first, devices_left: 0, had_commands: false }],
-    },
+    Events { now: 3, shutdowns: [restart] },
     Events { now: 4, activity: replying([], connections: 2, is_paused: true) },
-    Events { now: 5, crashes: [Crashed { gateway: first, victims: [] }] },
+    Events { now: 5, shutdowns: [crash_of(first)] },
   ])
 
   expect metrics.timeline.map(sample => sample.left_to_drain) == [1, 0, 0, 0, 0]
@@ -87,14 +85,13 @@ test "a drain is followed until its restart, and no further" {
 }
 
 test "a release after a gateway's restart is a move, and no part of its drain" {
-  restart = Restarted { gateway: first, devices_left: 0, had_commands: false }
   metrics = measure([
     Events {
       now: 1,
       drain_begun: DrainBegun { gateway: first, connections: 1 },
       activity: replying([:released(suggestion)]),
     },
-    Events { now: 2, restarts: [restart] },
+    Events { now: 2, shutdowns: [restart] },
     Events { now: 3, activity: replying([:released(suggestion), :released(suggestion)]) },
   ])
 

@@ -1,7 +1,7 @@
 import ./audit { Bounds }
-import ./events { Events }
+import ./events { Events, crashed_in, drained_in, retired_in }
 import ./fleets { OneTo4 }
-import ./protocol { Command, DeviceId, GatewayId }
+import ./protocol { Command, DeviceId }
 import ./scenario { Count, Crash, Scenario }
 import ./simulation
 
@@ -24,17 +24,16 @@ test "a retiring drain that a crash ends reads as retired, and the crash is list
 
 // Words what happened in a tick, straight from its events.
 fn in_order(events: Events, gateways: Int) -> List<Text> {
-  ids = List.filled_by(gateways, index => GatewayId(index))
   var words = List<Text>()
-  for id in ids {
-    if events.crashes.any(crash => crash.gateway == id) { words.push("CRASH {Int(id)}") }
+  for index in 0..gateways {
+    if crashed_in(events).has(index) { words.push("CRASH {index}") }
   }
 
-  for id in ids {
-    if events.retired.has(id) {
-      words.push("retire {Int(id)}")
-    } else if events.restarts.any(restart => restart.gateway == id) {
-      words.push("restart {Int(id)}")
+  for index in 0..gateways {
+    if retired_in(events).has(index) {
+      words.push("retire {index}")
+    } else if drained_in(events).has(index) {
+      words.push("restart {index}")
     }
   }
 

@@ -1,5 +1,5 @@
 // Fleets in which some gateways are switched off for good.
-import ./events { Crashed }
+import ./events { crash_of, drained_in, retired_in }
 import ./fleets { LightLoss, Loss, Sketch, Small, expect_clean_finish, tightened }
 import ./protocol { GatewayId }
 import ./rebalancing { play_rebalancing }
@@ -11,8 +11,8 @@ test "the next drain begins in the tick that a gateway retires, and none of them
   var world =
     World(Scenario { devices: 400, retiring: [0, 2], downtime: 200, loss: 0, surprises: 0 })
   history = play(edit world)
-  retirements = history.filter(tick => not tick.retired.is_empty())
-  expect retirements.map(tick => (tick.retired.map(id => Int(id)), tick.drain_begun?.gateway))
+  retirements = history.filter(tick => tick.has_retirement())
+  expect retirements.map(tick => (retired_in(tick), tick.drain_begun?.gateway))
     == [([0], some(GatewayId(1))), ([2], some(GatewayId(3)))]
 
   for tick in retirements {
@@ -34,7 +34,7 @@ test "a later crash of a retired gateway has no victims, and no downtime to wait
   })
 
   history = play(edit world)
-  expect history[1499].crashes == [Crashed { gateway: GatewayId(3), victims: [] }]
+  expect history[1499].shutdowns == [crash_of(GatewayId(3))]
   expect world.now < 1530 and history[1490..].all(tick => tick.activity.size == 3)
 }
 
@@ -42,9 +42,8 @@ test "a crash before its drain doesn't retire a gateway" {
   crashes: List<Crash> = [Crash { gateway: 2, tick: 2 }]
   var world = World(Scenario { devices: 400, retiring: [2], surprises: 0, crashes })
   history = play(edit world)
-  expect history.flat_map(tick => tick.restarts).map(restart => Int(restart.gateway))
-    == [0, 1, 2, 3]
-  expect history.flat_map(tick => tick.retired) == [GatewayId(2)]
+  expect history.flat_map(drained_in) == [0, 1, 2, 3]
+  expect history.flat_map(retired_in) == [2]
 }
 
 test "a crash in its drain retires a gateway, and no drain begins until its victims are back" {
@@ -54,8 +53,8 @@ test "a crash in its drain retires a gateway, and no drain begins until its vict
     World(Scenario { devices: 400, limits: [2], retiring, downtime: 500, surprises: 0, crashes })
   whole_run = play(edit world)
   history = whole_run[19..]
-  victims = history[0].crashes[0].victims
-  expect history[0].retired == [GatewayId(0)] and victims.size > 50
+  victims = history[0].victims()
+  expect retired_in(history[0]) == [0] and victims.size > 50
 
   began = history.find_where(tick => tick.drain_begun is not none) else panic("no drain began")
   expect began < 500
@@ -71,8 +70,8 @@ test "a crash that retires a gateway resets its connections, and it runs no more
   crashes: List<Crash> = [Crash { gateway: 0, tick: 6 }]
   var world = World(Scenario { devices: 40, retiring: [0], loss: 0, surprises: 0, crashes })
   history = play(edit world)[5..]
-  victims = history[0].crashes[0].victims
-  expect history[0].retired == [GatewayId(0)] and victims.size == 10
+  victims = history[0].victims()
+  expect retired_in(history[0]) == [0] and victims.size == 10
 
   replies = history[1..4].flat_map(tick => tick.delivered)
   reset = replies.filter(reply => reply.body is :reset).map(reply => reply.device)
@@ -99,17 +98,19 @@ test "a retired gateway does nothing more and no rule is broken, however many me
 ) {
   set_time_limit(120s)
   scenario = shrinking.scenario(rebalance, loss, max_ticks: 300)
-  var outcome = Outcome(scenario), retired = List<GatewayId>()
+  var outcome = Outcome(scenario), retired = List<Int>()
   while outcome.world.now < scenario.max_ticks {
     events = outcome.world.step()
     outcome.observe(events)
-    expect events.crashes.all(crash => crash.victims.is_empty() or not retired.has(crash.gateway))
+    for shutdown in events.shutdowns {
+      if retired.has(Int(shutdown.gateway)) { expect shutdown == crash_of(shutdown.gateway) }
+    }
 
-    retired += events.retired
-    for id in retired {
-      expect scenario.retiring.has(Int(id))
-      expect outcome.world.hosts[Int(id)].gateway.connection_count() == 0
-      expect not events.activity.any(activity => activity.gateway == id)
+    retired += retired_in(events)
+    for index in retired {
+      expect scenario.retiring.has(index)
+      expect outcome.world.hosts[index].gateway.connection_count() == 0
+      expect not events.activity.any(activity => Int(activity.gateway) == index)
     }
   }
 
@@ -126,7 +127,7 @@ test "until a gateway retires, the run goes as it would without the option" (
   var world = World(scenario), plain = World(Scenario { ..scenario, retiring: [] })
   while world.now < scenario.max_ticks {
     (events, expected) = (world.step(), plain.step())
-    if not events.retired.is_empty() { break }
+    if events.has_retirement() { break }
     expect events == expected
   }
 }

@@ -46,5 +46,5 @@ pub fn Outcome.observe(edit self, events: Events) {
 
 // Nothing on a retired gateway's disk will ever be delivered from there.
 fn is_deliverable(world: World, command: Command) -> Bool {
-  world.hosts.any(host => not host.is_retired() and host.gateway.mailbox.holds(command))
+  world.hosts.any(host => not host.is_retired and host.gateway.mailbox.holds(command))
 }

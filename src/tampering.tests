@@ -104,7 +104,7 @@ test "the audit doesn't count a command that's only on a retired gateway's disk"
   for now in 1..=5 {
     events = outcome.world.step()
     if now == 5 {
-      tamper(edit outcome.world, 2, (edit host) => host.retired_at = now)
+      tamper(edit outcome.world, 2, (edit host) => host.is_retired = true)
     }
 
     outcome.observe(events)

@@ -4,7 +4,7 @@
 part world_terms
 
 import random
-import ./events { Activity, Crashed, DrainBegun, Events, Restarted }
+import ./events { Activity, DrainBegun, Events, Reason, Shutdown }
 import ./gateway { Gateway, Inbox, has_on_record, may_have_victims }
 import ./mailbox { Inspection }
 import ./network { Network, carries }
@@ -19,17 +19,15 @@ import ./thermostat { Thermostat }
 const max_surprise_gap = 400
 
 // The machine that a gateway runs on. While it's down, what's sent to it is lost.
-pub data Host { gateway: Gateway, up_at: Tick = 0, retired_at: Tick? = none }
+pub data Host { gateway: Gateway, up_at: Tick = 0, is_retired: Bool = false }
 
-pub fn Host.is_retired(self) -> Bool { @retired_at is not none }
-
-fn Host.is_up(self, now: Tick) -> Bool { @up_at <= now and not @is_retired() }
+fn Host.is_up(self, now: Tick) -> Bool { @up_at <= now and not @is_retired }
 
 // Open means this everywhere: up and not draining, whether or not it has room.
 fn Host.is_open(self, now: Tick) -> Bool { @is_up(now) and not @gateway.is_draining }
 
 // Whether it's draining, or is down and will be back.
-fn Host.is_closed_for_now(self, now: Tick) -> Bool { not @is_open(now) and not @is_retired() }
+fn Host.is_closed_for_now(self, now: Tick) -> Bool { not @is_open(now) and not @is_retired }
 
 pub type World {
   pub readonly scenario: Scenario,
@@ -60,7 +58,7 @@ pub type World {
   claim every method { @scenario == old @scenario }
   // Only a gateway that was named retires. It's for good, and it never holds a connection again.
   claim every index, host in @hosts {
-    if host.retired_at is not none {
+    if host.is_retired {
       is_to_retire(@scenario, index) and host.gateway.connection_count() == 0
     }
   }
@@ -209,10 +207,8 @@ pub fn World.step(edit self) -> Events {
   replies = @replies.advance()
 
   var events = Events { now: @now }
-  for gateway in @due_crashes() { events.crashes.push(@crash(gateway)) }
-  events.restarts = @restart_drained()
-  events.retired =
-    @hosts.filter_map(host => if host.retired_at == @now { host.gateway.id } else { none })
+  for gateway in @due_crashes() { events.shutdowns.push(@crash(gateway)) }
+  events.shutdowns += @shut_down_drained()
   events.drain_begun = @begin_next_drain()
   @begin_rebalancing()
   has_commands = @are_commands_due()
@@ -228,7 +224,7 @@ pub fn World.step(edit self) -> Events {
 // Whether nothing more is to happen, every device has been back, and no command is waiting.
 pub fn World.is_settled(self) -> Bool {
   @stragglers == []
-    and @hosts.all(host => host.is_retired() or host.gateway.mailbox.is_empty())
+    and @hosts.all(host => host.is_retired or host.gateway.mailbox.is_empty())
     and (not @scenario.rebalance or @is_rebalanced())
 }
 
@@ -292,7 +288,7 @@ fn World.due_crashes(edit self) -> List<GatewayId> {
 
 // The machine resets the connections of the process that died. A device whose reset is lost finds
 // out from the silence.
-fn World.crash(edit self, gateway: GatewayId) -> Crashed {
+fn World.crash(edit self, gateway: GatewayId) -> Shutdown {
   proved require @last_run < @now
   claim has_victims_of(@victims, (old @hosts)[Int(gateway)].gateway, @devices, @now)
 
@@ -303,32 +299,29 @@ fn World.crash(edit self, gateway: GatewayId) -> Crashed {
     body: :reset,
   }))
 
-  @switch_off(gateway)
-  Crashed { gateway, victims }
+  @shut_down(gateway, :crashed(victims))
 }
 
-fn World.restart_drained(edit self) -> List<Restarted> {
+fn World.shut_down_drained(edit self) -> List<Shutdown> {
   proved require @last_run < @now
 
-  // A planned restart cuts nobody off.
+  // A planned restart or retirement cuts nobody off.
   claim @victims.size == old @victims.size
 
-  restarts = @hosts.filter_map(host => {
-    if not host.gateway.is_ready_to_shut_down(@now) { return none }
-    Restarted {
-      gateway: host.gateway.id,
-      devices_left: @devices_online_at(host.gateway.id).size,
-      had_commands: not host.gateway.mailbox.is_empty(),
-    }
+  ready = @hosts.filter_map(host => {
+    if host.gateway.is_ready_to_shut_down(@now) { host.gateway.id } else { none }
   })
 
-  for restart in restarts {
-    invariant every due in restarts { holds_nobody(@hosts, due.gateway) }
+  var shutdowns = List<Shutdown>()
+  for gateway in ready {
+    invariant every due in ready { holds_nobody(@hosts, due) }
 
-    @switch_off(restart.gateway)
+    devices_left = @devices_online_at(gateway).size
+    had_commands = not @hosts[Int(gateway)].gateway.mailbox.is_empty()
+    shutdowns.push(@shut_down(gateway, :drained(devices_left, had_commands)))
   }
 
-  restarts
+  shutdowns
 }
 
 // A draining gateway turns callers away, so no drain begins while crash victims need the room.
@@ -360,14 +353,9 @@ fn World.devices_online_at(self, gateway: GatewayId) -> List<DeviceId> {
   })
 }
 
-// This ends any drain that the gateway is in, whether it's planned or a crash.
-fn World.switch_off(edit self, gateway: GatewayId) {
-  proved require @last_run < @now
-
-  if @is_leaving(Int(gateway)) { @retire(gateway) } else { @take_down(gateway) }
-}
-
-fn World.take_down(edit self, gateway: GatewayId) {
+// This ends any drain that the gateway is in, whether it's planned or a crash. If it retires by a
+// crash, its disk may have commands and victims, which the operator copies to an heir.
+fn World.shut_down(edit self, gateway: GatewayId, take reason: Reason) -> Shutdown {
   proved require @last_run < @now
   claim has_victims_of(@victims, (old @hosts)[Int(gateway)].gateway, @devices, @now)
   claim if holds_nobody(old @hosts, gateway) { @victims.size == old @victims.size }
@@ -375,34 +363,25 @@ fn World.take_down(edit self, gateway: GatewayId) {
     if holds_nobody(old @hosts, other) { holds_nobody(@hosts, other) }
   }
 
+  is_retirement = @is_leaving(Int(gateway))
+  seeker = if is_retirement { @find_heir() } else { Int(gateway) }
   edit host = @hosts[Int(gateway)]
-  @victims = proof_only(@victims + victims_of(host.gateway, gateway, @devices, @now))
+  @victims = proof_only(@victims + victims_of(host.gateway, GatewayId(seeker), @devices, @now))
   host.gateway.reboot(fork(edit @rng))
-  host.up_at = @now + @scenario.downtime
+  if is_retirement {
+    host.is_retired = true
+    @hosts[seeker].gateway.take_over(copy host.gateway)
+    @announce_retirement(gateway)
+  } else {
+    host.up_at = @now + @scenario.downtime
+  }
+
+  Shutdown { gateway, reason, is_retirement }
 }
 
 // Whether the gateway is in the drain that it won't come back from.
 fn World.is_leaving(self, index: Int) -> Bool {
   @hosts[index].gateway.is_draining and @scenario.retiring.has(Count(index))
-}
-
-// If it crashed, its disk may have commands and victims, which the operator copies to an heir.
-fn World.retire(edit self, gateway: GatewayId) {
-  proved require @last_run < @now
-  proved require 0 <= Int(gateway) < @hosts.size and @is_leaving(Int(gateway))
-  claim has_victims_of(@victims, (old @hosts)[Int(gateway)].gateway, @devices, @now)
-  claim if holds_nobody(old @hosts, gateway) { @victims.size == old @victims.size }
-  claim every other: GatewayId {
-    if holds_nobody(old @hosts, other) { holds_nobody(@hosts, other) }
-  }
-
-  heir = @find_heir()
-  edit host = @hosts[Int(gateway)]
-  @victims = proof_only(@victims + victims_of(host.gateway, GatewayId(heir), @devices, @now))
-  host.gateway.reboot(fork(edit @rng))
-  host.retired_at = @now
-  @hosts[heir].gateway.take_over(copy host.gateway)
-  @announce_retirement(gateway)
 }
 
 // It can't say so itself, and its silence would pass for a crash. So the operator tells the others.
@@ -415,11 +394,11 @@ fn World.announce_retirement(edit self, gateway: GatewayId) {
 // It's the next gateway to be drained, so that no drain begins while the victims need the room.
 // After the last, it's the first that stays.
 fn World.find_heir(self) -> Int {
-  claim 0 <= result < @hosts.size and not @hosts[result].is_retired() and not @is_leaving(result)
+  claim 0 <= result < @hosts.size and not @hosts[result].is_retired and not @is_leaving(result)
 
   for step in 0..@hosts.size {
     index = (@next_to_drain + step) % @hosts.size
-    if not @hosts[index].is_retired() and not @is_leaving(index) { return index }
+    if not @hosts[index].is_retired and not @is_leaving(index) { return index }
   }
 
   panic("a scenario leaves gateways that stay")

@@ -1,4 +1,5 @@
 // How the world starts, crashes gateways, drains them and issues commands.
+import ./events { crashed_in, drained_in }
 import ./scenario { Crash }
 
 // Returns each tick's events, until the world has settled.
@@ -18,7 +19,7 @@ test "a crash's victims all come back, and get every command" {
     World(Scenario { devices: 400, limits: [5], loss: each(0, 20), surprises: 0, crashes })
   history = play(edit world)
 
-  victims = history[1].crashes[0].victims
+  victims = history[1].victims()
   expect victims.size == 100 and history[1].went_offline == victims
   expect Set.of(history.flat_map(tick => tick.came_online)).has_all(Set.of(victims))
 
@@ -38,7 +39,7 @@ test "a gateway that crashes is down for the downtime" {
 test "there are as many surprise crashes, and old devices, as were asked for" {
   var world = World(Scenario { devices: 40, old: 30, surprises: 3, commands: 0 })
   expect world.devices.count(device => device.firmware is :old_firmware) == 12
-  expect play(edit world).sum(tick => tick.crashes.size) == 3
+  expect play(edit world).sum(tick => crashed_in(tick).size) == 3
 }
 
 test "every gateway is drained and restarted, no more than `at_once` together" {
@@ -48,7 +49,7 @@ test "every gateway is drained and restarted, no more than `at_once` together" {
   var restarted = List<Int>(), most_closed = 0
   while not world.is_settled() {
     expect world.now < 5000
-    restarted += world.step().restarts.map(restart => Int(restart.gateway))
+    restarted += drained_in(world.step())
     most_closed = max(most_closed, world.hosts.count(host => not host.is_open(world.now)))
   }
 
@@ -58,8 +59,7 @@ test "every gateway is drained and restarted, no more than `at_once` together" {
 test "a crash during a gateway's drain stands in for its restart" {
   crashes: List<Crash> = [Crash { gateway: 0, tick: 20 }]
   var world = World(Scenario { devices: 400, limits: [2], surprises: 0, crashes })
-  restarts = play(edit world).flat_map(tick => tick.restarts)
-  expect restarts.map(restart => Int(restart.gateway)) == [1, 2, 3]
+  expect play(edit world).flat_map(drained_in) == [1, 2, 3]
 }
 
 test "no drain begins until a crash's victims are back" {
@@ -68,7 +68,7 @@ test "no drain begins until a crash's victims are back" {
   history = play(edit world)
   began = history.find_where(tick => tick.drain_begun is not none) else panic("no drain began")
   came_back = Set.of(history[..began].flat_map(tick => tick.came_online))
-  expect came_back.size == 100 and came_back.has_all(Set.of(history[0].crashes[0].victims))
+  expect came_back.size == 100 and came_back.has_all(Set.of(history[0].victims()))
 }
 
 test "the old victims of a crash don't all dial on the same schedule" {
@@ -131,7 +131,7 @@ test "each tick's commands are for the devices that can be given one, and for al
     events = world.step()
     is_any_open = world.hosts.any(host => host.is_open(world.now))
     for index, home in online_at {
-      is_connected = home is some(id) and not events.crashes.any(crash => crash.gateway == id)
+      is_connected = home is some(id) and not crashed_in(events).has(Int(id))
       has_command = events.issued.any(command => command.device == DeviceId(index))
       expect has_command == (is_connected or is_any_open)
     }

@@ -17,9 +17,7 @@ spec fn is_stored(hosts: [Host], command: Command) -> Bool {
 
 // Whether it's on a disk that it can still be delivered from.
 spec fn is_deliverable(hosts: [Host], command: Command) -> Bool {
-  any host in hosts {
-    host.retired_at is none and host.gateway.mailbox.holds(command)
-  }
+  any host in hosts { not host.is_retired and host.gateway.mailbox.holds(command) }
 }
 
 spec fn is_to_retire(scenario: Scenario, index: Int) -> Bool {
@@ -27,7 +25,7 @@ spec fn is_to_retire(scenario: Scenario, index: Int) -> Bool {
 }
 
 spec fn has_retired(hosts: [Host], gateway: GatewayId) -> Bool {
-  hosts.get(Int(gateway)) is some(host) and host.retired_at is not none
+  hosts.get(Int(gateway)) is some(host) and host.is_retired
 }
 
 // Whether the device has really come as far as the sighting says.
@@ -130,7 +128,7 @@ spec fn is_away(devices: [Thermostat], victim: Victim) -> Bool {
 // Whether its gateway is looking for it, and won't take word of the lost session for its return.
 spec fn is_listed(hosts: [Host], victim: Victim) -> Bool {
   hosts.get(Int(victim.gateway)) is some(host)
-    and host.retired_at is none
+    and not host.is_retired
     and host.gateway.victims.get(victim.device) is some(lost)
     and lost >= victim.session
 }
