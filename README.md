@@ -180,7 +180,7 @@ silent ticks reaches 36. Each answer to a ping, and each command, starts that co
   connections, is taken to survive a crash, and to be copied at once if the crash retires it.
 
 The claims are in src/world.stet, src/gateway.stet and src/thermostat.stet, and their terms in
-src/world_terms.stet and src/gateway_terms.stet.
+src/world_terms.stet and src/gateway/terms.stet.
 
 ## What's checked at run time
 
