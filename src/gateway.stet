@@ -4,7 +4,7 @@ part gateway/releases, gateway/terms, gateway/victims
 
 import random
 import ./admission { Destination, Waitlist }
-import ./credits { Promises, WalkIns, Wallet }
+import ./credits { Payment, Promises, WalkIns, Wallet }
 import ./mailbox { Inspection, Mailbox }
 import ./network { max_delay }
 import ./peers { Peers }
@@ -289,7 +289,7 @@ pub fn Gateway.step(edit self, now: Tick, inbox: Inbox) -> Outbox {
   prove every tick: Tick { offered(letters, tick) == 0 }
   spec funded = @wallet
 
-  if @is_draining or @share is not none { replies += @release_batch(now) }
+  replies += @release_batch(now)
   prove @promises == old @promises
   if not @is_draining {
     grants = @grant_credits(now)

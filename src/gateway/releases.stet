@@ -39,27 +39,28 @@ fn Gateway.release_batch(edit self, now: Tick) -> List<Reply> {
     }
   }
 
+  if not @is_draining and @share is none { return [] }
   if @is_paused(now) { return [] }
 
-  batch = if @is_draining {
-    payers = @peers.open_with_room(now).map(peer => peer.id)
-    nearly_full = Set.of(@peers.reporting(now, status => status.is_nearly_full))
-    @wallet.pay_for_batch(
-      now,
-      payers,
-      @devices_with(:old_firmware),
-      @devices_with(:new_firmware),
-      nearly_full,
-    )
-  } else {
-    @wallet.pay_for_batch(
-      now,
-      @peers.reporting(now, status => status.is_below_share),
-      [],
-      @surplus(),
-    )
-  }
+  batch = if @is_draining { @pay_for_drain(now) } else { @pay_for_moves(now) }
+  @disconnect(now, batch)
+}
 
+// A drain sends every device away, to any open peer with room.
+fn Gateway.pay_for_drain(edit self, now: Tick) -> List<Payment> {
+  payers = @peers.open_with_room(now).map(peer => peer.id)
+  nearly_full = Set.of(@peers.reporting(now, status => status.is_nearly_full))
+  (old_devices, new_devices) = (@devices_with(:old_firmware), @devices_with(:new_firmware))
+  @wallet.pay_for_batch(now, payers, old_devices, new_devices, nearly_full)
+}
+
+// Rebalancing moves only its surplus of new devices, to peers that are below their share.
+fn Gateway.pay_for_moves(edit self, now: Tick) -> List<Payment> {
+  payers = @peers.reporting(now, status => status.is_below_share)
+  @wallet.pay_for_batch(now, payers, [], @surplus())
+}
+
+fn Gateway.disconnect(edit self, now: Tick, batch: [Payment]) -> List<Reply> {
   var replies = List<Reply>()
   for done, payment in batch {
     invariant @links.size + done == (old @links).size
