@@ -95,10 +95,10 @@ pub fn Scenario.shares(self) -> List<Int> {
   weights.map(weight => (@devices * weight).ceil_div(total))
 }
 
-fn all_of(gateways: GatewayCount) -> List<Int> { List.filled_by(gateways, index => index) }
+fn all_of(gateways: GatewayCount) -> List<Count> { List.filled_by(gateways, index => index) }
 
 // Returns the gateways that aren't to retire.
-fn staying(gateways: GatewayCount, retiring: [Count]) -> List<Int> {
+fn staying(gateways: GatewayCount, retiring: [Count]) -> List<Count> {
   all_of(gateways).filter(index => not retiring.has(index))
 }
 
@@ -114,7 +114,7 @@ fn fits_at_start(capacities: [Capacity], gateways: GatewayCount, devices: Device
 
 fn fits_without_largest(
   capacities: [Capacity],
-  gateways: [Int],
+  gateways: [Count],
   devices: DeviceCount,
   at_once: Positive,
 ) -> Bool {
