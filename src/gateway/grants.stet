@@ -6,14 +6,17 @@ fn Gateway.grant_credits(edit self, now: Tick) -> List<Letter> {
   claim every letter in result { letter.from == @id and letter.body is :grant(_, _) }
   claim every tick: Tick {
     offered(result, tick)
-      == if tick == now + 3 and not @peers.wanting_credits(now).is_empty() {
+      == if tick == now + 3 and not @is_draining and not @peers.wanting_credits(now).is_empty() {
         grantable(old self)
       } else {
         0
       }
   }
 
-  claim is_recorded(offered(result, now + 3), now, old @promises, @promises)
+  claim grants_only_room(old self, self, now, result)
+  claim records_grants(old self, self, now, result)
+
+  if @is_draining { return [] }
 
   var spare = credits.spare_handshakes(@limit, @walk_ins.average())
   if @capacity is some(capacity) {
@@ -36,5 +39,7 @@ fn Gateway.grant_credits(edit self, now: Tick) -> List<Letter> {
     }
   }
 
+  // This ties the letters to the record, which the prover is slow to do by itself.
+  prove offered(grants, now + 3) == @promises.per_tick[now.floor_mod(8)]
   grants
 }

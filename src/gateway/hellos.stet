@@ -5,33 +5,18 @@ part of gateway
 fn Gateway.answer_hellos(edit self, now: Tick, requests: [Request]) -> List<Reply> {
   claim welcomes(result) <= @limit
   claim @peak_held >= old @peak_held
-  claim if not @is_draining {
-    welcomes(result) == min(hellos(requests) - refused_full(result), @limit)
-  }
-
-  claim every reply in result {
-    if reply.body is :refused(:full, _) {
-      has_no_room_for(old self, reply.device, welcomes(result))
-    }
-  }
-
-  claim if @is_draining and not may_have_victims(self, now) and has_open_peer(self) {
-    welcomes(result) == 0 and @links.size <= old @links.size
-  }
-
+  claim welcomes_all_it_can(self, requests, result)
+  claim says_full_only_if_so(old self, result)
+  claim loses_no_ground(old self, self, now, result)
   claim every reply in result { keeps_wait_short(reply, now) }
   claim every reply in result {
     has_hello(requests, reply.device, reply.session)
       and (reply.body is :refused(_, _)
-        or (reply.body is :welcome
-          and @links.get(reply.device) is some(link)
-          and link.heard_at == now
-          and has_reply(result, reply.device, link.session, :welcome)))
+        or (reply.body is :welcome and is_newly_linked(self, now, result, reply.device)))
   }
 
   claim identical(@wallet, old @wallet)
-  claim @walk_ins.per_tick[..]
-    == (old @walk_ins).per_tick.with_item_at(now.floor_mod(8), walk_ins_among(requests))
+  claim records_walk_ins(old self, self, now, requests)
   claim every device, _ in old @links { @links.has(device) }
   claim every device, link in @links {
     (old @links).get(device) == link

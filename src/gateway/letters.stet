@@ -3,6 +3,13 @@ part of gateway
 
 pub fn Gateway.retire_peer(edit self, peer: GatewayId) { @peers.retire(peer) }
 
+fn Gateway.send_status(self, now: Tick) -> List<Letter> {
+  claim every letter in result { letter.from == @id and letter.body is :status(_) }
+  claim sends_true_status(self, now, result) and grants_nothing(result)
+
+  @peers.broadcast(:status(@status(now)))
+}
+
 fn Gateway.status(self, now: Tick) -> Status {
   claim is_true_status(result, self, now)
 
@@ -25,6 +32,7 @@ fn Gateway.read_letters(edit self, letters: [Letter]) -> List<Letter> {
     answer.from == @id and answer.body is :found(_) | :handoff(_)
   }
 
+  claim grants_nothing(result)
   claim @peers.gateway_count == old @peers.gateway_count
   claim identical(@peers.retired, old @peers.retired)
   claim if (old @victims).is_empty() { @victims.is_empty() }
@@ -44,11 +52,7 @@ fn Gateway.read_letters(edit self, letters: [Letter]) -> List<Letter> {
     }
   }
 
-  claim every command: Command {
-    if @mailbox.holds(command) or result.any(answer => hands_over(answer.body, command)) {
-      was_given(old self, letters, command)
-    }
-  }
+  claim makes_up_no_command(old self, self, letters, result)
 
   var answers = List<Letter>()
   for done, letter in letters {

@@ -20,30 +20,28 @@ pub fn Gateway.holds(self, device: DeviceId, session: Session) -> Bool {
 
 fn Gateway.is_full(self) -> Bool { @capacity is some(capacity) and @links.size >= capacity }
 
+fn Gateway.drop_silent_links(edit self, now: Tick) {
+  claim @links.size <= old @links.size
+  claim every device, link in @links { (old @links).get(device) == link }
+  claim every device, link in old @links { @links.get(device) == link or now - link.heard_at >= 42 }
+
+  @links.retain((_, link) => now - link.heard_at < link_patience)
+}
+
 fn Gateway.answer_pings(edit self, now: Tick, requests: [Request]) -> List<Reply> {
-  claim are_routine(result) and identical(@wallet, old @wallet)
+  claim identical(@wallet, old @wallet)
   claim if (old @victims).is_empty() { @victims.is_empty() }
   claim every reply in result {
     reply.body is :pong
       or (reply.body is :reset and not (old self).holds(reply.device, reply.session))
   }
 
-  claim every request in requests {
-    if request.body is :ping(_) and (old self).holds(request.device, request.session) {
-      has_reply(result, request.device, request.session, :pong)
-    }
-  }
-
+  claim answers_every_ping(old self, requests, result)
   claim every device, lost in old @victims {
     @victims.get(device) == lost or is_back_here(old self, requests, device, lost)
   }
 
-  claim every sighting: Sighting {
-    if has_on_record(self, sighting) {
-      has_on_record(old self, sighting) or is_said_in(requests, sighting)
-    }
-  }
-
+  claim records_only_pings(old self, self, requests)
   claim every device, link in old @links { @holds(device, link.session) }
   claim @links.size == old @links.size
   claim every device, link in @links { (old @links).get(device)?.firmware == link.firmware }

@@ -42,13 +42,6 @@ spec fn is_fair_move(reply: Reply, before: Gateway, after: Gateway) -> Bool {
     and after.links.size >= share
 }
 
-// Whether these replies neither accept a device nor release one.
-spec fn are_routine(replies: [Reply]) -> Bool {
-  every reply in replies {
-    reply.body is not :welcome and reply.body is not :released(_)
-  }
-}
-
 // Whether the reply, if it's a refusal, names one of the 60 ticks after `now`.
 spec fn keeps_wait_short(reply: Reply, now: Tick) -> Bool {
   if reply.body is :refused(_, suggestion) { 1 <= suggestion.dial_at - now <= 60 } else { true }
@@ -100,6 +93,13 @@ spec fn has_reply(replies: [Reply], device: DeviceId, session: Session, body: Re
   }
 }
 
+// Whether the gateway holds a connection to the device that one of these replies has just begun.
+spec fn is_newly_linked(gateway: Gateway, now: Tick, replies: [Reply], device: DeviceId) -> Bool {
+  gateway.links.get(device) is some(link)
+    and link.heard_at == now
+    and has_reply(replies, device, link.session, :welcome)
+}
+
 spec fn has_release(replies: [Reply], device: DeviceId) -> Bool {
   any reply in replies { reply.device == device and reply.body is :released(_) }
 }
@@ -116,6 +116,10 @@ spec fn offered(letters: [Letter], tick: Tick) -> Int {
   } else {
     0
   })
+}
+
+spec fn grants_nothing(letters: [Letter]) -> Bool {
+  every tick: Tick { offered(letters, tick) == 0 }
 }
 
 // What's left of the limit after holding back a quarter of it, or the last 8 ticks' average of

@@ -76,6 +76,7 @@ pub fn Gateway.is_paused(self, now: Tick) -> Bool {
 // Asks every peer, since there's no telling where an old device went.
 fn Gateway.seek(self) -> List<Letter> {
   claim every letter in result { letter.from == @id and letter.body is :seek(_) }
+  claim grants_nothing(result)
 
   var sought = Set.of(@victims.keys())
   sought.extend(@mailbox.devices().filter(device => not @links.has(device)))
