@@ -26,8 +26,23 @@ fn letter(from: Int, body: LetterBody) -> Letter {
   Letter { from: GatewayId(from), to: GatewayId(0), body }
 }
 
-fn status(sent_at: Tick, is_draining: Bool = false, is_absorbing: Bool = false) -> LetterBody {
-  :status(Status { sent_at, limit: 4, is_draining, is_absorbing })
+fn status(
+  sent_at: Tick,
+  is_draining: Bool = false,
+  is_absorbing: Bool = false,
+  is_full: Bool = false,
+  has_surplus: Bool = false,
+  is_below_share: Bool = false,
+) -> LetterBody {
+  :status(Status {
+    sent_at,
+    limit: 4,
+    is_draining,
+    is_absorbing,
+    is_full,
+    has_surplus,
+    is_below_share,
+  })
 }
 
 // Returns a status from each peer, saying that all is well.
@@ -265,10 +280,6 @@ test "its peak counts the start and the middle of a tick, and outlasts a crash a
     == [:full]
 }
 
-fn full(sent_at: Tick, is_draining: Bool = false) -> LetterBody {
-  :status(Status { sent_at, limit: 4, is_draining, is_absorbing: false, is_full: true })
-}
-
 // Returns the gateways that its refusals name.
 fn Outbox.named(self) -> List<Int> {
   named =
@@ -278,11 +289,11 @@ fn Outbox.named(self) -> List<Int> {
 
 test "a refusal names an open gateway with room, or else a draining one, or else its own" {
   (capacity, first, second, named): (Capacity, LetterBody, LetterBody, List<Int>) = each(
-    (9, status(0), full(0), [0, 1]),
-    (9, full(0), status(0, is_draining: true), [0]),
+    (9, status(0), status(0, is_full: true), [0, 1]),
+    (9, status(0, is_full: true), status(0, is_draining: true), [0]),
     (4, status(0), status(0, is_draining: true), [1]),
-    (4, full(0), status(0, is_draining: true), [2]),
-    (4, full(0), full(0, is_draining: true), [0]),
+    (4, status(0, is_full: true), status(0, is_draining: true), [2]),
+    (4, status(0, is_full: true), status(0, is_draining: true, is_full: true), [0]),
   )
 
   // With room for 4, it fills up during this tick.
@@ -296,7 +307,10 @@ test "a refusal names an open gateway with room, or else a draining one, or else
 test "a draining gateway has callers wait while its open peers are only full" {
   var gateway = gateway_with(1, capacity: 2)
   gateway.begin_drain()
-  letters: List<Letter> = [letter(1, full(0)), letter(2, full(0, is_draining: each(false, true)))]
+  letters: List<Letter> = [
+    letter(1, status(0, is_full: true)),
+    letter(2, status(0, is_draining: each(false, true), is_full: true)),
+  ]
   outbox = gateway.step(1, Inbox { letters, requests: [hello(5), hello(6)] })
   expect outbox.refusals() == [:draining, :draining] and outbox.named() == [0]
 }
@@ -311,8 +325,11 @@ test "a draining gateway takes callers if its peers all say that they're drainin
 test "a paused drain takes callers while no open gateway has room, up to its own capacity" {
   var gateway = gateway_with(1, capacity: 2)
   gateway.begin_drain()
-  absorbing = Status { sent_at: 0, limit: 4, is_draining: false, is_absorbing: true, is_full: true }
-  letters: List<Letter> = [letter(1, full(0)), letter(2, each(:status(absorbing), status(-5)))]
+  absorbing = status(0, is_absorbing: true, is_full: true)
+  letters: List<Letter> = [
+    letter(1, status(0, is_full: true)),
+    letter(2, each(absorbing, status(-5))),
+  ]
   outbox = gateway.step(1, Inbox { letters, requests: [hello(5), hello(6)] })
   expect outbox.welcomed() == [5] and outbox.refusals() == [:full]
 
@@ -325,7 +342,11 @@ test "a full peer has no turn to pay for old devices" {
   devices = List.filled_by(5, i => (DeviceId(i), Firmware.old_firmware))
   var gateway = Gateway(GatewayId(0), 4, 3, devices, random.new(1))
   gateway.begin_drain()
-  letters: List<Letter> = [letter(1, full(0)), letter(2, status(0)), letter(2, :grant(1, 3))]
+  letters: List<Letter> = [
+    letter(1, status(0, is_full: true)),
+    letter(2, status(0)),
+    letter(2, :grant(1, 3)),
+  ]
   expect gateway.step(1, Inbox { letters }).destinations() == [2, 2, 2]
 }
 
@@ -352,26 +373,11 @@ test "it grants only the room that it has, and not again until those devices cou
   expect granted == [3, 3, 1, 0, 0, 0, 0, 0, 0, 1, 3, 1]
 }
 
-fn rebalancing(
-  sent_at: Tick,
-  has_surplus: Bool = false,
-  is_below_share: Bool = false,
-) -> LetterBody {
-  :status(Status {
-    sent_at,
-    limit: 4,
-    is_draining: false,
-    is_absorbing: false,
-    has_surplus,
-    is_below_share,
-  })
-}
-
 // Both peers grant 9 credits for this tick, but only peer 2 is below its share.
 fn offers(now: Tick) -> List<Letter> {
   [
-    letter(1, rebalancing(now - 1)),
-    letter(2, rebalancing(now - 1, is_below_share: true)),
+    letter(1, status(now - 1)),
+    letter(2, status(now - 1, is_below_share: true)),
     letter(1, :grant(now, 9)),
     letter(2, :grant(now, 9)),
   ]
@@ -423,10 +429,7 @@ test "below its share, it grants what it lacks to peers with a surplus, even aft
   gateway.begin_rebalancing(4)
   gateway.reboot(random.new(2))
   outboxes = List.filled_by(3, i => {
-    letters: List<Letter> = [
-      letter(1, rebalancing(i)),
-      letter(2, rebalancing(i, has_surplus: true)),
-    ]
+    letters: List<Letter> = [letter(1, status(i)), letter(2, status(i, has_surplus: true))]
     gateway.step(i + 1, Inbox { letters })
   })
 
