@@ -32,9 +32,8 @@ None.
   the drains for good, unless that gateway had retired. A gateway that's down for a planned restart
   is silent too, so it also pauses the others. In a pause, no drain begins, and no planned restart
   or retirement happens.
-- A crash during a gateway's drain stands in for its restart or its retirement. If the gateway
-  retires, its heir is the next gateway to be drained, or the first that stays if none is left to
-  drain. A crash before its drain retires nothing: the gateway comes back, and waits for its turn.
+- A crash during a gateway's drain stands in for its restart or its retirement. After a crash before
+  its drain, a gateway comes back and waits for its turn, even if it's to retire.
 - A crash of a gateway that's already down starts its downtime again.
 - A surprise crash comes 1 to 400 ticks after the start or the surprise before it. It hits any
   gateway, even a retired one, which leaves no downtime to wait for.
