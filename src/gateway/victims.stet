@@ -19,6 +19,7 @@ pub fn Gateway.reboot(edit self, take rng: random.Rng) {
   claim every peer: GatewayId, tick: Tick { @wallet.balance(peer, tick) == 0 }
 
   var victims = copy @victims
+  victims.reserve(@links.size)
   for device, link in @links { list_victim(edit victims, device, link.session) }
 
   self = Gateway {
@@ -63,7 +64,8 @@ pub fn Gateway.take_over(edit self, retired: Gateway) {
 
 // A device that's listed already is looked for by the latest session that it lost.
 fn list_victim(edit victims: Map<DeviceId, Session>, device: DeviceId, lost: Session) {
-  victims[device] = max(lost, victims.get(device) else lost)
+  edit listed = victims.get_or_insert(device, lost)
+  listed = max(listed, lost)
 }
 
 // Whether a crash, here or anywhere, may have left devices that still have to reconnect.
