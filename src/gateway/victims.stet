@@ -64,6 +64,11 @@ pub fn Gateway.take_over(edit self, retired: Gateway) {
 
 // A device that's listed already is looked for by the latest session that it lost.
 fn list_victim(edit victims: Map<DeviceId, Session>, device: DeviceId, lost: Session) {
+  claim victims.get(device) == max(lost, (old victims).get(device) else lost)
+  claim every other: DeviceId {
+    other == device or victims.get(other) == (old victims).get(other)
+  }
+
   edit listed = victims.get_or_insert(device, lost)
   listed = max(listed, lost)
 }
