@@ -209,7 +209,7 @@ that must always hold, and the choices made where the spec is silent.
 
 ## What's proved
 
-`stet prove` checks the statements in this section for every possible input.
+`stet prove` proves the statements below. "Where the proofs stop" says what they leave out.
 
 These hold for the whole fleet in every scenario, whatever crashes and whichever messages are lost,
 late or out of order:
